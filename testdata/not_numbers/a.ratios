@@ -1,0 +1,2 @@
+100 1
+300 2,5

@@ -1,0 +1,1 @@
+Only files that end in .ratios are tables.

@@ -1,0 +1,2 @@
+100 0.1
+1100 0.1

@@ -1,0 +1,2 @@
+100 4
+1100 9

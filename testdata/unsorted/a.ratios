@@ -1,0 +1,3 @@
+100 1
+300 2
+300 3
