@@ -1,0 +1,97 @@
+// The layout file: the boiler, its lines, and the amines that can be fed to it.
+
+import json { Json }
+import ./tree { Link, Tree }
+
+// A blend is a vector of a fixed size, and the search for the cheapest one is exponential in it.
+pub const max_amines = 8
+
+pub type Thousandths = Decimal(3)
+pub type Hundredths = Decimal(2)
+
+// The upper limits are far beyond any real plant, and keep costs and doses exact in an Int.
+pub type Steps = Int where 0 <= it <= 100_000
+pub type StepSize = Thousandths where 0 < it <= 10_000
+pub type Price = Hundredths where 0 < it <= 10_000
+pub type Flow = Thousandths where 0 <= it <= 10_000_000
+pub type Concentration = Thousandths where 0 <= it <= 1000
+pub type Ph = Hundredths where 0 <= it <= 14
+
+pub type Name = Text
+  where not it.is_blank() and not it.chars.any(c => c.is_unsafe_to_print()),
+    "must be printable, and not blank"
+
+pub data Boiler { name: Name, blowdown_kg_per_h: Flow }
+
+pub data Line {
+  name: Name,
+  upstream: Name?,
+  condensate_kg_per_h: Flow,
+  co2_mg_per_kg: Concentration,
+  target_ph: Ph,
+} where condensate_kg_per_h > 0, "condensate_kg_per_h must be above 0"
+
+pub data Pump { step_g_per_h: StepSize, min_steps: Steps = 0, max_steps: Steps }
+  where min_steps <= max_steps, "min_steps is above max_steps"
+
+pub data Amine { name: Name, g_per_mol: F64, pka: F64, price_per_kg: Price, pump: Pump }
+  where 1.0 <= g_per_mol <= 10_000.0, "g_per_mol must be 1 to 10000",
+    0.0 <= pka <= 14.0, "pka must be 0 to 14"
+
+pub data Layout is Json {
+  boiler: Boiler,
+  ceiling_mg_per_kg: Concentration,
+  amines: List<Amine>,
+  lines: List<Line>,
+}
+
+pub type Fault = no_lines | amine_count | amine_twice(name: Text) | lowest_dose_over_ceiling
+
+pub Fault is Shown {
+  fn text(self) -> Text {
+    match self {
+      :no_lines => "there are no lines"
+      :amine_count => "there must be 1 to {max_amines} amines"
+      :amine_twice(name) => "the amine {name} is listed twice"
+      :lowest_dose_over_ceiling => "the pumps' lowest settings are already over the dosage ceiling"
+    }
+  }
+}
+
+// A layout that has been accepted.
+pub type Plant {
+  pub readonly boiler: Boiler,
+  pub readonly ceiling_mg_per_kg: Concentration,
+  pub readonly amines: List<Amine>,
+  pub readonly lines: List<Line>,
+  pub readonly tree: Tree,
+} where amines.size <= max_amines
+
+pub fn Plant.parse(text: [u8]) -> Plant { Plant.of(json.decode_strict<Layout>(text)) }
+
+pub fn Plant.of(take layout: Layout) -> Plant {
+  Layout { boiler, ceiling_mg_per_kg, amines, lines } = take layout
+  if lines.is_empty() { fail Fault.no_lines }
+  if not (1 <= amines.size <= max_amines) { fail Fault.amine_count }
+  for at, amine in amines {
+    if amines[..at].any(other => other.name == amine.name) { fail Fault.amine_twice(amine.name) }
+  }
+
+  links = lines.map(line => Link { name: line.name, upstream: line.upstream })
+  tree = Tree.of(boiler.name, links)
+  plant = Plant { boiler, ceiling_mg_per_kg, amines, lines, tree }
+  lowest_feed = plant.amines.sum(amine => amine.pump.min_steps * amine.pump.step_mg_per_h())
+  if lowest_feed > plant.ceiling_mg_per_h() { fail Fault.lowest_dose_over_ceiling }
+  plant
+}
+
+pub fn Pump.step_mg_per_h(self) -> Int { @step_g_per_h.units }
+
+// All the steam that the boiler makes condenses in one line or another.
+pub fn Plant.steam_g_per_h(self) -> Int { @lines.sum(line => line.condensate_kg_per_h.units) }
+
+// The most amine that all the pumps together may feed. Feeds are whole milligrams an hour, so
+// rounding down rules none out.
+pub fn Plant.ceiling_mg_per_h(self) -> Int {
+  Int(i128(@ceiling_mg_per_kg.units) * @steam_g_per_h() / 1_000_000)
+}

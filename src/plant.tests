@@ -1,0 +1,48 @@
+import ./samples { layout_json, small_plant }
+
+fn complaint(from: Str, to: Str) -> Text {
+  _ = Plant.parse(layout_json.replace(from, to)) catch e { return "{e}" }
+  "accepted"
+}
+
+test "the ceiling is for each kilogram of steam" {
+  plant = small_plant()
+  expect plant.steam_g_per_h() == 10_000_000
+  expect plant.ceiling_mg_per_h() == 200_000
+  expect plant.tree.upstream == [1, none]
+}
+
+test "a layout that isn't a tree is rejected" {
+  expect complaint(`"upstream": "boiler"`, `"upstream": "far"`)
+    == "line far is in a cycle: far <- main <- far"
+  expect complaint(`"upstream": "main", `, "") == "line far is stranded: it has no upstream line"
+}
+
+test "a value that's out of range is rejected, with its place" {
+  expect complaint(`"target_ph": 8.8`, `"target_ph": 88`).contains("lines[0].target_ph")
+  expect complaint("4000", "0").contains("condensate_kg_per_h must be above 0")
+  expect complaint(`"min_steps": 1`, `"min_steps": 61`).contains("min_steps is above max_steps")
+  expect complaint(`"max_steps": 40`, `"max_steps": 40.5`).contains("amines[0].pump.max_steps")
+  expect complaint(`"step_g_per_h": 5`, `"step_g_per_h": 0`).contains("amines[0].pump.step_g_per_h")
+  expect complaint("9.5", `"NaN"`).contains("pka")
+  expect complaint(`"far"`, `"f\u001bar"`).contains("must be printable")
+}
+
+test "a misspelled field isn't skipped" {
+  expect complaint("min_steps", "minimum")
+    == `"amines[1].pump": line 8: the name at column 36 isn't allowed here`
+}
+
+test "the pumps have to be able to stay within the ceiling" {
+  expect complaint(`"ceiling_mg_per_kg": 20`, `"ceiling_mg_per_kg": 0.25`) == "accepted"
+  expect complaint(`"ceiling_mg_per_kg": 20`, `"ceiling_mg_per_kg": 0.249`)
+    == "the pumps' lowest settings are already over the dosage ceiling"
+}
+
+test "there are lines, and one to eight different amines" {
+  layout = json.decode<Layout>(layout_json)
+  expect Plant.of(Layout { ..layout, lines: [] }) fails Fault.no_lines
+  amines = List.filled_by(each(0, 9), i => Amine { ..layout.amines[0], name: "amine {i}" })
+  expect Plant.of(Layout { ..layout, amines }) fails Fault.amine_count
+  expect complaint(`"volatile"`, `"mild"`) == "the amine mild is listed twice"
+}

@@ -1,0 +1,46 @@
+// The pressures file: CSV with the columns `line` and `kpa_abs`.
+
+import csv
+import ./plant { Plant }
+
+// Absolute pressures in kPa. `lines` is in the layout's order.
+pub data Pressures { boiler: F64, lines: List<F64> }
+
+pub type Fault = unfinished | missing(line: Text) | given_twice(line: Text) | invalid(line: Text)
+
+pub Fault is Shown {
+  fn text(self) -> Text {
+    match self {
+      :unfinished => "it doesn't end with a newline, so it may be half written"
+      :missing(line) => "there's no pressure for {line}"
+      :given_twice(line) => "there's more than one pressure for {line}"
+      :invalid(line) => "the pressure for {line} isn't a positive number"
+    }
+  }
+}
+
+// The pressure stays text until it's needed, so that a broken gauge elsewhere does no harm.
+data Row is csv.Csv { line: Text, kpa_abs: Text }
+
+pub fn Pressures.parse(text: Str, plant: Plant) -> Pressures {
+  // Otherwise 450 kPa could be read as 45 while another program writes the file.
+  if not text.ends_with("\n") { fail Fault.unfinished }
+
+  var readings = Map<Text, List<Text>>()
+  for row in csv.decode<Row>(text, ',', csv.RecordOptions { trim_cells: true }) {
+    readings.get_or_insert(row.line, []).push(row.kpa_abs)
+  }
+
+  Pressures {
+    boiler: pressure_of(plant.boiler.name, readings),
+    lines: plant.lines.map(line => pressure_of(line.name, readings)),
+  }
+}
+
+fn pressure_of(line: Str, readings: Map<Text, List<Text>>) -> F64 {
+  given = readings.get(line) else fail Fault.missing(line)
+  [reading] = given else fail Fault.given_twice(line)
+  kpa = reading.to_float() else fail Fault.invalid(line)
+  if not (0.0 < kpa < F64.infinity()) { fail Fault.invalid(line) }
+  kpa
+}

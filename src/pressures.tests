@@ -1,0 +1,31 @@
+import ./samples { pressures_csv, small_plant }
+
+fn parse(text: Str) -> Pressures { Pressures.parse(text, small_plant()) }
+
+test "pressures are put in the layout's order, and other gauges are ignored" {
+  expected = Pressures { boiler: 1100.0, lines: [200.0, 700.0] }
+  expect parse(pressures_csv) == expected
+  expect parse(pressures_csv + "yard,broken\nyard,\n") == expected
+  expect parse("kpa_abs,line\r\n200, far\r\n\r\n1100,boiler\r\n700,main\r\n") == expected
+}
+
+test "the boiler and each line need exactly one positive pressure" {
+  expect parse(pressures_csv.replace("boiler", "other")) fails Fault.missing("boiler")
+  expect parse(pressures_csv + "far,200\n") fails Fault.given_twice("far")
+  expect parse(
+    pressures_csv.replace("700", each("0", "-5", "NaN", "inf", "1e999", "", "high"))
+  ) fails Fault.invalid("main")
+}
+
+test "no part of a half-written file is accepted" {
+  for size in 0..pressures_csv.size {
+    is_accepted = {
+      _ = parse(pressures_csv[..size])
+      true
+    } catch _ {
+      false
+    }
+
+    expect not is_accepted
+  }
+}
