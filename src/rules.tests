@@ -1,0 +1,27 @@
+import ./small_problems { SmallRegion, SmallRule, setting_of, weights_of }
+
+test "a mixture rules out a region that neither of its rules does alone" {
+  region = Region { low: setting_of(0, 0), high: setting_of(10, 10) }
+  rules = [Rule { weights: weights_of(2, 1), least: 15 }, Rule.at_most(weights_of(1, 1), 7)]
+  enough = Multiple { rule: 0, times: 1 }
+  ceiling = Multiple { rule: 1, times: 2 }
+  expect rules_out(rules, [enough, ceiling], region)
+  expect not rules_out(rules, [enough], region) and not rules_out(rules, [ceiling], region)
+}
+
+test "a region that's ruled out has no setting that meets the rules" (
+  rules: [SmallRule; 3],
+  times: [u8; 3],
+  region: SmallRegion,
+) {
+  mixture = List.filled_by(3, rule => Multiple { rule, times: times[rule] })
+  if rules_out(rules.map(rule => rule.widened()), mixture, region.widened()) {
+    expect region.settings_that_meet(rules).is_empty()
+  }
+}
+
+test "a split puts each setting in just one half" {
+  (lower, upper) = Region { low: setting_of(1, 2), high: setting_of(5, 9) }.split(1, 4)
+  expect lower == Region { low: setting_of(1, 2), high: setting_of(5, 4) }
+  expect upper == Region { low: setting_of(1, 5), high: setting_of(5, 9) }
+}
