@@ -1,0 +1,126 @@
+// Guides the search by solving an easier problem, in which a pump can run at part of a step. It
+// uses the dual simplex method, in floats. The search checks each hint exactly, so a rounding error
+// here can only make it slower.
+
+import arrays
+import ./blend { Blend }
+import ./plant { max_amines }
+import ./rules { Multiple, Region, Rule, Weights }
+
+// Rounding can make the method go round in circles. It usually takes under 20 pivots.
+const max_pivots = 200
+const tolerance = 1.0e-11
+
+// The largest multiple in a mixture. It leaves room in an i128 for the sums of `rules_out`.
+const max_multiple = 1 << 56
+
+pub data Hint {
+  steps: Blend,  // the cheapest setting, if steps could be fractions
+
+  // The rules that stand in the way of a cheaper setting. The position after the last rule stands
+  // for a limit on cost.
+  mixture: List<Multiple>,
+}
+
+// A rule divided by `scale`, or one side of a region, which has no `rule`.
+type Row { weights: Blend, least: F64, rule: Size? = none, scale: F64 = 1.0 }
+
+// A point where as many rows as there are pumps are just met. Moving along `edges[i]` leaves
+// `rows[i]` behind at a rate of 1, and keeps to the others.
+type Corner { steps: Blend, rows: [Row; max_amines], edges: [Blend; max_amines] }
+
+pub type Relaxation { costs: Blend, rows: List<Row> }
+
+// No cost may be negative.
+pub fn Relaxation.new(costs: Weights, rules: [Rule]) -> Relaxation {
+  rows = List.filled_by(rules.size, at => {
+    weights = floats(rules[at].weights)
+    scale = max(largest_part(weights), 1.0)
+    Row { weights: weights / scale, least: F64(rules[at].least) / scale, rule: at, scale }
+  })
+
+  Relaxation { costs: floats(costs), rows }
+}
+
+pub fn Relaxation.hint(self, region: Region) -> Hint {
+  floors: [Row; max_amines] =
+    arrays.filled_by(pump => Row { weights: axis(pump), least: F64(region.low[pump]) })
+  ceilings: [Row; max_amines] =
+    arrays.filled_by(pump => Row { weights: -axis(pump), least: -F64(region.high[pump]) })
+
+  // Start at the cheapest corner, and take in one missed row at a time, at the least extra cost.
+  lowest = Blend.of(floors.map(floor => floor.least))
+  var corner = Corner { steps: lowest, rows: floors, edges: arrays.filled_by(axis) }
+  for _ in 0..max_pivots {
+    missed = most_missed(floors, corner.steps)
+      else most_missed(ceilings, corner.steps)
+      else most_missed(@rows, corner.steps)
+      else break
+    edge =
+      corner.cheapest_edge_toward(missed, @costs) else return corner.hint(-missed.weights, missed)
+    corner.pivot(edge, missed)
+  }
+
+  corner.hint(@costs, Row { weights: -@costs, least: 0.0, rule: @rows.size })
+}
+
+fn Row.shortfall(self, steps: Blend) -> F64 { @least - dot(@weights, steps) }
+
+fn most_missed(rows: [Row], steps: Blend) -> Row? {
+  row = try rows.max_by(row => row.shortfall(steps))
+  if row.shortfall(steps) > tolerance * (1.0 + row.least.abs()) { row } else { none }
+}
+
+// Returns none if no edge leads toward the row, which then can't be met along with the corner's.
+fn Corner.cheapest_edge_toward(self, row: Row, costs: Blend) -> Size? {
+  var cheapest: Size? = none, least_cost = F64.infinity()
+  for at, edge in @edges {
+    gain = dot(row.weights, edge)
+    if gain > tolerance * largest_part(edge) and dot(costs, edge) / gain < least_cost {
+      cheapest = at
+      least_cost = dot(costs, edge) / gain
+    }
+  }
+
+  cheapest
+}
+
+fn Corner.pivot(edit self, at: Size, row: Row) {
+  direction = @edges[at] / dot(row.weights, @edges[at])
+  @steps += direction * row.shortfall(@steps)
+  for edit edge in @edges { edge -= direction * dot(row.weights, edge) }
+  @edges[at] = direction
+  @rows[at] = row
+}
+
+// Mixes the corner's rows so that they add up to `weights`, which `opposite` then cancels. The
+// region's sides are left out, since `rules_out` allows for those itself.
+fn Corner.hint(self, weights: Blend, opposite: Row) -> Hint {
+  var shares = List<(Size, F64)>()
+  if opposite.rule is some(rule) { shares.push((rule, 1.0 / opposite.scale)) }
+  for at, row in @rows {
+    share = dot(weights, @edges[at]) / row.scale
+    if row.rule is some(rule) and share > 0.0 { shares.push((rule, share)) }
+  }
+
+  largest = shares.map(((_, share)) => share).max_by(share => share) else 1.0
+  mixture = shares.map(((rule, share)) => {
+    Multiple { rule, times: (share / largest * F64(max_multiple)).to_int_clamped(0, max_multiple) }
+  })
+
+  Hint { steps: @steps, mixture }
+}
+
+fn floats(numbers: Weights) -> Blend { Blend { parts: arrays.map(numbers, number => F64(number)) } }
+
+fn axis(pump: Int) -> Blend {
+  Blend { parts: arrays.filled_by(other => if other == pump { 1.0 } else { 0.0 }) }
+}
+
+fn dot(a: Blend, b: Blend) -> F64 { (a * b).total() }
+
+fn largest_part(blend: Blend) -> F64 {
+  var largest = 0.0
+  for part in blend.parts { largest = max(largest, part.abs()) }
+  largest
+}
