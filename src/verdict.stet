@@ -1,0 +1,52 @@
+// Decides on a dose, or else on the lines that stand in the way of one.
+
+import ./plant { max_amines }
+import ./rules { Region, Rule, Setting, Weights, weigh }
+import ./search
+
+pub data Problem {
+  costs: Weights,
+  range: Region,
+  ceiling: Rule,
+  targets: List<Rule>,  // one for each line, in the layout's order
+}
+
+pub type Verdict =
+  | dose(Setting)
+  | out_of_reach(lines: List<Size>)  // No setting reaches any one of these lines' targets.
+  | in_conflict(lines: List<Size>)   // Each of these can be reached, but not all of them at once.
+
+pub fn Problem.decide(self) -> Verdict {
+  if search.cheapest(@costs, [@ceiling] + @targets, @range) is some(setting) {
+    return :dose(setting)
+  }
+
+  var out_of_reach = List<Size>()
+  for line in 0..@targets.size {
+    if @setting_for([line]) is none { out_of_reach.push(line) }
+  }
+
+  if out_of_reach.is_empty() { :in_conflict(@conflict()) } else { :out_of_reach(out_of_reach) }
+}
+
+// Returns any setting within the ceiling that reaches these lines' targets. With no costs, the
+// search stops at the first that it finds.
+fn Problem.setting_for(self, lines: [Size]) -> Setting? {
+  search.cheapest([0; max_amines], [@ceiling] + lines.map(line => @targets[line]), @range)
+}
+
+// Finds lines that can't all be reached at once, and that could be if any one were left out.
+fn Problem.conflict(self) -> List<Size> {
+  var lines = List<Size>()
+  while @setting_for(lines) is some(setting) {
+    worst = @targets.find_max_by(target => target.least - weigh(target.weights, setting))
+    lines.push(worst else panic("there are targets, since no setting reaches them all"))
+  }
+
+  for line in copy lines {
+    others = lines.filter(other => other != line)
+    if @setting_for(others) is none { lines = others }
+  }
+
+  lines
+}
