@@ -4,7 +4,7 @@
 import ./blend { Blend }
 import ./plant { Amine, Line }
 
-const water_constant = 1.0e-14
+const water_pka = 14.0
 const carbonic_pka = 6.35
 const bicarbonate_pka = 10.33
 const co2_g_per_mol = 44.01
@@ -12,7 +12,7 @@ const co2_g_per_mol = 44.01
 // The positive charge, in mol/kg, that amines have to bring for a line to be at this pH.
 pub fn charge_needed(line: Line, ph: F64) -> F64 {
   hydrogen = power_of_ten(-ph)
-  hydroxide = water_constant / hydrogen
+  hydroxide = power_of_ten(ph - water_pka)
 
   // These two are relative to the carbon dioxide that stays uncharged.
   bicarbonate = power_of_ten(ph - carbonic_pka)

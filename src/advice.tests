@@ -1,0 +1,178 @@
+import json
+import random
+import ./plant { Boiler, Concentration, Flow, Layout, Ph, Price, Pump, StepSize }
+import ./samples { layout_json }
+
+// The model shares no code with the advisor. It tries every setting of three pumps, follows each
+// amine's mass down the lines, and solves for the hydrogen ions.
+fn model_steam_into(plant: Plant, name: Str) -> F64 {
+  var total = 0.0
+  for line in plant.lines {
+    if line.upstream == name {
+      total += model_water(line) + model_steam_into(plant, line.name)
+    }
+  }
+
+  total
+}
+
+fn model_water(line: Line) -> F64 { F64(line.condensate_kg_per_h.units) / 1000.0 }
+
+// The share of an amine's feed that leaves the boiler or a line with its steam, or with its water.
+fn model_share(plant: Plant, ratios: Distribution, amine: Int, name: Str, in_steam: Bool) -> F64 {
+  var arriving = 1.0, ratio = ratios.boiler.parts[amine]
+  var liquid = F64(plant.boiler.blowdown_kg_per_h.units) / 1000.0
+  vapor = model_steam_into(plant, name)
+  if plant.lines.find_where(line => line.name == name) is some(at) {
+    feeder = plant.lines[at].upstream else panic("the layout is a tree")
+    liquid = model_water(plant.lines[at])
+    ratio = ratios.lines[at].parts[amine]
+    arriving = model_share(plant, ratios, amine, feeder, true) * (vapor + liquid)
+      / model_steam_into(plant, feeder)
+  }
+
+  arriving * (if in_steam { ratio * vapor } else { liquid }) / (ratio * vapor + liquid)
+}
+
+fn model_ph(plant: Plant, ratios: Distribution, line: Line, setting: Setting) -> F64 {
+  var bases = List<(F64, F64)>()
+  for at, amine in plant.amines {
+    grams = F64(setting[at] * amine.pump.step_g_per_h.units) / 1000.0
+    mol = grams * model_share(plant, ratios, at, line.name, false) / amine.g_per_mol
+    bases.push((mol / model_water(line), F64(10).pow(-amine.pka)))
+  }
+
+  carbon = F64(line.co2_mg_per_kg.units) / 44.01e6
+  k1 = 4.46683592e-7
+  k2 = 4.67735141e-11
+  var least = 1.0e-14, most = 1.0
+  for _ in 0..40 {
+    h = (least * most).sqrt()
+    cations = h + bases.sum(((mol, ka)) => mol * h / (h + ka))
+    anions = 1.0e-14 / h + carbon * (k1 * h + 2.0 * k1 * k2) / (h * h + k1 * h + k1 * k2)
+    if cations > anions { most = h } else { least = h }
+  }
+
+  -most.log10()
+}
+
+fn model_reaches(plant: Plant, ratios: Distribution, line: Line, setting: Setting) -> Bool {
+  model_ph(plant, ratios, line, setting) >= F64(line.target_ph.units) / 100.0 - 1.0e-8
+}
+
+fn model_cost(plant: Plant, setting: Setting) -> Int {
+  var cost = 0
+  for at, amine in plant.amines {
+    cost += setting[at] * amine.pump.step_g_per_h.units * amine.price_per_kg.units
+  }
+
+  cost
+}
+
+fn model_allowed(plant: Plant) -> List<Setting> {
+  [a, b, c] = plant.amines.map(amine => amine.pump) else panic("there are three pumps")
+  grams_of_steam = plant.lines.sum(line => line.condensate_kg_per_h.units)
+  var allowed = List<Setting>()
+  for x in a.min_steps..=a.max_steps {
+    for y in b.min_steps..=b.max_steps {
+      for z in c.min_steps..=c.max_steps {
+        mg = x * a.step_g_per_h.units + y * b.step_g_per_h.units + z * c.step_g_per_h.units
+        if mg * 1_000_000 <= plant.ceiling_mg_per_kg.units * grams_of_steam {
+          allowed.push([x, y, z, 0, 0, 0, 0, 0])
+        }
+      }
+    }
+  }
+
+  allowed
+}
+
+fn random_plant(edit rng: random.Rng) -> Plant {
+  amines = List.filled_by(3, at => Amine {
+    name: "amine {at}",
+    g_per_mol: 50.0 + rng.float() * 70.0,
+    pka: 8.5 + rng.float() * 2.2,
+    price_per_kg: Price.units(100 + rng.below(900)),
+    pump: Pump {
+      step_g_per_h: StepSize.units(1000 + rng.below(9000)),
+      min_steps: rng.below(4) / 3,
+      max_steps: 3 + rng.below(5),
+    },
+  })
+
+  lines = List.filled_by(2 + rng.below(3), at => Line {
+    name: "{at + 1}",
+    upstream: "{rng.below(at + 1)}",
+    condensate_kg_per_h: Flow.units(2_000_000 + rng.below(3_000_000)),
+    co2_mg_per_kg: Concentration.units(rng.below(2000)),
+    target_ph: Ph.units(600 + rng.below(300)),
+  })
+
+  boiler = Boiler { name: "0", blowdown_kg_per_h: Flow.units(rng.below(600_000)) }
+  ceiling_mg_per_kg = Concentration.units(4000 + rng.below(4000))
+  Plant.of(Layout { boiler, ceiling_mg_per_kg, amines, lines: lines.reversed() })
+}
+
+fn random_ratios(edit rng: random.Rng) -> Blend {
+  Blend { parts: arrays.filled_by(_ => F64(10).pow(rng.float() * 2.0 - 1.0)) }
+}
+
+fn checked_advice(plant: Plant, ratios: Distribution) -> Verdict {
+  allowed = model_allowed(plant)
+  good = allowed.filter(x => plant.lines.all(line => model_reaches(plant, ratios, line, x)))
+  verdict = advise(plant, ratios)
+  match verdict {
+    :dose(setting) => {
+      expect good.has(setting)
+      expect good.all(other => model_cost(plant, setting) <= model_cost(plant, other))
+      for at, ph in predict_ph(plant, ratios, setting) {
+        expect (ph - model_ph(plant, ratios, plant.lines[at], setting)).abs() < 1.0e-6
+      }
+    }
+    :out_of_reach(lines) => for at, line in plant.lines {
+      expect lines.has(at) == not allowed.any(x => model_reaches(plant, ratios, line, x))
+    }
+    :in_conflict(_) => expect good.is_empty()
+  }
+
+  verdict
+}
+
+test "the advice agrees with a model that tries every setting" {
+  var rng = random.new(3), doses = 0
+  for _ in 0..500 {
+    plant = random_plant(edit rng)
+    boiler = random_ratios(edit rng)
+    ratios = Distribution { boiler, lines: plant.lines.map(_ => random_ratios(edit rng)) }
+    if checked_advice(plant, ratios) is :dose(_) { doses += 1 }
+  }
+
+  expect 50 < doses < 450  // Both doses and refusals were tried.
+}
+
+test "as the ceiling rises, lines that need different amines are reached alone and then together" {
+  layout = json.decode<Layout>(layout_json)
+  idle = Amine { ..layout.amines[0], name: "idle", pump: Pump { step_g_per_h: 1, max_steps: 0 } }
+  lines = layout.lines.map(line => Line { ..line, co2_mg_per_kg: 3 })
+  unlike = Blend { parts: [0.1, 30.0, 1.0, 1.0, 1.0, 1.0, 1.0, 1.0] }
+  ratios = Distribution { boiler: Blend.uniform(1.0), lines: [unlike, unlike] }
+  var seen = List<Text>()
+  for ceiling in 1..10 {
+    ceiling_mg_per_kg = Concentration.units(ceiling * 1000)
+    plant = Plant.of(Layout { ..layout, ceiling_mg_per_kg, amines: layout.amines + [idle], lines })
+    seen.push_unique(match checked_advice(plant, ratios) {
+      :dose(_) => "dose"
+      :out_of_reach(_) => "out of reach"
+      :in_conflict(_) => "in conflict"
+    })
+  }
+
+  expect seen == ["out of reach", "in conflict", "dose"]
+}
+
+test "water that's already at its target needs only the pumps' lowest settings" {
+  text = layout_json.replace(`3, "target_ph": 8.8`, `0, "target_ph": 7`).replace("8.5", "5")
+  plant = Plant.parse(text.replace(`"min_steps": 1`, `"min_steps": 0`))
+  even = Blend.uniform(1.0)
+  expect advise(plant, Distribution { boiler: even, lines: [even, even] }) == :dose([0; 8])
+}
