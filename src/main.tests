@@ -1,0 +1,100 @@
+// These tests run the real main on a simulated machine, with the real C module.
+import server/scenarios { CommandResult, run_command, write_file }
+import ./samples { layout_json, pressures_csv }
+
+const files = "--layout layout.json --pressures now.csv --tables testdata/ratios"
+
+fn with_plant(scene: fn()) {
+  scenarios.run(
+    main,
+    autostart: false,
+    files: [("layout.json", layout_json), ("now.csv", pressures_csv)],
+    scene,
+  )
+}
+
+// These figures were checked by hand.
+const first_advice: Text = """
+  Pump      Steps  Range  Feed (g/h)
+  mild         10   0-40          50
+  volatile      1   1-60         2.5
+  Dose: 5.25 mg per kg of steam, with a ceiling of 20
+  Cost: 2.79 a day
+
+  Return line  Target pH  Predicted pH
+  far               8.80          8.86
+  main              8.50          9.30
+
+  """
+
+fn expect_reading(exit_code: Int, text: Str) {
+  expect run_command(files) == CommandResult { exit_code, stdout: text }
+}
+
+fn change_layout(from: Str, to: Str) { write_file("layout.json", layout_json.replace(from, to)) }
+
+test "the advice gives each pump's steps and each line's pH" with scenarios {
+  with_plant(() => expect_reading(0, first_advice))
+}
+
+test "a line that's out of reach is named, and no pump is given a setting" with scenarios {
+  with_plant(() => {
+    change_layout(`"ceiling_mg_per_kg": 20`, `"ceiling_mg_per_kg": 3`)
+    expect_reading(1, """
+      No dose is recommended.
+      No setting within the pumps' ranges and the dosage ceiling of 3 mg/kg reaches the target of:
+        far (pH 8.80)
+
+      """)
+  })
+}
+
+test "lines that can't be reached together are all named" with scenarios {
+  with_plant(() => {
+    tight = layout_json.replace(`"ceiling_mg_per_kg": 20`, `"ceiling_mg_per_kg": 4.75`)
+    write_file("layout.json", tight.replace(`1, "target_ph": 8.5`, `1, "target_ph": 9.2`))
+    expect_reading(1, """
+      No dose is recommended.
+      No setting within the pumps' ranges and the dosage ceiling of 4.75 mg/kg reaches these targets together:
+        far (pH 8.80)
+        main (pH 9.20)
+
+      """)
+  })
+}
+
+test "a layout that isn't a tree is rejected by its line's name" with scenarios {
+  with_plant(() => {
+    change_layout(`"upstream": "boiler"`, `"upstream": "far"`)
+    expect_reading(2, "No advice: layout.json: line far is in a cycle: far <- main <- far\n")
+    change_layout(`"upstream": "boiler"`, `"upstream": "yard"`)
+    expect_reading(
+      2,
+      "No advice: layout.json: line main is stranded: its upstream line yard isn't in the layout\n",
+    )
+  })
+}
+
+test "a ratio is never guessed" with scenarios {
+  with_plant(() => {
+    write_file("now.csv", pressures_csv.replace("200", "99.5"))
+    expect_reading(
+      2,
+      "No advice: far is at 99.5 kPa, but the table for mild covers only 100 to 1100 kPa\n",
+    )
+    write_file("now.csv", pressures_csv.replace("far,200\n", ""))
+    expect_reading(2, "No advice: now.csv: there's no pressure for far\n")
+    write_file("now.csv", pressures_csv)
+    change_layout("volatile", "new")
+    expect_reading(2, "No advice: there was no new.ratios when the tables were loaded\n")
+  })
+}
+
+test "the advisor doesn't start on a damaged table" with scenarios {
+  with_plant(() => {
+    expect run_command(files.replace("/ratios", "/one_row")) == CommandResult {
+      exit_code: 2,
+      stderr: "amine-advisor: testdata/one_row: a.ratios: a table needs at least two rows\n",
+    }
+  })
+}
