@@ -1,6 +1,8 @@
 import cli
 import grants
 import io
+import tasks
+import time
 import ./advice
 import ./lookup
 import ./plant { Plant }
@@ -8,15 +10,22 @@ import ./pressures { Pressures }
 import ./ratios { Tables }
 import ./report
 
+type Interval = Duration where it > 0s, "must be above 0"
+
 // Advises on the amine pumps' settings, so that every return line reaches its pH target.
 data Options {
-  layout: cli.File,     // the boiler, lines, amines and pumps, as JSON
-  pressures: cli.File,  // each line's pressure, as CSV
-  tables: cli.File,     // the folder that has an AMINE.ratios file for each amine
+  layout: cli.File,         // the boiler, lines, amines and pumps, as JSON
+  pressures: cli.File,      // each line's pressure, as CSV
+  tables: cli.File,         // the folder that has an AMINE.ratios file for each amine
+  interval: Interval = 5m,  // the time between readings
+  once: Bool,               // take one reading and exit
 }
 
 Options is cli.Cli {
-  layout as "--layout FILE", pressures as "--pressures FILE", tables as "--tables FOLDER"
+  layout as "--layout FILE",
+  pressures as "--pressures FILE",
+  tables as "--tables FOLDER",
+  interval as "--every TIME"
 }
 
 table Outcome | exit_code: u8 {
@@ -54,6 +63,36 @@ fn advise(options: Options, tables: Tables) -> (Outcome, Text) {
   (if verdict is :dose(_) { :dose } else { :no_dose }, report.describe(plant, ratios, verdict))
 }
 
+fn take_reading(options: Options, tables: Tables) -> Outcome {
+  (outcome, text) = advise(options, tables) catch trouble {
+    (Outcome.no_advice, "No advice: {trouble.message}\n")
+  }
+
+  io.write_stdout(text)
+  outcome
+}
+
+// Gives the pressures' age, since a recorder that has stopped leaves a file that still looks fine.
+fn heading(options: Options) -> Text {
+  // If the file can't be looked at, the reading goes on to say why.
+  stat = io.stat(options.pressures.path()) catch _ { none }
+  written =
+    stat.map(file => ", with pressures written at {to_the_second(file.modified.moment())}") else ""
+  "== {to_the_second(Clock.now())}{written} ==\n"
+}
+
+fn to_the_second(moment: Moment) -> Text { "{time.format(moment)[..19]}Z" }
+
+fn keep_advising(options: Options, tables: Tables) {
+  loop {
+    next = Clock.monotonic() + options.interval
+    io.write_stdout(heading(options))
+    _ = take_reading(options, tables)
+    io.write_stdout("\n")
+    if tasks.sleep(max(next - Clock.monotonic(), 0s)) is not :woke { return }
+  }
+}
+
 fn main() -> u8 {
   options = cli.read<Options>("amine-advisor") catch e { return cli.report(e) }
   tables = load_tables(grants.readable(options.tables.path())) catch trouble {
@@ -61,13 +100,12 @@ fn main() -> u8 {
     return Outcome.no_advice.exit_code
   }
 
-  (outcome, text) = advise(options, tables) catch trouble {
-    (Outcome.no_advice, "No advice: {trouble.message}\n")
-  }
-
-  io.write_stdout(text) catch e {
+  {
+    if options.once { return take_reading(options, tables).exit_code }
+    keep_advising(options, tables)
+  } catch e {
     return io.report(3, "amine-advisor: the advice was lost: {e}")
   }
 
-  outcome.exit_code
+  0
 }

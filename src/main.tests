@@ -1,5 +1,6 @@
 // These tests run the real main on a simulated machine, with the real C module.
-import server/scenarios { CommandResult, run_command, write_file }
+import tasks
+import server/scenarios { CommandResult, run_command, start_command, write_file }
 import ./samples { layout_json, pressures_csv }
 
 const files = "--layout layout.json --pressures now.csv --tables testdata/ratios"
@@ -28,7 +29,7 @@ const first_advice: Text = """
   """
 
 fn expect_reading(exit_code: Int, text: Str) {
-  expect run_command(files) == CommandResult { exit_code, stdout: text }
+  expect run_command("{files} --once") == CommandResult { exit_code, stdout: text }
 }
 
 fn change_layout(from: Str, to: Str) { write_file("layout.json", layout_json.replace(from, to)) }
@@ -96,5 +97,46 @@ test "the advisor doesn't start on a damaged table" with scenarios {
       exit_code: 2,
       stderr: "amine-advisor: testdata/one_row: a.ratios: a table needs at least two rows\n",
     }
+  })
+}
+
+// The text below each heading.
+fn readings(output: Str) -> List<Text> {
+  output.split_text(" ==\n").list()[1..].map(part => copy part.cut_text("\n== ").0.trim())
+}
+
+test "each reading sees the files as they are then, and a bad one doesn't end the run"
+    with scenarios {
+  with_plant(() => {
+    advisor = start_command(files)
+    _ = tasks.sleep(1m)
+    change_layout(`"upstream": "boiler"`, `"upstream": "main"`)
+    _ = tasks.sleep(5m)
+    write_file("layout.json", layout_json)
+    write_file("now.csv", pressures_csv.replace("700", "100"))
+    _ = tasks.sleep(5m)
+
+    [first, second, third] = readings(advisor.stdout()) else panic("there are three readings")
+    expect first == first_advice.trim()
+    expect second == "No advice: layout.json: line main is in a cycle: main <- main"
+    expect third.contains("mild         18")  // At 100 kPa, less of it gets past main.
+    expect advisor.stdout().lines().filter(line => line.starts_with("==")) == [
+      "== 2027-03-01T09:00:00Z, with pressures written at 2027-03-01T08:59:59Z ==",
+      "== 2027-03-01T09:05:00Z, with pressures written at 2027-03-01T08:59:59Z ==",
+      "== 2027-03-01T09:10:00Z, with pressures written at 2027-03-01T09:05:59Z ==",
+    ]
+    expect advisor.exit_code() is none
+    advisor.signal(:term)
+  })
+}
+
+test "the time between readings can be set, but not to nothing" with scenarios {
+  with_plant(() => {
+    expect run_command("{files} --every 0s").exit_code == 2
+    advisor = start_command("{files} --every 12h")
+    _ = tasks.sleep(24h * 21 - 1m)
+    expect readings(advisor.stdout()) == List.filled(42, copy first_advice.trim())
+    advisor.close_output()
+    expect advisor.wait_for_exit(1h) == 3
   })
 }
