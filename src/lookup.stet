@@ -1,10 +1,13 @@
-// Asks the C module for the ratios that a plant needs.
+// Asks the C module for the ratios that a plant needs, and asks again if it crashes.
 
+import tasks
 import ./blend { Blend }
 import ./plant { Plant }
 import ./pressures { Pressures }
-import ./ratios { Bounds, Tables }
+import ./ratios { Bounds, Ratios, Tables }
 import ./steam { Distribution }
+
+const max_tries = 3
 
 pub type Fault =
   | no_table(amine: Text)
@@ -16,25 +19,41 @@ pub Fault is Shown {
     match self {
       :no_table(amine) => "there was no {amine}.ratios when the tables were loaded"
       :off_table(line, kpa, amine, bounds) => "{line} is at {kpa} kPa, but the table for {amine} covers only {bounds.low_kpa} to {bounds.high_kpa} kPa"
-      :no_answer => "the ratio module isn't answering"
+      :no_answer => "the ratio module keeps failing, and standard error may say why"
     }
   }
 }
 
+// `tables` has to come from `reopen.after_crash`. Each try starts over, so that one answer never
+// mixes tables from before and after a rebuild.
 pub fn distribution(tables: Tables, plant: Plant, pressures: Pressures) -> Distribution {
+  for _ in 0..max_tries {
+    // A crash, a failed rebuild and a ratio that the port's guard refuses all stop this task.
+    answer = tasks.isolated(() => ask(tables, plant, pressures)) catch tasks.StopReport(_) { none }
+    if answer is some(ratios) { return ratios }
+
+    // A module that gave a wrong answer, or none, may still be running with its memory damaged.
+    _ = tasks.isolated(() => { _ = Ratios.end_process() }) catch tasks.StopReport(_) {}
+  }
+
+  fail Fault.no_answer
+}
+
+// Returns none if the module doesn't answer in time.
+fn ask(tables: Tables, plant: Plant, pressures: Pressures) -> Distribution? {
   names = [plant.boiler.name] + plant.lines.map(line => line.name)
   all_kpa = [pressures.boiler] + pressures.lines
 
   // The places past the last amine keep a ratio of 1, so that a blend can always be divided by it.
   var blends = List.filled(all_kpa.size, Blend.uniform(1.0))
   for place, amine in plant.amines {
-    :ok(found) = tables.bounds(amine.name) else fail Fault.no_answer
+    :ok(found) = tables.bounds(amine.name) else return none
     bounds = found else fail Fault.no_table(amine.name)
     if all_kpa.find_where(kpa => not bounds.covers(kpa)) is some(at) {
       fail Fault.off_table(names[at], all_kpa[at], amine.name, bounds)
     }
 
-    :ok(ratios) = tables.ratios(amine.name, all_kpa, bounds) else fail Fault.no_answer
+    :ok(ratios) = tables.ratios(amine.name, all_kpa, bounds) else return none
     for at, ratio in ratios { blends[at].parts[place] = ratio }
   }
 

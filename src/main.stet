@@ -1,6 +1,7 @@
 import cli
 import grants
 import io
+import reopen
 import tasks
 import time
 import ./advice
@@ -38,10 +39,12 @@ table Outcome | exit_code: u8 {
 type Trouble { message: Text }
 
 fn load_tables(folder: grants.Readable) -> Tables {
-  match Tables.load(folder) {
+  match reopen.after_crash(() => Tables.load(folder)) {
     :ok(tables) => tables
     :failed(failure) => fail Trouble { message: failure.message }
-    :timed_out | :canceled | :malformed => fail Trouble { message: "{lookup.Fault.no_answer}" }
+    :timed_out | :canceled | :malformed => fail Trouble {
+      message: "the ratio module didn't answer",
+    }
   }
 }
 

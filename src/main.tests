@@ -1,6 +1,8 @@
 // These tests run the real main on a simulated machine, with the real C module.
+import sim
 import tasks
 import server/scenarios { CommandResult, run_command, start_command, write_file }
+import ./ratios { Ratios }
 import ./samples { layout_json, pressures_csv }
 
 const files = "--layout layout.json --pressures now.csv --tables testdata/ratios"
@@ -138,5 +140,37 @@ test "the time between readings can be set, but not to nothing" with scenarios {
     expect readings(advisor.stdout()) == List.filled(42, copy first_advice.trim())
     advisor.close_output()
     expect advisor.wait_for_exit(1h) == 3
+  })
+}
+
+// A test can't outlive the C module's process, so that isn't really ended here. test/crash.sh does.
+test "a wrong or late answer is dropped, and the module is ended and asked again" with scenarios {
+  sim.allow_panics(1)
+  Ratios.ratios.answer_next(each(:ok([1.0, 1.0, -1.0]), :ok([1.0, 1.6, 1.0]), :ok([]), :timed_out))
+  Ratios.end_process.answer_next(:timed_out)
+  with_plant(() => {
+    outcome = run_command("{files} --once")
+    expect outcome.exit_code == 0 and outcome.stdout == first_advice
+  })
+
+  expect Ratios.end_process.calls.size == 1
+}
+
+test "a module that keeps failing costs one reading, and the next one recovers" with scenarios {
+  sim.allow_panics(3)
+  for _ in 0..3 {
+    Ratios.ratios.answer_next(:ok([0.0, 0.0, 0.0]))
+    Ratios.end_process.answer_next(:timed_out)
+  }
+
+  with_plant(() => {
+    advisor = start_command(files)
+    _ = tasks.sleep(6m)
+    expect readings(advisor.stdout()) == [
+      "No advice: the ratio module keeps failing, and standard error may say why",
+      copy first_advice.trim(),
+    ]
+
+    advisor.signal(:term)
   })
 }

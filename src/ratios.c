@@ -6,6 +6,7 @@
 #include <stdio.h>
 #include <stdlib.h>
 #include <string.h>
+#include <unistd.h>
 #include "ratio_table.h"
 #include "stet.h"
 
@@ -106,3 +107,5 @@ static F64List ratios_Tables_ratios(Tables *self, Text amine, F64Slice pressures
     stet_push(&ratios, ratio_table_at(table, pressures.data[i]));
   return ratios;
 }
+
+static void ratios_end_process(void) { _exit(0); }

@@ -28,4 +28,8 @@ pub port Ratios {
           ratio => ratio > 0.0 and bounds.least_ratio <= ratio <= bounds.greatest_ratio
         )
     }
+
+  // Ends the module's process as a crash would, so the call never returns. The next use of a handle
+  // from `reopen.after_crash` loads its files again, in a new process.
+  end_process() within 10s
 }
