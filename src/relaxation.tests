@@ -10,11 +10,14 @@ const needs: List<Rule> = [
   Rule { weights: weights_of(1, 3), least: 8 },
 ]
 
+// `Rule.at_most` would round this down to a cost that whole steps can have.
+fn budget(most: Int) -> Rule { Rule { weights: weights_of(-30, -20), least: -most } }
+
 test "the hint is the cheapest fractional setting, and shows that nothing costs less" {
   hint = Relaxation.new(costs, needs).hint(region)
   expect largest_part(hint.steps - Blend.of([3.5, 1.5])) < 1.0e-9
-  expect rules_out(needs + [Rule.at_most(costs, 134)], hint.mixture, region)
-  expect not rules_out(needs + [Rule.at_most(costs, 136)], hint.mixture, region)
+  expect rules_out(needs + [budget(134)], hint.mixture, region)
+  expect not rules_out(needs + [budget(136)], hint.mixture, region)
 }
 
 test "the hint keeps to the region" {

@@ -24,10 +24,17 @@ pub fn weigh(weights: Weights, setting: Setting) -> Int {
   total
 }
 
+// Rounds the limit down to a multiple of the weights' common divisor. That excludes no whole steps,
+// and saves the search from trying every way to share a dose among amines that are alike.
 pub fn Rule.at_most(weights: Weights, most: Int) -> Rule {
-  var negated = weights
-  for pump in 0..max_amines { negated[pump] = -weights[pump] }
-  Rule { weights: negated, least: -most }
+  var negated = weights, divisor = 0
+  for pump in 0..max_amines {
+    negated[pump] = -weights[pump]
+    divisor = divisor.gcd(weights[pump])
+  }
+
+  excess = if divisor > 0 { most.floor_mod(divisor) } else { 0 }
+  Rule { weights: negated, least: excess - most }
 }
 
 pub fn Rule.is_met_by(self, setting: Setting) -> Bool { weigh(@weights, setting) >= @least }

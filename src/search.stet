@@ -9,8 +9,11 @@ import ./rules { Region, Rule, Setting, Weights, rules_out, weigh }
 // A hint's steps count as whole if they're this close.
 const slack = 1.0e-6
 
+// If any setting will do, the costs only steer the search.
+pub type Goal = cheapest | any_setting
+
 // Returns none if no setting in the range meets all the rules.
-pub fn cheapest(costs: Weights, rules: [Rule], range: Region) -> Setting? {
+pub fn find(goal: Goal, costs: Weights, rules: [Rule], range: Region) -> Setting? {
   relaxation = Relaxation.new(costs, rules)
 
   // The last of these is the budget, which drops to just below each setting that's found.
@@ -22,6 +25,7 @@ pub fn cheapest(costs: Weights, rules: [Rule], range: Region) -> Setting? {
 
     candidate = rounded_up(hint.steps, region)
     if wanted.all(rule => rule.is_met_by(candidate)) {
+      if goal is :any_setting { return candidate }
       best = candidate
       wanted[rules.size] = Rule.at_most(costs, weigh(costs, candidate) - 1)
       pending.push(region)

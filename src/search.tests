@@ -4,8 +4,10 @@ import ./small_problems { Few, SmallRegion, SmallRule, setting_of, weights_of }
 fn expect_cheapest(costs: [Few; 3], rules: [SmallRule], range: SmallRegion) {
   cost = weights_of(costs[0], costs[1], costs[2])
   settings = range.settings_that_meet(rules)
-  found = cheapest(cost, rules.map(rule => rule.widened()), range.widened())
+  found = find(:cheapest, cost, rules.map(rule => rule.widened()), range.widened())
   expect (found is none) == settings.is_empty()
+  some_setting = find(:any_setting, cost, rules.map(rule => rule.widened()), range.widened())
+  expect if some_setting is some(setting) { settings.has(setting) } else { settings.is_empty() }
   if found is some(best) {
     expect settings.has(best)
     expect settings.all(other => plain_cost(costs, best) <= plain_cost(costs, other))
@@ -40,18 +42,26 @@ test "the search agrees with trying every setting, when the rules pull different
 test "whole steps can favor the amine that's dearer by weight" {
   range = Region { low: setting_of(0, 0), high: setting_of(100, 100) }
   need = Rule { weights: weights_of(100, 10), least: 110 }
-  expect cheapest(weights_of(50, 9), [need], range) == setting_of(1, 1)
+  expect find(:cheapest, weights_of(50, 9), [need], range) == setting_of(1, 1)
 }
 
 test "a setting that misses by one part in a trillion doesn't pass" {
   range = Region { low: setting_of(0, 0), high: setting_of(100_000, 100_000) }
   need = Rule { weights: weights_of(333_333_333_333, 0), least: 1_000_000_000_000 }
-  expect cheapest(weights_of(1, 1), [need], range) == setting_of(4, 0)
+  expect find(:cheapest, weights_of(1, 1), [need], range) == setting_of(4, 0)
 }
 
 test "the largest costs and ranges don't overflow" {
   range = Region { low: [0; 8], high: [100_000; 8] }
   costs: Weights = [10_000_000_000_000; 8]
   need = Rule { weights: [1_250_000; 8], least: 1_000_000_000_000 }
-  expect cheapest(costs, [need], range) == range.high
+  expect find(:cheapest, costs, [need], range) == range.high
+}
+
+test "eight amines that are just alike don't take forever" {
+  range = Region { low: [0; 8], high: [1000; 8] }
+  alike: Weights = [500; 8]
+  need = Rule { weights: [10; 8], least: 20_005 }
+  expect find(:cheapest, alike, [need], range)?.sum() == 2001
+  expect find(:cheapest, alike, [need, Rule.at_most(alike, 1_000_499)], range) is none
 }

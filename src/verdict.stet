@@ -1,6 +1,5 @@
 // Decides on a dose, or else on the lines that stand in the way of one.
 
-import ./plant { max_amines }
 import ./rules { Region, Rule, Setting, Weights, weigh }
 import ./search
 
@@ -17,7 +16,7 @@ pub type Verdict =
   | in_conflict(lines: List<Size>)   // Each of these can be reached, but not all of them at once.
 
 pub fn Problem.decide(self) -> Verdict {
-  if search.cheapest(@costs, [@ceiling] + @targets, @range) is some(setting) {
+  if search.find(:cheapest, @costs, [@ceiling] + @targets, @range) is some(setting) {
     return :dose(setting)
   }
 
@@ -29,10 +28,9 @@ pub fn Problem.decide(self) -> Verdict {
   if out_of_reach.is_empty() { :in_conflict(@conflict()) } else { :out_of_reach(out_of_reach) }
 }
 
-// Returns any setting within the ceiling that reaches these lines' targets. With no costs, the
-// search stops at the first that it finds.
+// Returns any setting within the ceiling that reaches these lines' targets.
 fn Problem.setting_for(self, lines: [Size]) -> Setting? {
-  search.cheapest([0; max_amines], [@ceiling] + lines.map(line => @targets[line]), @range)
+  search.find(:any_setting, @costs, [@ceiling] + lines.map(line => @targets[line]), @range)
 }
 
 // Finds lines that can't all be reached at once, and that could be if any one were left out.

@@ -1,0 +1,58 @@
+#!/usr/bin/env python3
+"""Runs the built program on 10,000 lines and eight amines, under a loose and a tight ceiling."""
+import json
+import os
+import random
+import subprocess
+
+LINE_COUNT = 10_000
+rng = random.Random(1)
+
+lines = [
+    {
+        "name": f"line{i}",
+        "upstream": f"line{rng.randrange(i)}" if i else "boiler",
+        "condensate_kg_per_h": round(rng.uniform(2, 8), 3),
+        "co2_mg_per_kg": round(rng.uniform(0.5, 2), 3),
+        "target_ph": 8.5,
+    }
+    for i in range(LINE_COUNT)
+]
+amines = [
+    {
+        "name": f"amine{i}",
+        "g_per_mol": rng.uniform(60, 120),
+        "pka": rng.uniform(8.5, 10.6),
+        "price_per_kg": round(rng.uniform(3, 6), 2),
+        "pump": {"step_g_per_h": round(rng.uniform(0.005, 0.02), 3), "max_steps": 100_000},
+    }
+    for i in range(8)
+]
+
+os.mkdir("ratios")
+for amine in amines:
+    ratio = 10 ** rng.uniform(-0.5, 1)
+    with open(f"ratios/{amine['name']}.ratios", "w") as table:
+        table.write(f"100 {ratio * 0.6}\n2000 {ratio * 1.4}\n")
+with open("pressures.csv", "w") as pressures:
+    pressures.write("line,kpa_abs\nboiler,1900\n")
+    pressures.writelines(f"{line['name']},{rng.uniform(150, 1800):.1f}\n" for line in lines)
+
+
+def advise(ceiling):
+    boiler = {"name": "boiler", "blowdown_kg_per_h": 1000}
+    with open("layout.json", "w") as layout:
+        json.dump({"boiler": boiler, "ceiling_mg_per_kg": ceiling, "amines": amines, "lines": lines}, layout)
+    arguments = "--layout layout.json --pressures pressures.csv --tables ratios --once".split()
+    return subprocess.run([os.environ["PROGRAM"], *arguments], capture_output=True, text=True, timeout=60)
+
+
+loose = advise(100)
+assert loose.returncode == 0, loose.stdout[:500] + loose.stderr
+predicted = [float(row.split()[2]) for row in loose.stdout.splitlines() if row.startswith("line")]
+assert len(predicted) == LINE_COUNT and min(predicted) == 8.5, min(predicted)
+
+tight = advise(3)
+assert tight.returncode == 1, tight.stdout[:500] + tight.stderr
+assert tight.stdout.startswith("No dose is recommended.") and "  line" in tight.stdout
+assert "amine" not in tight.stdout
