@@ -67,8 +67,17 @@ fn advise(options: Options, tables: Tables) -> (Outcome, Text) {
 }
 
 fn take_reading(options: Options, tables: Tables) -> Outcome {
-  (outcome, text) = advise(options, tables) catch trouble {
-    (Outcome.no_advice, "No advice: {trouble.message}\n")
+  // The search is exponential at worst, and mustn't keep the advisor from its later readings.
+  time_limit = max(options.interval, 1m)
+  limits = tasks.Limits { cpu: :total(time_limit) }
+  (outcome, text) = tasks.isolated(limits, () => advise(options, tables)) catch e {
+    reason = match e {
+      Trouble(trouble) => trouble.message
+      tasks.StopReport(stop) if stop.reason is :cpu => "the search took more than {time_limit}"
+      tasks.StopReport(stop) => "{stop}"
+    }
+
+    (Outcome.no_advice, "No advice: {reason}\n")
   }
 
   io.write_stdout(text)
