@@ -40,7 +40,7 @@ fn problem_for(plant: Plant, ratios: Distribution) -> Problem {
   per_step = steam.in_condensate(plant, ratios, feed_mg_per_h(plant, [1; max_amines]))
   targets =
     List.filled_by(plant.lines.size, at => target_rule(plant.lines[at], plant.amines, per_step[at]))
-  Problem { costs, range, ceiling: Rule.at_most(feeds, plant.ceiling_mg_per_h()), targets }
+  Problem { costs, feeds, ceiling: plant.ceiling_mg_per_h(), range, targets }
 }
 
 // pH isn't linear in the dose, but at the target pH the charge that the amines carry is, and the

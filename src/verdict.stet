@@ -5,8 +5,9 @@ import ./search
 
 pub data Problem {
   costs: Weights,
+  feeds: Weights,
+  ceiling: Int,  // the most that the feeds may add up to
   range: Region,
-  ceiling: Rule,
   targets: List<Rule>,  // one for each line, in the layout's order
 }
 
@@ -16,7 +17,8 @@ pub type Verdict =
   | in_conflict(lines: List<Size>)   // Each of these can be reached, but not all of them at once.
 
 pub fn Problem.decide(self) -> Verdict {
-  if search.find(:cheapest, @costs, [@ceiling] + @targets, @range) is some(setting) {
+  if search.find(:cheapest, @costs, [Rule.at_most(@feeds, @ceiling)] + @targets, @range)
+      is some(setting) {
     return :dose(setting)
   }
 
@@ -28,9 +30,15 @@ pub fn Problem.decide(self) -> Verdict {
   if out_of_reach.is_empty() { :in_conflict(@conflict()) } else { :out_of_reach(out_of_reach) }
 }
 
-// Returns any setting within the ceiling that reaches these lines' targets.
+// Returns any setting within the ceiling that reaches these lines' targets. Steering toward the
+// smallest dose leaves the most room to round up to whole steps.
 fn Problem.setting_for(self, lines: [Size]) -> Setting? {
-  search.find(:any_setting, @costs, [@ceiling] + lines.map(line => @targets[line]), @range)
+  search.find(
+    :any_setting,
+    @feeds,
+    [Rule.at_most(@feeds, @ceiling)] + lines.map(line => @targets[line]),
+    @range,
+  )
 }
 
 // Finds lines that can't all be reached at once, and that could be if any one were left out.

@@ -6,7 +6,8 @@ fn decide(most_steps: Int, targets: [(Int, Int)]) -> Verdict {
   Problem {
     costs: weights_of(1, 2),
     range: Region { low: setting_of(0, 0), high: setting_of(20, 20) },
-    ceiling: Rule.at_most(weights_of(1, 1), most_steps),
+    feeds: weights_of(1, 1),
+    ceiling: most_steps,
     targets: targets.map(((a, b)) => Rule { weights: weights_of(a, b), least: 100 }),
   }.decide()
 }
@@ -45,7 +46,8 @@ test "the lines that are named agree with trying every setting" {
     problem = Problem {
       costs: weights_of(1, 2, 3),
       range: range.widened(),
-      ceiling: ceiling.widened(),
+      feeds: weights_of(1, 1, 1),
+      ceiling: -Int(ceiling.least),
       targets: targets.map(target => target.widened()),
     }
 
