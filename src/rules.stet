@@ -18,38 +18,105 @@ pub data Region { low: Setting, high: Setting }
 // One part of a mixture of rules. `rule` is a position in their list.
 pub data Multiple { rule: Size, times: Size }
 
+pub spec fn total(weights: Weights, setting: Setting) -> Int {
+  range_list(0, max_amines).sum(pump => weights[pump] * setting[pump])
+}
+
+pub spec fn meets(setting: Setting, rule: Rule) -> Bool {
+  total(rule.weights, setting) >= rule.least
+}
+
+pub spec fn meets_all(setting: Setting, rules: [Rule]) -> Bool {
+  every rule in rules { meets(setting, rule) }
+}
+
+pub spec fn is_in(setting: Setting, region: Region) -> Bool {
+  every pump in 0..max_amines { region.low[pump] <= setting[pump] <= region.high[pump] }
+}
+
 pub fn weigh(weights: Weights, setting: Setting) -> Int {
-  var total = 0
-  for pump in 0..max_amines { total += weights[pump] * setting[pump] }
-  total
+  claim result == total(weights, setting)
+
+  var sum = 0
+  for pump in 0..max_amines { sum += weights[pump] * setting[pump] }
+  sum
 }
 
 // Rounds the limit down to a multiple of the weights' common divisor. That excludes no whole steps,
 // and saves the search from trying every way to share a dose among amines that are alike.
 pub fn Rule.at_most(weights: Weights, most: Int) -> Rule {
-  var negated = weights, divisor = 0
-  for pump in 0..max_amines {
-    negated[pump] = -weights[pump]
-    divisor = divisor.gcd(weights[pump])
+  claim every setting: Setting { meets(setting, result) == (total(weights, setting) <= most) }
+
+  var negated = weights
+  for pump in 0..max_amines { negated[pump] = -weights[pump] }
+  prove every setting: Setting { total(negated, setting) == -total(weights, setting) }
+
+  divisor = common_divisor(weights)
+  rounded = most - most.floor_mod(divisor)
+  prove every setting: Setting {
+    (total(weights, setting) <= rounded) == (total(weights, setting) <= most)
+  } by {
+    total_is_multiple(weights, setting, divisor)
+    multiple_below(total(weights, setting), most, divisor)
   }
 
-  excess = if divisor > 0 { most.floor_mod(divisor) } else { 0 }
-  Rule { weights: negated, least: excess - most }
+  Rule { weights: negated, least: -rounded }
+}
+
+fn common_divisor(weights: Weights) -> Int {
+  claim result > 0 and every weight in weights { weight % result == 0 }
+
+  var divisor = 0
+  for at, weight in weights {
+    invariant divisor >= 0
+    invariant every done in 0..at {
+      if divisor == 0 { weights[done] == 0 } else { weights[done] % divisor == 0 }
+    }
+
+    next = divisor.gcd(weight)
+    prove every done in 0..at {
+      if divisor > 0 { weights[done] % next == 0 }
+    } by {
+      if divisor > 0 { divides_in_turn(next, divisor, weights[done]) }
+    }
+
+    divisor = next
+  }
+
+  max(divisor, 1)
+}
+
+proof fn divides_in_turn(a: Int, b: Int, c: Int) {
+  require a > 0, b > 0, b % a == 0, c % b == 0
+  claim c % a == 0
+  prove c == a * (b / a * (c / b))
+}
+
+proof fn total_is_multiple(weights: Weights, setting: Setting, divisor: Int) {
+  require divisor > 0, every weight in weights { weight % divisor == 0 }
+  claim total(weights, setting) % divisor == 0
+
+  sum_scaled(
+    range_list(0, max_amines),
+    divisor,
+    pump => weights[pump] / divisor * setting[pump],
+    pump => weights[pump] * setting[pump],
+  )
+}
+
+proof fn multiple_below(multiple: Int, most: Int, divisor: Int) {
+  require divisor > 0, multiple % divisor == 0
+  claim (multiple <= most - most.floor_mod(divisor)) == (multiple <= most)
 }
 
 pub fn Rule.is_met_by(self, setting: Setting) -> Bool { weigh(@weights, setting) >= @least }
 
-pub fn Region.has(self, setting: Setting) -> Bool {
-  for pump in 0..max_amines {
-    if not (@low[pump] <= setting[pump] <= @high[pump]) { return false }
-  }
-
-  true
-}
-
 // Splits the region into the settings with this pump at `steps` or less, and the rest.
 pub fn Region.split(self, pump: Size, steps: Steps) -> (Region, Region) {
   require pump < max_amines, @low[pump] <= steps < @high[pump]
+  claim every setting: Setting {
+    is_in(setting, self) == (is_in(setting, result.0) or is_in(setting, result.1))
+  }
 
   var lower = self, upper = self
   lower.high[pump] = steps
@@ -60,17 +127,89 @@ pub fn Region.split(self, pump: Size, steps: Steps) -> (Region, Region) {
 // A setting that meets all the rules also meets any sum of their multiples. So if the region's most
 // favorable corner misses such a sum, no setting in the region meets all the rules.
 pub fn rules_out(rules: [Rule], mixture: [Multiple], region: Region) -> Bool {
-  var weights: [i128; max_amines] = [0; max_amines], least: i128 = 0
+  claim if result {
+    every setting: Setting { not (is_in(setting, region) and meets_all(setting, rules)) }
+  }
+
+  var mixed = Mixed { weights: [0; max_amines], least: 0 }
   for multiple in mixture {
-    rule = rules[multiple.rule]
-    for pump in 0..max_amines { weights[pump] += i128(multiple.times) * rule.weights[pump] }
-    least += i128(multiple.times) * rule.least
+    invariant every setting: Setting {
+      if meets_all(setting, rules) { mixed.total(setting) >= mixed.least }
+    }
+
+    mixed = mixed.plus(rules[multiple.rule], multiple.times)
+  }
+
+  mixed.most_in(region) < mixed.least
+}
+
+// A sum of multiples of rules, which needs wider numbers than they do.
+type Mixed { weights: [i128; max_amines], least: i128 }
+
+spec fn Mixed.total(self, setting: Setting) -> Int {
+  range_list(0, max_amines).sum(pump => @weights[pump] * setting[pump])
+}
+
+fn Mixed.plus(self, rule: Rule, times: Size) -> Mixed {
+  claim every setting: Setting {
+    if meets(setting, rule) and @total(setting) >= @least { result.total(setting) >= result.least }
+  }
+
+  var sum = self
+  for pump in 0..max_amines { sum.weights[pump] += i128(times) * rule.weights[pump] }
+  sum.least += i128(times) * rule.least
+  prove every setting: Setting {
+    sum.total(setting) == @total(setting) + times * total(rule.weights, setting)
+  } by {
+    totals_add(self, rule, times, sum, setting, max_amines)
+  }
+
+  sum
+}
+
+proof fn totals_add(
+  mixed: Mixed,
+  rule: Rule,
+  times: Size,
+  sum: Mixed,
+  setting: Setting,
+  count: Int,
+) {
+  require 0 <= count <= max_amines
+  require every pump in 0..max_amines {
+    sum.weights[pump] == mixed.weights[pump] + times * rule.weights[pump]
+  }
+
+  claim range_list(0, count).sum(pump => sum.weights[pump] * setting[pump])
+    == range_list(0, count).sum(pump => mixed.weights[pump] * setting[pump])
+      + times * range_list(0, count).sum(pump => rule.weights[pump] * setting[pump])
+
+  if count > 0 {
+    last = count - 1
+    totals_add(mixed, rule, times, sum, setting, last)
+    multiply_both_sides(
+      sum.weights[last],
+      mixed.weights[last] + times * rule.weights[last],
+      setting[last],
+    )
+  }
+}
+
+fn Mixed.most_in(self, region: Region) -> i128 {
+  claim every setting: Setting {
+    if is_in(setting, region) { @total(setting) <= result }
   }
 
   var most: i128 = 0
   for pump in 0..max_amines {
-    most += weights[pump] * if weights[pump] > 0 { region.high[pump] } else { region.low[pump] }
+    invariant every setting: Setting {
+      if is_in(setting, region) {
+        range_list(0, pump).sum(done => @weights[done] * setting[done]) <= most
+      }
+    }
+
+    most += @weights[pump] * if @weights[pump] > 0 { region.high[pump] } else { region.low[pump] }
   }
 
-  most < least
+  most
 }
