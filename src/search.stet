@@ -4,7 +4,7 @@ import arrays
 import ./blend { Blend }
 import ./plant { Steps, max_amines }
 import ./relaxation { Relaxation }
-import ./rules { Region, Rule, Setting, Weights, rules_out, weigh }
+import ./rules { Region, Rule, Setting, Weights, is_in, meets, meets_all, rules_out, total, weigh }
 
 // A hint's steps count as whole if they're this close.
 const slack = 1.0e-6
@@ -14,12 +14,36 @@ pub type Goal = cheapest | any_setting
 
 // Returns none if no setting in the range meets all the rules.
 pub fn find(goal: Goal, costs: Weights, rules: [Rule], range: Region) -> Setting? {
+  require every pump in 0..max_amines { range.low[pump] <= range.high[pump] and costs[pump] >= 0 }
+  claim if result is some(found) { is_in(found, range) and meets_all(found, rules) }
+  claim every other: Setting {
+    if is_in(other, range) and meets_all(other, rules) {
+      result is some(found) and (goal is :any_setting or total(costs, found) <= total(costs, other))
+    }
+  }
+
   relaxation = Relaxation.new(costs, rules)
 
   // The last of these is the budget, which drops to just below each setting that's found.
   var wanted = rules + [Rule.at_most(costs, weigh(costs, range.high))]
   var best: Setting? = none, pending: List<Region> = [range]
   while pending.pop() is some(region) {
+    invariant wanted.size == rules.size + 1 and wanted[..rules.size] == rules
+    invariant if best is some(found) { is_in(found, range) and meets_all(found, rules) }
+    invariant every other: Setting {
+      if meets(other, wanted[rules.size]) { beats(other, best, costs) }
+    }
+
+    invariant every region in pending { is_part(region, range) }
+
+    // Any setting that would beat the best so far is within the budget, and is still to be
+    // searched.
+    invariant every other: Setting {
+      if is_in(other, range) and meets_all(other, rules) and beats(other, best, costs) {
+        meets(other, wanted[rules.size]) and any region in pending { is_in(other, region) }
+      }
+    }
+
     hint = relaxation.hint(region)
     if rules_out(wanted, hint.mixture, region) { continue }
 
@@ -34,13 +58,35 @@ pub fn find(goal: Goal, costs: Weights, rules: [Rule], range: Region) -> Setting
       (lower, upper) = region.split(pump, steps)
       pending.push(upper)
       pending.push(lower)
+    } else {
+      // The region holds only the candidate.
+      prove every other: Setting {
+        if is_in(other, region) { other == candidate }
+      }
+
+      prove not meets_all(candidate, wanted)
+      prove every other: Setting {
+        if is_in(other, region) { not meets_all(other, wanted) }
+      }
     }
   }
 
   best
 }
 
+spec fn beats(setting: Setting, best: Setting?, costs: Weights) -> Bool {
+  if best is some(found) { total(costs, setting) < total(costs, found) } else { true }
+}
+
+spec fn is_part(region: Region, range: Region) -> Bool {
+  every pump in 0..max_amines {
+    range.low[pump] <= region.low[pump] <= region.high[pump] <= range.high[pump]
+  }
+}
+
 fn rounded_up(steps: Blend, region: Region) -> Setting {
+  claim is_in(result, region)
+
   arrays.filled_by(pump => {
     (steps.parts[pump] - slack).ceil().to_int_clamped(region.low[pump], region.high[pump])
   })

@@ -1,6 +1,6 @@
 // Decides on a dose, or else on the lines that stand in the way of one.
 
-import ./rules { Region, Rule, Setting, Weights, weigh }
+import ./rules { Region, Rule, Setting, Weights, is_in, meets, meets_all, total, weigh }
 import ./search
 
 pub data Problem {
@@ -16,7 +16,35 @@ pub type Verdict =
   | out_of_reach(lines: List<Size>)  // No setting reaches any one of these lines' targets.
   | in_conflict(lines: List<Size>)   // Each of these can be reached, but not all of them at once.
 
+pub spec fn Problem.allows(self, setting: Setting) -> Bool {
+  is_in(setting, @range) and total(@feeds, setting) <= @ceiling
+}
+
+spec fn Problem.is_impossible(self, lines: [Size]) -> Bool {
+  every setting: Setting {
+    if @allows(setting) {
+      any line in lines { line < @targets.size and not meets(setting, @targets[line]) }
+    }
+  }
+}
+
 pub fn Problem.decide(self) -> Verdict {
+  claim if result is :dose(dose) { @allows(dose) and meets_all(dose, @targets) }
+
+  // If any setting would do, there's a dose, and it costs no more.
+  claim every other: Setting {
+    if @allows(other) and meets_all(other, @targets) {
+      result is :dose(dose) and total(@costs, dose) <= total(@costs, other)
+    }
+  }
+
+  // A refusal blames only lines that deserve it.
+  claim if result is :out_of_reach(lines) {
+    lines.size > 0 and every line in lines { @is_impossible([line]) }
+  }
+
+  claim if result is :in_conflict(lines) { @is_impossible(lines) }
+
   if search.find(:cheapest, @costs, [Rule.at_most(@feeds, @ceiling)] + @targets, @range)
       is some(setting) {
     return :dose(setting)
@@ -33,6 +61,9 @@ pub fn Problem.decide(self) -> Verdict {
 // Returns any setting within the ceiling that reaches these lines' targets. Steering toward the
 // smallest dose leaves the most room to round up to whole steps.
 fn Problem.setting_for(self, lines: [Size]) -> Setting? {
+  require every line in lines { line < @targets.size }
+  claim if result is none { @is_impossible(lines) }
+
   search.find(
     :any_setting,
     @feeds,
@@ -43,6 +74,8 @@ fn Problem.setting_for(self, lines: [Size]) -> Setting? {
 
 // Finds lines that can't all be reached at once, and that could be if any one were left out.
 fn Problem.conflict(self) -> List<Size> {
+  claim @is_impossible(result)
+
   var lines = List<Size>()
   while @setting_for(lines) is some(setting) {
     worst = @targets.find_max_by(target => target.least - weigh(target.weights, setting))
