@@ -25,8 +25,27 @@ pub type Tree {
   pub readonly upstream: List<Size?>,  // This is none for a line that the boiler feeds.
   depth: List<Size>,
 }
+  // Each step upstream is to a lesser depth, so it can't come round again, and ends at the boiler.
+  claim @depth.size == @upstream.size
+  claim every line, above in @upstream {
+    if above is some(feeder) { feeder < @depth.size and @depth[feeder] < @depth[line] }
+  }
+
+// Whether `upstream` says just what the links do.
+spec fn follows(upstream: [Size?], boiler: Str, links: [Link]) -> Bool {
+  upstream.size <= links.size and every line, above in upstream {
+    match above {
+      some(feeder) => feeder < links.size and links[line].upstream == links[feeder].name
+      none => links[line].upstream is some(name) and name == boiler
+    }
+  }
+}
 
 pub fn Tree.of(boiler: Str, links: [Link]) -> Tree {
+  claim if succeeds {
+    result.upstream.size == links.size and follows(result.upstream, boiler, links)
+  }
+
   upstream = find_upstreams(boiler, links)
   depth = find_depths(links, upstream)
   Tree { upstream, depth }
@@ -40,14 +59,20 @@ pub fn Tree.flow_order(self) -> List<Size> {
 }
 
 fn find_upstreams(boiler: Str, links: [Link]) -> List<Size?> {
+  claim if succeeds { result.size == links.size and follows(result, boiler, links) }
+
   var positions = Map<Text, Size>()
   for line, link in links {
+    invariant every name, at in positions { at < links.size and links[at].name == name }
+
     if link.name == boiler or positions.has(link.name) { fail Fault.named_twice(link.name) }
     positions[link.name] = line
   }
 
   var upstream = List<Size?>()
-  for link in links {
+  for line, link in links {
+    invariant upstream.size == line and follows(upstream, boiler, links)
+
     name = link.upstream else fail Fault.stranded(link.name, none)
     position = positions.get(name)
     if position is none and name != boiler { fail Fault.stranded(link.name, name) }
@@ -57,12 +82,30 @@ fn find_upstreams(boiler: Str, links: [Link]) -> List<Size?> {
   upstream
 }
 
+// Whether each depth that's known is greater than its feeder's, which is known too.
+spec fn is_ranked(upstream: [Size?], depth: [Size]) -> Bool {
+  depth.size == upstream.size and every line, above in upstream {
+    if depth[line] > 0 and above is some(feeder) {
+      feeder < depth.size and 0 < depth[feeder] < depth[line]
+    }
+  }
+}
+
 // A line that the boiler feeds has a depth of 1.
 fn find_depths(links: [Link], upstream: [Size?]) -> List<Size> {
+  claim if succeeds {
+    is_ranked(upstream, result) and every depth in result { depth > 0 }
+  }
+
   var depth = List.filled(upstream.size, Size(0))  // 0 stands for a depth that isn't known yet.
   for start in 0..upstream.size {
+    invariant is_ranked(upstream, depth) and every done in 0..start { depth[done] > 0 }
+
     var path: List<Size> = [start]
     while path.last() is some(line) {
+      invariant is_ranked(upstream, depth) and every done in 0..start { depth[done] > 0 }
+      invariant depth[start] > 0 or (path.size > 0 and path[0] == start)
+
       if depth[line] > 0 {
         _ = path.pop()
       } else if upstream[line] is some(feeder) {
