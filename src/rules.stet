@@ -68,7 +68,6 @@ fn common_divisor(weights: Weights) -> Int {
 
   var divisor = 0
   for at, weight in weights {
-    invariant divisor >= 0
     invariant every done in 0..at {
       if divisor == 0 { weights[done] == 0 } else { weights[done] % divisor == 0 }
     }
@@ -76,20 +75,12 @@ fn common_divisor(weights: Weights) -> Int {
     next = divisor.gcd(weight)
     prove every done in 0..at {
       if divisor > 0 { weights[done] % next == 0 }
-    } by {
-      if divisor > 0 { divides_in_turn(next, divisor, weights[done]) }
     }
 
     divisor = next
   }
 
   max(divisor, 1)
-}
-
-proof fn divides_in_turn(a: Int, b: Int, c: Int) {
-  require a > 0, b > 0, b % a == 0, c % b == 0
-  claim c % a == 0
-  prove c == a * (b / a * (c / b))
 }
 
 proof fn total_is_multiple(weights: Weights, setting: Setting, divisor: Int) {

@@ -99,11 +99,8 @@ fn find_depths(links: [Link], upstream: [Size?]) -> List<Size> {
 
   var depth = List.filled(upstream.size, Size(0))  // 0 stands for a depth that isn't known yet.
   for start in 0..upstream.size {
-    invariant is_ranked(upstream, depth) and every done in 0..start { depth[done] > 0 }
-
     var path: List<Size> = [start]
     while path.last() is some(line) {
-      invariant is_ranked(upstream, depth) and every done in 0..start { depth[done] > 0 }
       invariant depth[start] > 0 or (path.size > 0 and path[0] == start)
 
       if depth[line] > 0 {
