@@ -16,3 +16,18 @@ SPEC.md gives no chemistry, units or file formats. A water chemist should confir
 5. A layout with a cycle or a stranded line gets no advice, and the message names that line.
 6. No advice rests on a ratio that isn't positive, or that's outside its table's bounds.
 7. A crash of the ratio module, or a bad reading, doesn't stop the advisor.
+
+## Other rules
+- The layout and the pressures are read at every reading. The tables are read only at the start and at each rebuild, so restart the advisor after you add or change one.
+- The advisor doesn't start if a table is damaged, or if the ratio module crashes during that first load. A table that's damaged at a rebuild stops the advice until it's mended.
+- A reading asks the ratio module up to three times. After that it gives no advice, and the next reading tries again.
+- A pressure outside an amine's table gets no advice. Ratios are never extrapolated.
+- A reading that gives no advice says why on standard output. Earlier advice is never repeated in its place.
+- Old pressures are still used. Each reading's heading says when their file was written.
+- Rows of the pressures file that name nothing in the layout are ignored.
+- If every line can be reached alone but not all at once, the refusal names a set of lines that conflict, with none to spare.
+- Of settings that cost the same, any may be recommended, but the same files always give the same one.
+- Rounding favors the line: a setting that clears a target by less than a millionth of the amine needed may be passed over.
+- A reading is given up after as much processor time as the interval between readings, or a minute if that's longer.
+- A layout is rejected if it has an unknown field, a name that's used twice, or pumps whose lowest settings are already over the ceiling.
+- A layout's numbers have limits, which keep costs and doses exact: 100,000 steps, 10,000 g/h a step, a price from 0.01 to 10,000 a kg, flows to 10,000,000 kg/h and concentrations to 1,000 mg/kg. Prices and pH targets have up to two decimal places, and the others three. A table's ratios are from 0.000001 to 1,000,000.
