@@ -47,4 +47,4 @@ Every ratio from the C module is positive, and within the least and greatest rat
 - That every real tree is accepted, that a rejected layout names the right line, and that a refusal names all the lines that are out of reach.
 - Reading the files, printing the advice, and the C module.
 - Carrying on after a crash, by killing the module's process under the running program.
-- Speed. A reading of 10,000 lines and eight amines takes under a second. Several amines with identical properties can make the search run out of time.
+- Speed. A reading of 10,000 lines and eight amines usually takes under a second. Several amines with identical properties can make the search run out of time.

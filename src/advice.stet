@@ -1,6 +1,5 @@
 // Puts the plant's chemistry to the search as exact rules, and predicts what its answer will do.
 
-import arrays
 import ./blend { Blend }
 import ./plant { Amine, Line, Plant, max_amines }
 import ./rules { Region, Rule, Setting, Weights, total }
@@ -37,7 +36,7 @@ pub fn predict_ph(plant: Plant, ratios: Distribution, setting: Setting) -> List<
 
 pub fn feed_mg_per_h(plant: Plant, setting: Setting) -> Blend {
   step = Blend.of(plant.amines.map(amine => F64(amine.pump.step_mg_per_h())))
-  step * Blend { parts: arrays.map(setting, steps => F64(steps)) }
+  step * Blend.of(setting.map(steps => F64(steps)))
 }
 
 // In hundred-millionths of the currency, for each hour.
@@ -95,9 +94,11 @@ fn target_rule(line: Line, amines: [Amine], mg_per_kg_per_step: Blend) -> Rule {
 
   // A step that's more than enough counts as just enough, which changes no whole-step answer.
   shares = mg_per_kg_per_step * water.charge_per_mg(amines, target_ph) / need
-  weights: Weights = arrays.map(shares.parts, share => {
-    (min(share, 1.0) * F64(whole_need)).floor().to_int() else panic("a share is from 0 to 1")
-  })
+  var weights: Weights = [0; max_amines]
+  for at, share in shares.parts {
+    parts = (min(share, 1.0) * F64(whole_need)).floor()
+    weights[at] = parts.to_int() else panic("a share is from 0 to 1")
+  }
 
   Rule { weights, least: whole_need }
 }

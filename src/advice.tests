@@ -114,7 +114,7 @@ fn random_plant(edit rng: random.Rng) -> Plant {
 }
 
 fn random_ratios(edit rng: random.Rng) -> Blend {
-  Blend { parts: arrays.filled_by(_ => F64(10).pow(rng.float() * 2.0 - 1.0)) }
+  Blend.of(List.filled_by(max_amines, _ => F64(10).pow(rng.float() * 2.0 - 1.0)))
 }
 
 fn checked_advice(plant: Plant, ratios: Distribution) -> Verdict {

@@ -1,4 +1,3 @@
-import arrays
 import ./plant { max_amines }
 
 // One number for each amine, in the layout's order, such as its feed rate or its concentration.
@@ -17,11 +16,15 @@ pub fn Blend.of(parts: [F64]) -> Blend {
 }
 
 pub fn Blend.times(self, other: Blend) -> Blend {
-  Blend { parts: arrays.filled_by(amine => @parts[amine] * other.parts[amine]) }
+  var product = self
+  for amine in 0..max_amines { product.parts[amine] *= other.parts[amine] }
+  product
 }
 
 pub fn Blend.over(self, other: Blend) -> Blend {
-  Blend { parts: arrays.filled_by(amine => @parts[amine] / other.parts[amine]) }
+  var quotient = self
+  for amine in 0..max_amines { quotient.parts[amine] /= other.parts[amine] }
+  quotient
 }
 
 pub fn Blend.total(self) -> F64 { @parts.sum() }

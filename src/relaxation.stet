@@ -2,7 +2,6 @@
 // uses the dual simplex method, in floats. The search checks each hint exactly, so a rounding error
 // here can only make it slower.
 
-import arrays
 import ./blend { Blend }
 import ./plant { max_amines }
 import ./rules { Multiple, Region, Rule, Weights }
@@ -27,7 +26,7 @@ type Row { weights: Blend, least: F64, rule: Size? = none, scale: F64 = 1.0 }
 
 // A point where as many rows as there are pumps are just met. Moving along `edges[i]` leaves
 // `rows[i]` behind at a rate of 1, and keeps to the others.
-type Corner { steps: Blend, rows: [Row; max_amines], edges: [Blend; max_amines] }
+type Corner { steps: Blend, rows: List<Row>, edges: List<Blend> }
 
 pub type Relaxation { costs: Blend, rows: List<Row> }
 
@@ -43,14 +42,14 @@ pub fn Relaxation.new(costs: Weights, rules: [Rule]) -> Relaxation {
 }
 
 pub fn Relaxation.hint(self, region: Region) -> Hint {
-  floors: [Row; max_amines] =
-    arrays.filled_by(pump => Row { weights: axis(pump), least: F64(region.low[pump]) })
-  ceilings: [Row; max_amines] =
-    arrays.filled_by(pump => Row { weights: -axis(pump), least: -F64(region.high[pump]) })
+  floors =
+    List.filled_by(max_amines, pump => Row { weights: axis(pump), least: F64(region.low[pump]) })
+  ceilings =
+    List.filled_by(max_amines, pump => Row { weights: -axis(pump), least: -F64(region.high[pump]) })
 
   // Start at the cheapest corner, and take in one missed row at a time, at the least extra cost.
   lowest = Blend.of(floors.map(floor => floor.least))
-  var corner = Corner { steps: lowest, rows: floors, edges: arrays.filled_by(axis) }
+  var corner = Corner { steps: lowest, rows: floors, edges: floors.map(floor => floor.weights) }
   for _ in 0..max_pivots {
     missed = most_missed(floors, corner.steps)
       else most_missed(ceilings, corner.steps)
@@ -111,10 +110,12 @@ fn Corner.hint(self, weights: Blend, opposite: Row) -> Hint {
   Hint { steps: @steps, mixture }
 }
 
-fn floats(numbers: Weights) -> Blend { Blend { parts: arrays.map(numbers, number => F64(number)) } }
+fn floats(numbers: Weights) -> Blend { Blend.of(numbers.map(number => F64(number))) }
 
 fn axis(pump: Int) -> Blend {
-  Blend { parts: arrays.filled_by(other => if other == pump { 1.0 } else { 0.0 }) }
+  var unit = Blend.uniform(0.0)
+  unit.parts[pump] = 1.0
+  unit
 }
 
 fn dot(a: Blend, b: Blend) -> F64 { (a * b).total() }

@@ -1,6 +1,5 @@
 // Finds the cheapest setting that meets some rules, by branch and bound.
 
-import arrays
 import ./blend { Blend }
 import ./plant { Steps, max_amines }
 import ./relaxation { Relaxation }
@@ -87,9 +86,13 @@ spec fn is_part(region: Region, range: Region) -> Bool {
 fn rounded_up(steps: Blend, region: Region) -> Setting {
   claim is_in(result, region)
 
-  arrays.filled_by(pump => {
-    (steps.parts[pump] - slack).ceil().to_int_clamped(region.low[pump], region.high[pump])
-  })
+  var setting = region.low
+  for pump in 0..max_amines {
+    whole = (steps.parts[pump] - slack).ceil()
+    setting[pump] = whole.to_int_clamped(region.low[pump], region.high[pump])
+  }
+
+  setting
 }
 
 // Splits at the hint's fraction of a step that costs most to round. If it has none, halves the
