@@ -19,7 +19,7 @@ SPEC.md gives no chemistry, units or file formats. A water chemist should confir
 
 ## Other rules
 - The layout and the pressures are read at every reading. The tables are read only at the start and at each rebuild, so restart the advisor after you add or change one.
-- The advisor doesn't start if a table is damaged, or if the ratio module crashes during that first load. A table that's damaged at a rebuild stops the advice until it's mended.
+- The advisor doesn't start if its first load finds a damaged table. If the ratio module crashes at all three tries of that load, the advisor starts anyway, and each reading tries again. A table that's damaged at a rebuild stops the advice until it's mended.
 - A reading asks the ratio module up to three times. After that it gives no advice, and the next reading tries again.
 - A pressure outside an amine's table gets no advice. Ratios are never extrapolated.
 - A reading that gives no advice says why on standard output. Earlier advice is never repeated in its place.

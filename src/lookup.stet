@@ -24,23 +24,42 @@ pub Fault is Shown {
   }
 }
 
+// Loads the tables ahead of the first reading, and fails if one is damaged. If the module crashes
+// at every try, that leaves the load to the readings.
+pub fn preload(tables: Tables) {
+  _ = with_retries(() => match tables.load() {
+    :ok => some(true)
+    :failed(damage) => fail damage
+    :timed_out | :canceled | :malformed => none
+  })
+}
+
 // `tables` has to come from `reopen.after_crash`. Each try starts over, so that one answer never
 // mixes tables from before and after a rebuild.
 pub fn distribution(tables: Tables, plant: Plant, pressures: Pressures) -> Distribution {
+  with_retries(() => ask(tables, plant, pressures)) else fail Fault.no_answer
+}
+
+// Rebuilds the module after each try that gives no answer.
+fn with_retries<R: Copy + Owned, E: Copy>(attempt: concurrent fn() -> R? fails E) -> R? {
   for _ in 0..max_tries {
-    // A crash, a failed rebuild and a ratio that the port's guard refuses all stop this task.
-    answer = tasks.isolated(() => ask(tables, plant, pressures)) catch tasks.StopReport(_) { none }
-    if answer is some(ratios) { return ratios }
+    // A crash and a ratio that the port's guard refuses both stop this task.
+    answer = tasks.isolated(() => attempt()) catch tasks.StopReport(_) { none }
+    if answer is not none { return answer }
 
     // A module that gave a wrong answer, or none, may still be running with its memory damaged.
     _ = tasks.isolated(() => { _ = Ratios.end_process() }) catch tasks.StopReport(_) {}
   }
 
-  fail Fault.no_answer
+  none
 }
 
-// Returns none if the module doesn't answer in time.
+// Returns none if the module can't be rebuilt, or doesn't answer in time.
 fn ask(tables: Tables, plant: Plant, pressures: Pressures) -> Distribution? {
+  loaded = tables.load()
+  if loaded is :failed(damage) { Log.line("the tables can't be loaded: {damage.message}") }
+  if loaded is not :ok { return none }
+
   names = [plant.boiler.name] + plant.lines.map(line => line.name)
   all_kpa = [pressures.boiler] + pressures.lines
 

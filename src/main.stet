@@ -39,13 +39,10 @@ table Outcome | exit_code: u8 {
 type Trouble { message: Text }
 
 fn load_tables(folder: grants.Readable) -> Tables {
-  match reopen.after_crash(() => Tables.load(folder)) {
-    :ok(tables) => tables
-    :failed(failure) => fail Trouble { message: failure.message }
-    :timed_out | :canceled | :malformed => fail Trouble {
-      message: "the ratio module didn't answer",
-    }
-  }
+  :ok(tables) = reopen.after_crash(() => Tables.open(folder))
+    else fail Trouble { message: "the ratio module didn't answer" }
+  lookup.preload(tables) catch damage { fail Trouble { message: damage.message } }
+  tables
 }
 
 fn read_file(file: cli.File) -> Text {

@@ -174,3 +174,13 @@ test "a module that keeps failing costs one reading, and the next one recovers" 
     advisor.signal(:term)
   })
 }
+
+test "a first load that keeps failing is left to the first reading" with scenarios {
+  for _ in 0..3 {
+    Ratios.load.answer_next(:timed_out)
+    Ratios.end_process.answer_next(:timed_out)
+  }
+
+  with_plant(() => expect_reading(0, first_advice))
+  expect Ratios.end_process.calls.size == 3
+}

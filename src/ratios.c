@@ -3,6 +3,7 @@
 // cc: -Ilegacy legacy/ratio_table.c -lm
 #include <dirent.h>
 #include <errno.h>
+#include <stdatomic.h>
 #include <stdio.h>
 #include <stdlib.h>
 #include <string.h>
@@ -17,18 +18,36 @@ typedef struct {
   struct ratio_table table;
 } Entry;
 
-// Nothing changes this once it's loaded, so threads can share it without a lock.
-struct Tables {
+typedef struct {
   Entry *entries;
   size_t count;
+} Entries;
+
+// `loaded` is set once and then never changes, so threads can share it without a lock.
+struct Tables {
+  char *folder;
+  _Atomic(Entries *) loaded;
 };
 
-static void ratios_free_Tables(Tables *self) {
-  for (size_t i = 0; i < self->count; i++) {
-    free(self->entries[i].amine);
-    ratio_table_free(&self->entries[i].table);
+static void free_entries(Entries *list) {
+  if (!list) return;
+  for (size_t i = 0; i < list->count; i++) {
+    free(list->entries[i].amine);
+    ratio_table_free(&list->entries[i].table);
   }
-  free(self->entries);
+  free(list->entries);
+  free(list);
+}
+
+static Tables *ratios_Tables_open(Text folder) {
+  Tables *tables = calloc(1, sizeof *tables);
+  if (!tables || !(tables->folder = strndup(folder.data, folder.size))) abort();
+  return tables;
+}
+
+static void ratios_free_Tables(Tables *self) {
+  free_entries(self->loaded);
+  free(self->folder);
   free(self);
 }
 
@@ -37,11 +56,11 @@ static int is_table_file(const struct dirent *file) {
   return file->d_name[0] != '.' && dot && strcmp(dot, suffix) == 0;
 }
 
-static StetOutcome add_table(Tables *tables, Text folder, const char *file_name) {
-  char *path = stet_allocate(folder.size + strlen(file_name) + 2);
-  sprintf(path, "%s/%s", folder.data, file_name);
+static StetOutcome add_table(Entries *list, const char *folder, const char *file_name) {
+  char *path = stet_allocate(strlen(folder) + strlen(file_name) + 2);
+  sprintf(path, "%s/%s", folder, file_name);
 
-  Entry *entry = &tables->entries[tables->count];
+  Entry *entry = &list->entries[list->count];
   struct ratio_error error;
   if (ratio_table_load(&entry->table, path, &error) != 0) {
     if (error.line == 0) return stet_fail("%s: %s", file_name, error.reason);
@@ -50,42 +69,49 @@ static StetOutcome add_table(Tables *tables, Text folder, const char *file_name)
 
   entry->amine = strndup(file_name, strlen(file_name) - strlen(suffix));
   if (!entry->amine) abort();
-  tables->count++;
+  list->count++;
   return (StetOutcome){.is_ok = true};
 }
 
-static StetOutcome ratios_Tables_load(Text folder, StetOutcome ok(Tables *result)) {
+static StetOutcome ratios_Tables_load(Tables *self, StetOutcome ok(void)) {
+  if (self->loaded) return ok();
+
   struct dirent **files;
-  int file_count = scandir(folder.data, &files, is_table_file, alphasort);
+  int file_count = scandir(self->folder, &files, is_table_file, alphasort);
   if (file_count < 0) return stet_fail("%s", strerror(errno));
 
-  Tables *tables = calloc(1, sizeof *tables);
-  if (!tables || !(tables->entries = calloc((size_t)file_count + 1, sizeof(Entry)))) abort();
+  Entries *list = calloc(1, sizeof *list);
+  if (!list || !(list->entries = calloc((size_t)file_count + 1, sizeof(Entry)))) abort();
 
   StetOutcome outcome = {.is_ok = true};
   for (int i = 0; i < file_count; i++) {
-    if (outcome.is_ok) outcome = add_table(tables, folder, files[i]->d_name);
+    if (outcome.is_ok) outcome = add_table(list, self->folder, files[i]->d_name);
     free(files[i]);
   }
   free(files);
 
-  if (outcome.is_ok) return ok(tables);
-  ratios_free_Tables(tables);
-  return outcome;
+  // A load that timed out may still be running, and the first to finish wins.
+  Entries *unset = NULL;
+  if (!outcome.is_ok || !atomic_compare_exchange_strong(&self->loaded, &unset, list))
+    free_entries(list);
+  return outcome.is_ok ? ok() : outcome;
 }
 
-static const struct ratio_table *find_table(const Tables *tables, Text amine) {
-  for (size_t i = 0; i < tables->count; i++) {
-    const Entry *entry = &tables->entries[i];
+static const struct ratio_table *find_table(Tables *tables, Text amine) {
+  const Entries *list = tables->loaded;
+  for (size_t i = 0; list && i < list->count; i++) {
+    const Entry *entry = &list->entries[i];
     if (strlen(entry->amine) == amine.size && memcmp(entry->amine, amine.data, amine.size) == 0)
       return &entry->table;
   }
   return NULL;
 }
 
-static BoundsOrNone ratios_Tables_bounds(Tables *self, Text amine) {
+static StetOutcome ratios_Tables_bounds(Tables *self, Text amine, StetOutcome ok(BoundsOrNone result)) {
+  if (!self->loaded) return stet_fail("the tables aren't loaded");
+
   const struct ratio_table *table = find_table(self, amine);
-  if (!table) return (BoundsOrNone){.is_some = false};
+  if (!table) return ok((BoundsOrNone){.is_some = false});
 
   Bounds bounds = {
       .low_kpa = table->rows[0].kpa,
@@ -93,14 +119,14 @@ static BoundsOrNone ratios_Tables_bounds(Tables *self, Text amine) {
       .least_ratio = table->least_ratio,
       .greatest_ratio = table->greatest_ratio,
   };
-  return (BoundsOrNone){.is_some = true, .value = bounds};
+  return ok((BoundsOrNone){.is_some = true, .value = bounds});
 }
 
 static F64List ratios_Tables_ratios(Tables *self, Text amine, F64Slice pressures, Bounds bounds) {
   (void)bounds;
 
-  // The table can be gone if the files were loaded again since the caller got its bounds. The port's
-  // guard then refuses the empty answer.
+  // The table is gone if the module has crashed since the caller got its bounds. The port's guard
+  // then refuses the empty answer.
   const struct ratio_table *table = find_table(self, amine);
   F64List ratios = {0};
   for (size_t i = 0; table && i < pressures.size; i++)

@@ -13,11 +13,15 @@ pub data Bounds { low_kpa: F64, high_kpa: F64, least_ratio: F64, greatest_ratio:
 pub fn Bounds.covers(self, kpa: F64) -> Bool { @low_kpa <= kpa <= @high_kpa }
 
 pub port Ratios {
-  // Loads each AMINE.ratios file in the folder.
-  Tables.load(folder: grants.Readable) readonly within 30s -> ok(Tables) | failed(glue.LibraryError)
+  // Only notes the folder, so it has no tables yet. A crash in the call that makes main's handle
+  // can't be caught, so that call runs none of the older module.
+  Tables.open(folder: grants.Readable) readonly within 10s -> Tables
 
-  // Returns none if the amine has no table.
-  Tables.bounds(self, amine: Str) readonly within 10s -> Bounds?
+  // Loads each AMINE.ratios file in the folder, unless that's been done.
+  Tables.load(self) within 30s -> ok | failed(glue.LibraryError)
+
+  // Returns none if the amine has no table. Fails if the module has crashed since it was loaded.
+  Tables.bounds(self, amine: Str) readonly within 10s -> ok(Bounds?) | failed(glue.LibraryError)
 
   // Returns the ratio at each pressure. C ignores `bounds`, which is here to judge its answer by.
   Tables.ratios(self, amine: Str, pressures: [F64], bounds: Bounds) readonly within 10s -> List<F64>
@@ -30,6 +34,6 @@ pub port Ratios {
     }
 
   // Ends the module's process as a crash would, so the call never returns. The next use of a handle
-  // from `reopen.after_crash` loads its files again, in a new process.
+  // from `reopen.after_crash` opens it again in a new process, where it has to be loaded again.
   end_process() within 10s
 }

@@ -3,8 +3,14 @@ import grants
 import sim
 import tasks
 
+fn opened(folder: grants.Readable) -> Tables {
+  :ok(tables) = Tables.open(folder) else panic("the module answers")
+  tables
+}
+
 fn good_tables() -> Tables {
-  :ok(tables) = Tables.load(grants.readable("testdata/ratios")) else panic("these tables are valid")
+  tables = opened(grants.readable("testdata/ratios"))
+  expect tables.load() == :ok
   tables
 }
 
@@ -15,7 +21,7 @@ fn ratios_of(tables: Tables, amine: Str, pressures: [F64]) -> List<F64> {
 }
 
 fn complaint(folder: grants.Readable) -> Text? {
-  :failed(failure) = Tables.load(folder) else return none
+  :failed(failure) = opened(folder).load() else return none
   failure.message
 }
 
@@ -36,6 +42,10 @@ test "a table's bounds are its extremes, and only an exact name finds it" {
   bounds = Bounds { low_kpa: 100.0, high_kpa: 1100.0, least_ratio: 0.5, greatest_ratio: 1.5 }
   expect tables.bounds("mild") == :ok(bounds)
   expect tables.bounds(each("mil", "mild\0", "about", "")) == :ok(none)
+}
+
+test "tables that were lost in a crash aren't taken for missing" {
+  expect opened(grants.readable("testdata/ratios")).bounds("mild") is :failed(_)
 }
 
 test "a damaged table is refused, with its file and line" {
