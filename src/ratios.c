@@ -1,6 +1,6 @@
 // Answers the port in ratios.stet with the table module in legacy/.
-// files: legacy
-// cc: -Ilegacy legacy/ratio_table.c -lm
+// files: legacy src/watchdog.c
+// cc: -Ilegacy legacy/ratio_table.c src/watchdog.c -lm -lrt -pthread
 #include <dirent.h>
 #include <errno.h>
 #include <stdatomic.h>
