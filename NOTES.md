@@ -22,6 +22,7 @@ SPEC.md gives no chemistry, units or file formats. A water chemist should confir
 - The advisor doesn't start if its first load finds a damaged table. If the ratio module crashes at all three tries of that load, the advisor starts anyway, and each reading tries again. A table that's damaged at a rebuild stops the advice until it's mended.
 - A reading asks the ratio module up to three times. After that it gives no advice, and the next reading tries again.
 - A ratio module that takes over 30 seconds to load, or 10 to answer, is rebuilt. On Linux, so is one whose process is frozen for five seconds.
+- A table's numbers have to be decimal, as in 450 or 4.5e2.
 - A pressure outside an amine's table gets no advice. Ratios are never extrapolated.
 - A reading that gives no advice says why on standard output. Earlier advice is never repeated in its place.
 - Old pressures are still used. Each reading's heading says when their file was written.

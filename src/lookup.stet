@@ -6,6 +6,7 @@ import ./plant { Plant }
 import ./pressures { Pressures }
 import ./ratios { Bounds, Ratios, Tables }
 import ./steam { Distribution }
+import ./table_files { Damage }
 
 const max_tries = 3
 
@@ -24,20 +25,36 @@ pub Fault is Shown {
   }
 }
 
+// What the files said of each table when the module last read them.
+type FileBounds { by_amine: Map<Text, Bounds> = Map() }
+
+fn FileBounds.get(self) -> Map<Text, Bounds> { @by_amine }
+
+fn FileBounds.set(edit self, take by_amine: Map<Text, Bounds>) { @by_amine = by_amine }
+
+shared port OnFile = FileBounds { get, set }
+default OnFile = FileBounds {}
+
 // Loads the tables ahead of the first reading, and fails if one is damaged. If the module crashes
 // at every try, that leaves the load to the readings.
-pub fn preload(tables: Tables) {
-  _ = with_retries(() => match tables.load() {
-    :ok => some(true)
-    :failed(damage) => fail damage
-    :timed_out | :canceled | :malformed => none
-  })
-}
+pub fn preload(tables: Tables, folder: Path) { _ = with_retries(() => load(tables, folder)) }
 
 // `tables` has to come from `reopen.after_crash`. Each try starts over, so that one answer never
 // mixes tables from before and after a rebuild.
-pub fn distribution(tables: Tables, plant: Plant, pressures: Pressures) -> Distribution {
-  with_retries(() => ask(tables, plant, pressures)) else fail Fault.no_answer
+pub fn distribution(
+  tables: Tables,
+  folder: Path,
+  plant: Plant,
+  pressures: Pressures,
+) -> Distribution {
+  with_retries(() => {
+    on_file = load(tables, folder) catch damage {
+      Log.line("the tables can't be loaded: {damage.message}")
+      none
+    }
+
+    ask(tables, try on_file, plant, pressures)
+  }) else fail Fault.no_answer
 }
 
 // Rebuilds the module after each try that gives no answer.
@@ -54,12 +71,25 @@ fn with_retries<R: Copy + Owned, E: Copy>(attempt: concurrent fn() -> R? fails E
   none
 }
 
-// Returns none if the module can't be rebuilt, or doesn't answer in time.
-fn ask(tables: Tables, plant: Plant, pressures: Pressures) -> Distribution? {
-  loaded = tables.load()
-  if loaded is :failed(damage) { Log.line("the tables can't be loaded: {damage.message}") }
-  if loaded is not :ok { return none }
+// Loads the module if it's new, and returns the bounds that its tables should have. Returns none if
+// it doesn't answer in time.
+fn load(tables: Tables, folder: Path) -> Map<Text, Bounds>? {
+  match tables.load() {
+    :ok(was_read) => if was_read { OnFile.set(table_files.read_bounds(folder)) }
+    :failed(failure) => fail Damage { message: failure.message }
+    :timed_out | :canceled | :malformed => return none
+  }
 
+  OnFile.get()
+}
+
+// Returns none if the module doesn't answer in time, or is wrong about a table's bounds.
+fn ask(
+  tables: Tables,
+  on_file: Map<Text, Bounds>,
+  plant: Plant,
+  pressures: Pressures,
+) -> Distribution? {
   names = [plant.boiler.name] + plant.lines.map(line => line.name)
   all_kpa = [pressures.boiler] + pressures.lines
 
@@ -67,6 +97,11 @@ fn ask(tables: Tables, plant: Plant, pressures: Pressures) -> Distribution? {
   var blends = List.filled(all_kpa.size, Blend.uniform(1.0))
   for place, amine in plant.amines {
     :ok(found) = tables.bounds(amine.name) else return none
+    if found != on_file.get(amine.name) {
+      Log.line("the ratio module and the files disagree about the table for {amine.name}")
+      return none
+    }
+
     bounds = found else fail Fault.no_table(amine.name)
     if all_kpa.find_where(kpa => not bounds.covers(kpa)) is some(at) {
       fail Fault.off_table(names[at], all_kpa[at], amine.name, bounds)

@@ -38,10 +38,10 @@ table Outcome | exit_code: u8 {
 // Why there's no advice, in the operator's words.
 type Trouble { message: Text }
 
-fn load_tables(folder: grants.Readable) -> Tables {
-  :ok(tables) = reopen.after_crash(() => Tables.open(folder))
+fn load_tables(folder: Path, grant: grants.Readable) -> Tables {
+  :ok(tables) = reopen.after_crash(() => Tables.open(grant))
     else fail Trouble { message: "the ratio module didn't answer" }
-  lookup.preload(tables) catch damage { fail Trouble { message: damage.message } }
+  lookup.preload(tables, folder) catch damage { fail Trouble { message: damage.message } }
   tables
 }
 
@@ -58,7 +58,10 @@ fn advise(options: Options, tables: Tables) -> (Outcome, Text) {
     fail Trouble { message: "{options.pressures}: {e}" }
   }
 
-  ratios = lookup.distribution(tables, plant, pressures) catch e { fail Trouble { message: "{e}" } }
+  ratios = lookup.distribution(tables, options.tables.path(), plant, pressures) catch e {
+    fail Trouble { message: "{e}" }
+  }
+
   verdict = advice.advise(plant, ratios)
   (if verdict is :dose(_) { :dose } else { :no_dose }, report.describe(plant, ratios, verdict))
 }
@@ -104,7 +107,8 @@ fn keep_advising(options: Options, tables: Tables) {
 
 fn main() -> u8 {
   options = cli.read<Options>("amine-advisor") catch e { return cli.report(e) }
-  tables = load_tables(grants.readable(options.tables.path())) catch trouble {
+  folder = options.tables.path()
+  tables = load_tables(folder, grants.readable(folder)) catch trouble {
     io.print_error("amine-advisor: {options.tables}: {trouble.message}")
     return Outcome.no_advice.exit_code
   }

@@ -2,17 +2,23 @@
 import sim
 import tasks
 import server/scenarios { CommandResult, run_command, start_command, write_file }
-import ./ratios { Ratios }
+import ./ratios { Bounds, Ratios }
 import ./samples { layout_json, pressures_csv }
 
 const files = "--layout layout.json --pressures now.csv --tables testdata/ratios"
+
+// The C module reads the real folder, so the simulated disk needs the same files.
+const table_texts = embed "../testdata/ratios/"
 
 fn with_plant(scene: fn()) {
   scenarios.run(
     main,
     autostart: false,
     files: [("layout.json", layout_json), ("now.csv", pressures_csv)],
-    scene,
+    () => {
+      for (name, text) in table_texts { write_file("testdata/ratios/{name}", text) }
+      scene()
+    },
   )
 }
 
@@ -183,4 +189,52 @@ test "a first load that keeps failing is left to the first reading" with scenari
 
   with_plant(() => expect_reading(0, first_advice))
   expect Ratios.end_process.calls.size == 3
+}
+
+const mild = Bounds { low_kpa: 100.0, high_kpa: 1100.0, least_ratio: 0.5, greatest_ratio: 1.5 }
+
+test "a module that's wrong about a table's bounds is ended and asked again" with scenarios {
+  wrong: Bounds? = each(
+    Bounds { ..mild, low_kpa: 50.0 },
+    Bounds { ..mild, high_kpa: 1000.0 },
+    Bounds { ..mild, least_ratio: 0.4 },
+    Bounds { ..mild, greatest_ratio: F64.infinity() },
+    Bounds { ..mild, greatest_ratio: F64.infinity() - F64.infinity() },
+    none,
+  )
+
+  Ratios.bounds.answer_next(:ok(wrong))
+  Ratios.end_process.answer_next(:timed_out)
+  with_plant(() => {
+    expect run_command("{files} --once") == CommandResult {
+      exit_code: 0,
+      stdout: first_advice,
+      stderr: "the ratio module and the files disagree about the table for mild\n",
+    }
+  })
+
+  expect Ratios.end_process.calls.size == 1
+}
+
+// The module's ratios are within its own bounds here, but not within the file's.
+test "a module that always misreads a table gives no advice" with scenarios {
+  for _ in 0..3 { Ratios.end_process.answer_next(:timed_out) }
+  with_plant(() => {
+    write_file("testdata/ratios/volatile.ratios", "100 4\n1100 5\n")
+    outcome = run_command("{files} --once")
+    expect outcome.exit_code == 2
+    expect outcome.stdout
+      == "No advice: the ratio module keeps failing, and standard error may say why\n"
+  })
+}
+
+test "a table's file isn't read again until the module is rebuilt" with scenarios {
+  with_plant(() => {
+    advisor = start_command(files)
+    _ = tasks.sleep(1m)
+    write_file("testdata/ratios/mild.ratios", "half writ")
+    _ = tasks.sleep(5m)
+    expect readings(advisor.stdout()) == List.filled(2, copy first_advice.trim())
+    advisor.signal(:term)
+  })
 }

@@ -73,8 +73,8 @@ static StetOutcome add_table(Entries *list, const char *folder, const char *file
   return (StetOutcome){.is_ok = true};
 }
 
-static StetOutcome ratios_Tables_load(Tables *self, StetOutcome ok(void)) {
-  if (self->loaded) return ok();
+static StetOutcome ratios_Tables_load(Tables *self, StetOutcome ok(bool was_read)) {
+  if (self->loaded) return ok(false);
 
   struct dirent **files;
   int file_count = scandir(self->folder, &files, is_table_file, alphasort);
@@ -94,7 +94,7 @@ static StetOutcome ratios_Tables_load(Tables *self, StetOutcome ok(void)) {
   Entries *unset = NULL;
   if (!outcome.is_ok || !atomic_compare_exchange_strong(&self->loaded, &unset, list))
     free_entries(list);
-  return outcome.is_ok ? ok() : outcome;
+  return outcome.is_ok ? ok(true) : outcome;
 }
 
 static const struct ratio_table *find_table(Tables *tables, Text amine) {

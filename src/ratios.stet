@@ -18,7 +18,7 @@ pub port Ratios {
   Tables.open(folder: grants.Readable) readonly within 10s -> Tables
 
   // Loads each AMINE.ratios file in the folder, unless that's been done.
-  Tables.load(self) within 30s -> ok | failed(glue.LibraryError)
+  Tables.load(self) within 30s -> ok(was_read: Bool) | failed(glue.LibraryError)
 
   // Returns none if the amine has no table. Fails if the module has crashed since it was loaded.
   Tables.bounds(self, amine: Str) readonly within 10s -> ok(Bounds?) | failed(glue.LibraryError)

@@ -10,7 +10,7 @@ fn opened(folder: grants.Readable) -> Tables {
 
 fn good_tables() -> Tables {
   tables = opened(grants.readable("testdata/ratios"))
-  expect tables.load() == :ok
+  expect tables.load() == :ok(true)
   tables
 }
 

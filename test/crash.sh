@@ -23,3 +23,10 @@ await "^$first_cost"
 
 change pressures.csv 's/,170/,90/'
 await '^No advice: tank farm is at 90 kPa'
+
+# Wider tables take effect at the next rebuild, for the module and for the check of its bounds.
+for table in ratios/*; do change "$table" 's/^100 /80 /'; done
+await '^== '
+await '^No advice: tank farm is at 90 kPa'
+signal_module KILL
+await '^Cost: '
