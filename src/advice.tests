@@ -3,7 +3,7 @@ import random
 import ./plant { Boiler, Concentration, Flow, Layout, Ph, Price, Pump, StepSize }
 import ./samples { layout_json }
 
-// The model shares no code with the advisor. It tries every setting of three pumps, follows each
+// The model shares no code with the advisor. It tries every setting of the pumps, follows each
 // amine's mass down the lines, and solves for the hydrogen ions.
 fn model_steam_into(plant: Plant, name: Str) -> F64 {
   var total = 0.0
@@ -70,25 +70,31 @@ fn model_cost(plant: Plant, setting: Setting) -> Int {
 }
 
 fn model_allowed(plant: Plant) -> List<Setting> {
-  [a, b, c] = plant.amines.map(amine => amine.pump) else panic("there are three pumps")
-  grams_of_steam = plant.lines.sum(line => line.condensate_kg_per_h.units)
-  var allowed = List<Setting>()
-  for x in a.min_steps..=a.max_steps {
-    for y in b.min_steps..=b.max_steps {
-      for z in c.min_steps..=c.max_steps {
-        mg = x * a.step_g_per_h.units + y * b.step_g_per_h.units + z * c.step_g_per_h.units
-        if mg * 1_000_000 <= plant.ceiling_mg_per_kg.units * grams_of_steam {
-          allowed.push([x, y, z, 0, 0, 0, 0, 0])
-        }
+  var settings: List<Setting> = [[0; 8]]
+  for at, amine in plant.amines {
+    var longer = List<Setting>()
+    for setting in settings {
+      for steps in amine.pump.min_steps..=amine.pump.max_steps {
+        var next = setting
+        next[at] = steps
+        longer.push(next)
       }
     }
+
+    settings = longer
   }
 
-  allowed
+  grams_of_steam = plant.lines.sum(line => line.condensate_kg_per_h.units)
+  settings.filter(setting => {
+    var mg = 0
+    for at, amine in plant.amines { mg += setting[at] * amine.pump.step_g_per_h.units }
+    mg * 1_000_000 <= plant.ceiling_mg_per_kg.units * grams_of_steam
+  })
 }
 
-fn random_plant(edit rng: random.Rng) -> Plant {
-  amines = List.filled_by(3, at => Amine {
+// Beyond three pumps, each has fewer steps, so that the model can still try every setting.
+fn random_plant(edit rng: random.Rng, amine_count: Int) -> Plant {
+  amines = List.filled_by(amine_count, at => Amine {
     name: "amine {at}",
     g_per_mol: 50.0 + rng.float() * 70.0,
     pka: 8.5 + rng.float() * 2.2,
@@ -96,7 +102,7 @@ fn random_plant(edit rng: random.Rng) -> Plant {
     pump: Pump {
       step_g_per_h: StepSize.units(1000 + rng.below(9000)),
       min_steps: rng.below(4) / 3,
-      max_steps: 3 + rng.below(5),
+      max_steps: if amine_count <= 3 { 3 + rng.below(5) } else { 1 + rng.below(24 / amine_count) },
     },
   })
 
@@ -109,7 +115,11 @@ fn random_plant(edit rng: random.Rng) -> Plant {
   })
 
   boiler = Boiler { name: "0", blowdown_kg_per_h: Flow.units(rng.below(600_000)) }
-  ceiling_mg_per_kg = Concentration.units(4000 + rng.below(4000))
+
+  // A ceiling that's below the pumps' lowest settings isn't a valid layout.
+  lowest_mg = amines.sum(amine => amine.pump.min_steps * amine.pump.step_g_per_h.units)
+  lowest = (lowest_mg * 1_000_000).ceil_div(lines.sum(line => line.condensate_kg_per_h.units))
+  ceiling_mg_per_kg = Concentration.units(max(4000 + rng.below(4000), lowest))
   Plant.of(Layout { boiler, ceiling_mg_per_kg, amines, lines: lines.reversed() })
 }
 
@@ -132,7 +142,11 @@ fn checked_advice(plant: Plant, ratios: Distribution) -> Verdict {
     :out_of_reach(lines) => for at, line in plant.lines {
       expect lines.has(at) == not allowed.any(x => model_reaches(plant, ratios, line, x))
     }
-    :in_conflict(_) => expect good.is_empty()
+    :in_conflict(lines) => {
+      expect good.is_empty()
+      expect not allowed.any(x => lines.all(at => model_reaches(plant, ratios, plant.lines[at], x)))
+      expect plant.lines.all(line => allowed.any(x => model_reaches(plant, ratios, line, x)))
+    }
   }
 
   verdict
@@ -141,13 +155,34 @@ fn checked_advice(plant: Plant, ratios: Distribution) -> Verdict {
 test "the advice agrees with a model that tries every setting" {
   var rng = random.new(3), doses = 0
   for _ in 0..500 {
-    plant = random_plant(edit rng)
+    plant = random_plant(edit rng, 3)
     boiler = random_ratios(edit rng)
     ratios = Distribution { boiler, lines: plant.lines.map(_ => random_ratios(edit rng)) }
     if checked_advice(plant, ratios) is :dose(_) { doses += 1 }
   }
 
   expect 50 < doses < 450  // Both doses and refusals were tried.
+}
+
+test "the advice agrees with the model for any number of amines" {
+  amine_count = each(1, 2, 4, 5, 6, 7, 8)
+  var rng = random.new(amine_count), raised = Set<Int>(), refusals = 0
+  for _ in 0..60 {
+    plant = random_plant(edit rng, amine_count)
+    boiler = random_ratios(edit rng)
+    ratios = Distribution { boiler, lines: plant.lines.map(_ => random_ratios(edit rng)) }
+    :dose(setting) = checked_advice(plant, ratios) else {
+      refusals += 1
+      continue
+    }
+
+    for at, amine in plant.amines {
+      if setting[at] > amine.pump.min_steps { _ = raised.add(at) }
+    }
+  }
+
+  // Every pump's place in the blend had a part in some dose.
+  expect raised.size == amine_count and refusals > 0
 }
 
 test "as the ceiling rises, lines that need different amines are reached alone and then together" {
