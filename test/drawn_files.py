@@ -1,0 +1,229 @@
+#!/usr/bin/env python3
+"""Draws layouts, pressures and tables, runs the built program on them, and checks all that it prints
+against a model that's written from README.md and NOTES.md. Pass a seed to draw other files."""
+import collections
+import functools
+import itertools
+import json
+import os
+import random
+import re
+import subprocess
+import sys
+from decimal import Decimal
+
+CASE_COUNT = 800
+rng = random.Random(int(sys.argv[1]) if len(sys.argv) > 1 else 1)
+
+
+def draw_table():
+    inner = rng.sample(range(101, 2000), rng.choice([0, 1, 3, 40]))
+    typical = 10 ** rng.uniform(-1, 1.2)
+    return [(kpa, round(typical * 3 ** rng.uniform(-1, 1), 4)) for kpa in sorted([100, 2000, *inner])]
+
+
+def draw_amine(number, step_count, most_g_per_h):
+    lowest = rng.choice([0, 0, 0, 1])
+    return {
+        "name": f"amine {number}",
+        "g_per_mol": round(rng.uniform(17, 130), 2),
+        "pka": round(rng.uniform(8.3, 10.8), 2),
+        "price_per_kg": round(rng.uniform(1, 9), 2),
+        "pump": {
+            "step_g_per_h": round(most_g_per_h * rng.uniform(0.3, 1) / step_count, 3),
+            "min_steps": lowest,
+            "max_steps": lowest + step_count,
+        },
+    }
+
+
+@functools.cache
+def exact(number):
+    return Decimal(str(number))
+
+
+class Plant:
+    def __init__(self, amine_count, step_count):
+        self.lines = []
+        for number in range(rng.randint(1, 6)):
+            self.lines.append({
+                "name": f"line {number}",
+                "upstream": rng.choice(["drum"] + [line["name"] for line in self.lines]),
+                "condensate_kg_per_h": round(rng.uniform(500, 6000), 3),
+                "co2_mg_per_kg": round(rng.uniform(0, 2), 3),
+                "target_ph": round(rng.uniform(6.5, 9.2), 2),
+            })
+        rng.shuffle(self.lines)
+        self.named = {line["name"]: line for line in self.lines}
+        self.steam = sum(exact(line["condensate_kg_per_h"]) for line in self.lines)
+        self.blowdown = rng.choice([0, round(rng.uniform(0, 900), 3)])
+        self.amines = [draw_amine(n, step_count, float(self.steam) / 40 / amine_count) for n in range(amine_count)]
+        rng.shuffle(self.amines)
+        self.pumps = [amine["pump"] for amine in self.amines]
+        self.lowest = [pump["min_steps"] for pump in self.pumps]
+        self.ceiling = round(float(self.dose(self.lowest)) + rng.uniform(0.5, 9), 3)
+        self.tables = {amine["name"]: draw_table() for amine in self.amines}
+
+        # Some pressures are exactly a row's, or a table's end.
+        rows = [kpa for table in self.tables.values() for kpa, _ in table]
+        self.kpa = {
+            name: rng.choice([rng.choice(rows), round(rng.uniform(100, 2000), 1)]) for name in ["drum", *self.named]
+        }
+
+    def run(self, folder):
+        os.makedirs(f"{folder}/ratios")
+        for name, table in self.tables.items():
+            with open(f"{folder}/ratios/{name}.ratios", "w") as file:
+                file.write("# kPa ratio\n")
+                for row in table:
+                    file.write(rng.choice(["{} {}\n", " {:.4e}\t{}\r\n", "{}  +{} # 1 2\n\n"]).format(*row))
+        with open(f"{folder}/pressures.csv", "w") as file:
+            rows = [f"{name},{kpa}\n" for name, kpa in self.kpa.items()] + ["yard,broken\n"]
+            file.writelines(["line,kpa_abs\n", *rng.sample(rows, len(rows))])
+        with open(f"{folder}/layout.json", "w") as file:
+            boiler = {"name": "drum", "blowdown_kg_per_h": self.blowdown}
+            layout = {"boiler": boiler, "ceiling_mg_per_kg": self.ceiling, "amines": self.amines, "lines": self.lines}
+            json.dump(layout, file)
+        command = [os.environ["PROGRAM"], *"--layout layout.json --pressures pressures.csv --tables ratios".split()]
+        return subprocess.run([*command, "--once"], cwd=folder, capture_output=True, text=True, timeout=60)
+
+    def ratio(self, amine, place):
+        kpa, table = self.kpa[place], self.tables[amine]
+        (x0, y0), (x1, y1) = next(pair for pair in zip(table, table[1:]) if pair[1][0] >= kpa)
+        return y0 + (y1 - y0) * (kpa - x0) / (x1 - x0)
+
+    def water(self, place):
+        return self.blowdown if place == "drum" else self.named[place]["condensate_kg_per_h"]
+
+    def vapor(self, place):
+        fed = [line["name"] for line in self.lines if line["upstream"] == place]
+        return sum(self.water(name) + self.vapor(name) for name in fed)
+
+    @functools.cache
+    def shares(self, amine, place):
+        """The parts of an amine's feed that leave a place in its water and in its steam."""
+        water, vapor, arriving = self.water(place), self.vapor(place), 1
+        if place != "drum":
+            feeder = self.named[place]["upstream"]
+            arriving = self.shares(amine, feeder)[1] * (water + vapor) / self.vapor(feeder)
+        held = self.ratio(amine, place) * vapor
+        return arriving * water / (water + held), arriving * held / (water + held)
+
+    def net_charge(self, line, setting, ph):
+        h, k1, k2 = 10**-ph, 10**-6.35, 10**-10.33
+        carbon = line["co2_mg_per_kg"] / 44010
+        charge = h - 1e-14 / h - carbon * (k1 * h + 2 * k1 * k2) / (h * h + k1 * h + k1 * k2)
+        for amine, steps in zip(self.amines, setting):
+            grams = steps * amine["pump"]["step_g_per_h"] * self.shares(amine["name"], line["name"])[0]
+            charge += grams / amine["g_per_mol"] / line["condensate_kg_per_h"] * h / (h + 10 ** -amine["pka"])
+        return charge
+
+    def ph(self, line, setting):
+        ph = 0
+        for digit in range(8):
+            while self.net_charge(line, setting, ph + 10**-digit) >= 0:
+                ph += 10**-digit
+        return ph
+
+    def reaches(self, lines, setting):
+        return all(self.net_charge(line, setting, line["target_ph"]) >= 0 for line in lines)
+
+    def feeds(self, setting):
+        return [steps * exact(pump["step_g_per_h"]) for pump, steps in zip(self.pumps, setting)]
+
+    def dose(self, setting):
+        return sum(self.feeds(setting)) * 1000 / self.steam
+
+    def daily_cost(self, setting):
+        prices = [exact(amine["price_per_kg"]) for amine in self.amines]
+        return sum(feed * price for feed, price in zip(self.feeds(setting), prices)) * 24 / 1000
+
+    def allowed(self):
+        ranges = [range(pump["min_steps"], pump["max_steps"] + 1) for pump in self.pumps]
+        return [setting for setting in itertools.product(*ranges) if self.dose(setting) <= exact(self.ceiling)]
+
+
+def checked_dose(plant, text):
+    """Returns the printed setting, once it's safe and every figure beside it is right."""
+    pump_text, dose, ceiling, cost, line_text = re.fullmatch(
+        r"Pump +Steps +Range +Feed \(g/h\)\n(.*)\nDose: (\S+) mg per kg of steam, with a ceiling of (\S+)\n"
+        r"Cost: (\S+) a day\n\nReturn line +Target pH +Predicted pH\n(.*)\n", text, re.S).groups()
+    pump_rows, line_rows = ([re.split("  +", row) for row in rows.split("\n")] for rows in (pump_text, line_text))
+    setting = [int(row[1]) for row in pump_rows]
+
+    assert [row[0] for row in pump_rows] == [amine["name"] for amine in plant.amines]
+    assert [row[2] for row in pump_rows] == ["{min_steps}-{max_steps}".format(**pump) for pump in plant.pumps]
+    assert [exact(row[3]) for row in pump_rows] == plant.feeds(setting)
+    assert all(pump["min_steps"] <= steps <= pump["max_steps"] for pump, steps in zip(plant.pumps, setting))
+    assert plant.dose(setting) <= exact(ceiling) == exact(plant.ceiling)
+    assert exact(dose) == round(plant.dose(setting), 3)
+    assert abs(exact(cost) - plant.daily_cost(setting)) <= exact(0.005)
+
+    assert [row[:2] for row in line_rows] == [[line["name"], f"{line['target_ph']:.2f}"] for line in plant.lines]
+    assert plant.reaches(plant.lines, setting)
+    for line, (_, target, predicted) in zip(plant.lines, line_rows):
+        assert abs(float(predicted) - plant.ph(line, setting)) <= 0.005 + 1e-6
+        assert float(predicted) >= float(target)
+    return setting
+
+
+def checked_refusal(plant, text, allowed):
+    ceiling, kind, names = re.fullmatch(
+        r"No dose is recommended.\nNo setting within the pumps' ranges and the dosage ceiling of (\S+) mg/kg "
+        r"reaches (the target of|these targets together):\n(.*)", text, re.S).groups()
+    named = [line for line in plant.lines if f"  {line['name']} (" in names]
+    assert exact(ceiling) == exact(plant.ceiling)
+    assert named and names == "".join(f"  {line['name']} (pH {line['target_ph']:.2f})\n" for line in named)
+
+    def can_reach(lines):
+        return any(plant.reaches(lines, setting) for setting in allowed)
+
+    out_of_reach = [line for line in plant.lines if not can_reach([line])]
+    if kind == "the target of":
+        assert named == out_of_reach
+        return "out of reach"
+    assert not out_of_reach and not can_reach(named)
+    assert all(can_reach([line for line in named if line is not spare]) for spare in named)
+    return "in conflict"
+
+
+def check_coarse_pumps(plant, result):
+    """These have few enough settings to try them all."""
+    allowed = plant.allowed()
+    costs = [plant.daily_cost(setting) for setting in allowed if plant.reaches(plant.lines, setting)]
+    assert result.returncode == (0 if costs else 1)
+    if not costs:
+        return checked_refusal(plant, result.stdout, allowed)
+    assert plant.daily_cost(checked_dose(plant, result.stdout)) == min(costs)
+    return "dose"
+
+
+def check_fine_pumps(plant, result):
+    """These have too many, but a dose still has to be safe, with no step to spare."""
+    if result.returncode == 1:
+        assert result.stdout.startswith("No dose is recommended.\n") and "amine" not in result.stdout
+        return "fine refusal"
+    assert result.returncode == 0
+    setting = checked_dose(plant, result.stdout)
+    for at, steps in enumerate(setting):
+        lower = [*setting[:at], steps - 1, *setting[at + 1:]]
+        assert steps == plant.lowest[at] or not plant.reaches(plant.lines, lower)
+    return "fine dose"
+
+
+seen = collections.Counter()
+for case in range(CASE_COUNT):
+    amine_count = case % 8 + 1
+    is_fine = case % 5 == 0
+    plant = Plant(amine_count, 500 if is_fine else [200, 20, 7, 4, 3, 2, 2, 1][amine_count - 1])
+    result = plant.run(f"case{case}")
+    try:
+        assert result.stderr == ""
+        seen[(check_fine_pumps if is_fine else check_coarse_pumps)(plant, result), amine_count] += 1
+    except Exception:
+        print(f"case{case} exited with {result.returncode}:\n{result.stdout}{result.stderr}")
+        raise
+
+for amine_count in range(1, 9):
+    assert all(seen[kind, amine_count] for kind in ["dose", "out of reach", "fine dose"]), seen
+assert any(seen["in conflict", amine_count] for amine_count in range(4, 9)), seen
