@@ -20,12 +20,25 @@ pub spec fn Problem.allows(self, setting: Setting) -> Bool {
   is_in(setting, @range) and total(@feeds, setting) <= @ceiling
 }
 
-spec fn Problem.is_impossible(self, lines: [Size]) -> Bool {
+pub spec fn Problem.is_impossible(self, lines: [Size]) -> Bool {
   every setting: Setting {
     if @allows(setting) {
       any line in lines { line < @targets.size and not meets(setting, @targets[line]) }
     }
   }
+}
+
+// Whether the other lines could all be reached without this one.
+pub spec fn Problem.is_to_blame(self, blamed: Size, lines: [Size]) -> Bool {
+  any setting: Setting {
+    @allows(setting) and every line in lines {
+      line == blamed or (line < @targets.size and meets(setting, @targets[line]))
+    }
+  }
+}
+
+pub spec fn Problem.has_none_to_spare(self, lines: [Size]) -> Bool {
+  every line in lines { line < @targets.size and @is_to_blame(line, lines) }
 }
 
 pub fn Problem.decide(self) -> Verdict {
@@ -40,10 +53,18 @@ pub fn Problem.decide(self) -> Verdict {
 
   // A refusal blames only lines that deserve it.
   claim if result is :out_of_reach(lines) {
-    lines.size > 0 and every line in lines { @is_impossible([line]) }
+    lines.size > 0 and every line in lines { line < @targets.size and @is_impossible([line]) }
   }
 
   claim if result is :in_conflict(lines) { @is_impossible(lines) }
+
+  // It leaves out no line that's out of reach, and a conflict has no line to spare.
+  claim every line in 0..@targets.size {
+    if @is_impossible([line]) { result is :out_of_reach(lines) and lines.has(line) }
+  }
+
+  claim if result is :in_conflict(lines) { @has_none_to_spare(lines) }
+  claim if result is :in_conflict(lines) and @targets.size > 0 { lines.size > 0 }
 
   if search.find(:cheapest, @costs, [Rule.at_most(@feeds, @ceiling)] + @targets, @range)
       is some(setting) {
@@ -63,6 +84,9 @@ pub fn Problem.decide(self) -> Verdict {
 fn Problem.setting_for(self, lines: [Size]) -> Setting? {
   require every line in lines { line < @targets.size }
   claim if result is none { @is_impossible(lines) }
+  claim if result is some(setting) {
+    @allows(setting) and every line in lines { meets(setting, @targets[line]) }
+  }
 
   search.find(
     :any_setting,
@@ -75,6 +99,7 @@ fn Problem.setting_for(self, lines: [Size]) -> Setting? {
 // Finds lines that can't all be reached at once, and that could be if any one were left out.
 fn Problem.conflict(self) -> List<Size> {
   claim @is_impossible(result)
+  claim @has_none_to_spare(result)
 
   var lines = List<Size>()
   while @setting_for(lines) is some(setting) {
@@ -82,10 +107,40 @@ fn Problem.conflict(self) -> List<Size> {
     lines.push(worst else panic("there are targets, since no setting reaches them all"))
   }
 
-  for line in copy lines {
+  suspects = copy lines
+  for at, line in suspects {
+    invariant @is_impossible(lines)
+    invariant every kept in lines {
+      kept < @targets.size and (suspects[at..].has(kept) or @is_to_blame(kept, lines))
+    }
+
     others = lines.filter(other => other != line)
-    if @setting_for(others) is none { lines = others }
+    if @setting_for(others) is some(setting) {
+      proof blamed_by(self, line, lines, setting)
+    } else {
+      prove every kept in others {
+        if @is_to_blame(kept, lines) { @is_to_blame(kept, others) }
+      } by {
+        still_to_blame(self, kept, lines, others)
+      }
+
+      lines = others
+    }
   }
 
   lines
+}
+
+proof fn blamed_by(problem: Problem, blamed: Size, lines: [Size], setting: Setting) {
+  require problem.allows(setting)
+  require every line in lines {
+    line == blamed or (line < problem.targets.size and meets(setting, problem.targets[line]))
+  }
+
+  claim problem.is_to_blame(blamed, lines)
+}
+
+proof fn still_to_blame(problem: Problem, blamed: Size, lines: [Size], fewer: [Size]) {
+  require problem.is_to_blame(blamed, lines), every line in fewer { lines.has(line) }
+  claim problem.is_to_blame(blamed, fewer)
 }
