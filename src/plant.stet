@@ -66,10 +66,31 @@ pub type Plant {
   pub readonly lines: List<Line>,
   pub readonly tree: Tree,
 } where amines.size <= max_amines
+  claim @lines.size > 0
+
+  // The tree is that of these lines: each is fed by just what its `upstream` names.
+  claim @tree.upstream.size == @lines.size
+  claim every at, line in @lines {
+    match @tree.upstream[at] {
+      some(feeder) => feeder < @lines.size and line.upstream == @lines[feeder].name
+      none => line.upstream == @boiler.name
+    }
+  }
+
+  claim every at, line in @lines {
+    line.name != @boiler.name and every earlier in 0..at { @lines[earlier].name != line.name }
+  }
 
 pub fn Plant.parse(text: [u8]) -> Plant { Plant.of(json.decode_strict<Layout>(text)) }
 
 pub fn Plant.of(take layout: Layout) -> Plant {
+  claim if succeeds {
+    result.boiler == (old layout).boiler
+      and result.ceiling_mg_per_kg == (old layout).ceiling_mg_per_kg
+      and identical(result.amines, (old layout).amines)
+      and result.lines == (old layout).lines
+  }
+
   Layout { boiler, ceiling_mg_per_kg, amines, lines } = take layout
   if lines.is_empty() { fail Fault.no_lines }
   if not (1 <= amines.size <= max_amines) { fail Fault.amine_count }

@@ -41,10 +41,19 @@ spec fn follows(upstream: [Size?], boiler: Str, links: [Link]) -> Bool {
   }
 }
 
+spec fn has_distinct_names(boiler: Str, links: [Link]) -> Bool {
+  every line, link in links {
+    link.name != boiler and every earlier in 0..line { links[earlier].name != link.name }
+  }
+}
+
 pub fn Tree.of(boiler: Str, links: [Link]) -> Tree {
   claim if succeeds {
     result.upstream.size == links.size and follows(result.upstream, boiler, links)
   }
+
+  // So no upstream name could mean two things.
+  claim if succeeds { has_distinct_names(boiler, links) }
 
   upstream = find_upstreams(boiler, links)
   depth = find_depths(links, upstream)
@@ -53,6 +62,12 @@ pub fn Tree.of(boiler: Str, links: [Link]) -> Tree {
 
 // Lists every line, each one after the line that feeds it.
 pub fn Tree.flow_order(self) -> List<Size> {
+  claim result.size == @upstream.size
+  claim every line in 0..@upstream.size { result.has(line) }
+  claim every at, line in result {
+    line < @upstream.size and every later in at..result.size { @upstream[line] != result[later] }
+  }
+
   var order = List.filled_by(@depth.size, line => Size(line))
   order.sort_by_int(line => @depth[line])
   order
@@ -60,10 +75,14 @@ pub fn Tree.flow_order(self) -> List<Size> {
 
 fn find_upstreams(boiler: Str, links: [Link]) -> List<Size?> {
   claim if succeeds { result.size == links.size and follows(result, boiler, links) }
+  claim if succeeds { has_distinct_names(boiler, links) }
 
   var positions = Map<Text, Size>()
   for line, link in links {
     invariant every name, at in positions { at < links.size and links[at].name == name }
+    invariant every done in 0..line {
+      positions.get(links[done].name) == done and links[done].name != boiler
+    }
 
     if link.name == boiler or positions.has(link.name) { fail Fault.named_twice(link.name) }
     positions[link.name] = line
