@@ -2,7 +2,7 @@
 
 import ./blend { Blend }
 import ./plant { Amine, Line, Plant, max_amines }
-import ./rules { Region, Rule, Setting, Weights, total }
+import ./rules { Region, Rule, Setting, Weights, meets, meets_all, total }
 import ./steam { Distribution }
 import ./verdict { Problem, Verdict }
 import ./water
@@ -10,18 +10,89 @@ import ./water
 // What a line needs is counted in this many parts.
 const whole_need = 1_000_000_000_000
 
+// These claims are in the layout's own terms, apart from the rules that stand for the pH targets.
 pub fn advise(plant: Plant, ratios: Distribution) -> Verdict {
-  // In the layout's own terms, no pump is set outside its range and the steam is never overdosed.
-  claim if result is :dose(dose) {
-    every at, amine in plant.amines { amine.pump.min_steps <= dose[at] <= amine.pump.max_steps }
+  spec targets = target_rules(plant, ratios)
+
+  // No pump is set outside its range, the steam is never overdosed, and no line is left short.
+  claim if result is :dose(dose) { is_allowed(plant, dose) and meets_all(dose, targets) }
+
+  // If any setting would do, there's a dose, and it costs no more.
+  claim every other: Setting {
+    if is_allowed(plant, other) and meets_all(other, targets) {
+      result is :dose(dose) and cost(plant, dose) <= cost(plant, other)
+    }
   }
 
-  claim if result is :dose(dose) {
-    mg_per_h(plant, dose) * 1_000_000
+  // If some lines can't be reached even alone, the refusal names just those.
+  claim if result is :out_of_reach(lines) {
+    lines.size > 0 and every line in lines {
+      line < plant.lines.size and not can_reach(plant, targets, [line])
+    }
+  }
+
+  claim every line in 0..plant.lines.size {
+    can_reach(plant, targets, [line]) or (result is :out_of_reach(lines) and lines.has(line))
+  }
+
+  // Otherwise it names lines that can't be reached together, and that could be without any one.
+  claim if result is :in_conflict(lines) { lines.size > 0 and not can_reach(plant, targets, lines) }
+
+  claim if result is :in_conflict(lines) {
+    every line in lines {
+      line < plant.lines.size and can_reach(plant, targets, lines.filter(other => other != line))
+    }
+  }
+
+  problem = problem_for(plant, ratios)
+  verdict = problem.decide()
+  prove every line in 0..plant.lines.size {
+    can_reach(plant, targets, [line]) != problem.is_impossible([line])
+  } by {
+    same_reach(plant, problem, [line])
+  }
+
+  if verdict is :in_conflict(lines) {
+    proof same_reach(plant, problem, lines)
+    prove every line in lines {
+      can_reach(plant, targets, lines.filter(other => other != line))
+    } by {
+      reach_without(plant, problem, line, lines)
+    }
+  }
+
+  verdict
+}
+
+proof fn same_reach(plant: Plant, problem: Problem, lines: [Size]) {
+  require every setting: Setting { problem.allows(setting) == is_allowed(plant, setting) }
+  claim can_reach(plant, problem.targets, lines) != problem.is_impossible(lines)
+}
+
+proof fn reach_without(plant: Plant, problem: Problem, line: Size, lines: [Size]) {
+  require every setting: Setting { problem.allows(setting) == is_allowed(plant, setting) }
+  require problem.is_to_blame(line, lines)
+  claim can_reach(plant, problem.targets, lines.filter(other => other != line))
+}
+
+spec fn is_allowed(plant: Plant, setting: Setting) -> Bool {
+  every at, amine in plant.amines { amine.pump.min_steps <= setting[at] <= amine.pump.max_steps }
+    and every unused in plant.amines.size..max_amines { setting[unused] == 0 }
+    and mg_per_h(plant, setting) * 1_000_000
       <= plant.ceiling_mg_per_kg.units * plant.lines.sum(line => line.condensate_kg_per_h.units)
-  }
+}
 
-  problem_for(plant, ratios).decide()
+spec fn can_reach(plant: Plant, targets: [Rule], lines: [Size]) -> Bool {
+  any setting: Setting {
+    is_allowed(plant, setting)
+      and every line in lines { line >= targets.size or meets(setting, targets[line]) }
+  }
+}
+
+spec fn cost(plant: Plant, setting: Setting) -> Int {
+  range_list(0, plant.amines.size).sum(at => {
+    plant.amines[at].price_per_kg.units * plant.amines[at].pump.step_g_per_h.units * setting[at]
+  })
 }
 
 spec fn mg_per_h(plant: Plant, setting: Setting) -> Int {
@@ -43,14 +114,9 @@ pub fn feed_mg_per_h(plant: Plant, setting: Setting) -> Blend {
 pub fn step_cost(amine: Amine) -> Int { amine.price_per_kg.units * amine.pump.step_mg_per_h() }
 
 fn problem_for(plant: Plant, ratios: Distribution) -> Problem {
-  claim every at, amine in plant.amines {
-    result.range.low[at] == amine.pump.min_steps
-      and result.range.high[at] == amine.pump.max_steps
-      and result.costs[at] == amine.price_per_kg.units * amine.pump.step_g_per_h.units
-  }
-
-  claim every setting: Setting { total(result.feeds, setting) == mg_per_h(plant, setting) }
-  claim result.ceiling == plant.ceiling_mg_per_h() and result.targets.size == plant.lines.size
+  claim every setting: Setting { result.allows(setting) == is_allowed(plant, setting) }
+  claim every setting: Setting { total(result.costs, setting) == cost(plant, setting) }
+  claim result.targets == target_rules(plant, ratios)
 
   var costs: Weights = [0; max_amines], feeds: Weights = [0; max_amines]
   var range = Region { low: [0; max_amines], high: [0; max_amines] }
@@ -65,10 +131,37 @@ fn problem_for(plant: Plant, ratios: Distribution) -> Problem {
     feeds_add_up(plant, feeds, setting, max_amines)
   }
 
-  per_step = steam.in_condensate(plant, ratios, feed_mg_per_h(plant, [1; max_amines]))
-  targets =
-    List.filled_by(plant.lines.size, at => target_rule(plant.lines[at], plant.amines, per_step[at]))
-  Problem { costs, feeds, ceiling: plant.ceiling_mg_per_h(), range, targets }
+  prove every setting: Setting { total(costs, setting) == cost(plant, setting) } by {
+    costs_add_up(plant, costs, setting, max_amines)
+  }
+
+  Problem {
+    costs,
+    feeds,
+    ceiling: plant.ceiling_mg_per_h(),
+    range,
+    targets: target_rules(plant, ratios),
+  }
+}
+
+proof fn costs_add_up(plant: Plant, costs: Weights, setting: Setting, count: Int) {
+  require 0 <= count <= max_amines
+  require every at in 0..max_amines {
+    costs[at]
+      == if at < plant.amines.size {
+        plant.amines[at].price_per_kg.units * plant.amines[at].pump.step_g_per_h.units
+      } else {
+        0
+      }
+  }
+
+  claim range_list(0, count).sum(at => costs[at] * setting[at])
+    == range_list(0, min(count, plant.amines.size)).sum(
+      at => plant.amines[at].price_per_kg.units * plant.amines[at].pump.step_g_per_h.units
+        * setting[at]
+    )
+
+  if count > 0 { costs_add_up(plant, costs, setting, count - 1) }
 }
 
 proof fn feeds_add_up(plant: Plant, feeds: Weights, setting: Setting, count: Int) {
@@ -84,21 +177,43 @@ proof fn feeds_add_up(plant: Plant, feeds: Weights, setting: Setting, count: Int
   if count > 0 { feeds_add_up(plant, feeds, setting, count - 1) }
 }
 
+// One rule for each line, in the layout's order.
+fn target_rules(plant: Plant, ratios: Distribution) -> List<Rule> {
+  claim result.size == plant.lines.size
+
+  // A line that would be too acidic with no amine is never passed as needing none.
+  claim every at, line in plant.lines {
+    if water.charge_needed(line, F64(line.target_ph.units) / 100.0) > 0.0 {
+      not meets([0; max_amines], result[at])
+    }
+  }
+
+  per_step = steam.in_condensate(plant, ratios, feed_mg_per_h(plant, [1; max_amines]))
+  List.filled_by(plant.lines.size, at => target_rule(plant.lines[at], plant.amines, per_step[at]))
+}
+
 // pH isn't linear in the dose, but at the target pH the charge that the amines carry is, and the
-// line is at or above its target just when that's as much as it needs. Each step's share of the
-// need is rounded down, so rounding errs toward protecting the line.
+// line is at or above its target just when that's as much as it needs.
 fn target_rule(line: Line, amines: [Amine], mg_per_kg_per_step: Blend) -> Rule {
   target_ph = F64(line.target_ph.units) / 100.0
   need = water.charge_needed(line, target_ph)
   if need <= 0.0 { return Rule { weights: [0; max_amines], least: 0 } }
 
-  // A step that's more than enough counts as just enough, which changes no whole-step answer.
   shares = mg_per_kg_per_step * water.charge_per_mg(amines, target_ph) / need
   var weights: Weights = [0; max_amines]
-  for at, share in shares.parts {
-    parts = (min(share, 1.0) * F64(whole_need)).floor()
-    weights[at] = parts.to_int() else panic("a share is from 0 to 1")
-  }
-
+  for at, share in shares.parts { weights[at] = whole_parts(share) }
   Rule { weights, least: whole_need }
+}
+
+// Counts a step's share of a line's need in whole parts. A step that's more than enough counts as
+// just enough, which changes no whole-step answer.
+fn whole_parts(share: F64) -> Int {
+  require share >= 0.0
+  claim if share >= 1.0 { result == whole_need }
+
+  // Rounding errs toward protecting the line, and by less than one part.
+  claim if share < 1.0 { F64(result) <= share * F64(whole_need) < F64(result) + 1.0 }
+
+  if share >= 1.0 { return whole_need }
+  (share * F64(whole_need)).floor().to_int() else panic("a share is from 0 to 1")
 }
