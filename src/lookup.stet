@@ -47,6 +47,11 @@ pub fn distribution(
   plant: Plant,
   pressures: Pressures,
 ) -> Distribution {
+  // However many tries it takes, no ratio is zero or less, outside its table or extrapolated.
+  claim if succeeds {
+    any OnFile.get() returned on_file { is_within(on_file, plant, pressures, result) }
+  }
+
   with_retries(() => {
     on_file = load(tables, folder) catch damage {
       Log.line("the tables can't be loaded: {damage.message}")
@@ -90,12 +95,21 @@ fn ask(
   plant: Plant,
   pressures: Pressures,
 ) -> Distribution? {
+  claim if succeeds and result is some(ratios) { is_within(on_file, plant, pressures, ratios) }
+
   names = [plant.boiler.name] + plant.lines.map(line => line.name)
   all_kpa = [pressures.boiler] + pressures.lines
 
   // The places past the last amine keep a ratio of 1, so that a blend can always be divided by it.
   var blends = List.filled(all_kpa.size, Blend.uniform(1.0))
   for place, amine in plant.amines {
+    invariant blends.size == all_kpa.size
+    invariant every done in 0..place {
+      every at, kpa in all_kpa {
+        fits(on_file.get(plant.amines[done].name), kpa, blends[at].parts[done])
+      }
+    }
+
     :ok(found) = tables.bounds(amine.name) else return none
     if found != on_file.get(amine.name) {
       Log.line("the ratio module and the files disagree about the table for {amine.name}")
@@ -108,8 +122,41 @@ fn ask(
     }
 
     :ok(ratios) = tables.ratios(amine.name, all_kpa, bounds) else return none
-    for at, ratio in ratios { blends[at].parts[place] = ratio }
+    for at, ratio in ratios {
+      invariant blends.size == all_kpa.size
+      invariant every done in 0..place {
+        every other, kpa in all_kpa {
+          fits(on_file.get(plant.amines[done].name), kpa, blends[other].parts[done])
+        }
+      }
+
+      invariant every done in 0..at { fits(bounds, all_kpa[done], blends[done].parts[place]) }
+
+      blends[at].parts[place] = ratio
+    }
   }
 
   Distribution { boiler: blends[0], lines: blends[1..] }
+}
+
+// Whether every amine has a ratio that fits its table, in the boiler and in each line.
+spec fn is_within(
+  on_file: Map<Text, Bounds>,
+  plant: Plant,
+  pressures: Pressures,
+  ratios: Distribution,
+) -> Bool {
+  ratios.lines.size == pressures.lines.size and every place, amine in plant.amines {
+    fits(on_file.get(amine.name), pressures.boiler, ratios.boiler.parts[place])
+      and every line, kpa in pressures.lines {
+        fits(on_file.get(amine.name), kpa, ratios.lines[line].parts[place])
+      }
+  }
+}
+
+spec fn fits(table: Bounds?, kpa: F64, ratio: F64) -> Bool {
+  table is some(bounds)
+    and bounds.low_kpa <= kpa <= bounds.high_kpa
+    and ratio > 0.0
+    and bounds.least_ratio <= ratio <= bounds.greatest_ratio
 }

@@ -50,6 +50,15 @@ fn read_file(file: cli.File) -> Text {
 }
 
 fn advise(options: Options, tables: Tables) -> (Outcome, Text) {
+  // What's put into words is the advice for this layout, from ratios that have been checked.
+  claim before report.describe(plant, ratios, verdict) {
+    any Plant.parse(_) returned parsed { identical(parsed, plant) }
+      and any lookup.distribution(_, _, asked, _) returned checked {
+        identical(asked, plant) and identical(checked, ratios)
+      }
+      and verdict == advice.advise(plant, ratios)
+  }
+
   layout = read_file(options.layout)
   plant = Plant.parse(layout) catch e { fail Trouble { message: "{options.layout}: {e}" } }
 
