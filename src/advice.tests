@@ -45,7 +45,7 @@ fn model_ph(plant: Plant, ratios: Distribution, line: Line, setting: Setting) ->
   carbon = F64(line.co2_mg_per_kg.units) / 44.01e6
   k1 = 4.46683592e-7
   k2 = 4.67735141e-11
-  var least = 1.0e-14, most = 1.0
+  var least = 1.0e-25, most = 10.0
   for _ in 0..40 {
     h = (least * most).sqrt()
     cations = h + bases.sum(((mol, ka)) => mol * h / (h + ka))
@@ -210,4 +210,64 @@ test "water that's already at its target needs only the pumps' lowest settings" 
   plant = Plant.parse(text.replace(`"min_steps": 1`, `"min_steps": 0`))
   even = Blend.uniform(1.0)
   expect advise(plant, Distribution { boiler: even, lines: [even, even] }) == :dose([0; 8])
+}
+
+fn one_of<T: Copy>(edit rng: random.Rng, choices: [T]) -> T { choices[rng.below(choices.size)] }
+
+// Each number is at an end of its range, or is an ordinary one.
+fn extreme_plant(edit rng: random.Rng) -> Plant {
+  amines = List.filled_by(2, at => Amine {
+    name: "amine {at}",
+    g_per_mol: one_of(edit rng, [1.0, 90.0, 10_000.0]),
+    pka: one_of(edit rng, [0.0, 9.5, 14.0]),
+    price_per_kg: Price.units(one_of(edit rng, [1, 400, 1_000_000])),
+    pump: Pump {
+      step_g_per_h: StepSize.units(one_of(edit rng, [1, 2000, 10_000_000])),
+      max_steps: one_of(edit rng, [0, 100, 100_000]),
+    },
+  })
+
+  lines = List.filled_by(1 + rng.below(3), at => Line {
+    name: "{at + 1}",
+    upstream: "{rng.below(at + 1)}",
+    condensate_kg_per_h: Flow.units(one_of(edit rng, [1, 5_000_000, 10_000_000_000])),
+    co2_mg_per_kg: Concentration.units(one_of(edit rng, [0, 2000, 1_000_000])),
+    target_ph: Ph.units(one_of(edit rng, [0, 700, 850, 1400])),
+  })
+
+  blowdown_kg_per_h = Flow.units(one_of(edit rng, [0, 500_000, 10_000_000_000]))
+  boiler = Boiler { name: "0", blowdown_kg_per_h }
+  Plant.of(Layout { boiler, ceiling_mg_per_kg: 1000, amines, lines })
+}
+
+fn extreme_ratios(edit rng: random.Rng) -> Blend {
+  Blend {
+    parts: [
+      one_of(edit rng, [1.0e-6, 2.0, 1.0e6]),
+      one_of(edit rng, [1.0e-6, 2.0, 1.0e6]),
+      1.0,
+      1.0,
+      1.0,
+      1.0,
+      1.0,
+      1.0,
+    ],
+  }
+}
+
+test "at the ends of every range, a dose still protects each line" {
+  var rng = random.new(4), doses = 0
+  for _ in 0..3000 {
+    plant = extreme_plant(edit rng)
+    boiler = extreme_ratios(edit rng)
+    ratios = Distribution { boiler, lines: plant.lines.map(_ => extreme_ratios(edit rng)) }
+    :dose(setting) = advise(plant, ratios) else continue
+    if setting != [0; 8] { doses += 1 }
+    for at, ph in predict_ph(plant, ratios, setting) {
+      expect model_reaches(plant, ratios, plant.lines[at], setting)
+      expect (ph - model_ph(plant, ratios, plant.lines[at], setting)).abs() < 1.0e-6
+    }
+  }
+
+  expect doses > 100
 }
