@@ -46,6 +46,8 @@ pub fn advise(plant: Plant, ratios: Distribution) -> Verdict {
 
   problem = problem_for(plant, ratios)
   verdict = problem.decide()
+
+  // These steps put `decide`'s reasons for a refusal in the layout's terms.
   prove every line in 0..plant.lines.size {
     can_reach(plant, targets, [line]) != problem.is_impossible([line])
   } by {

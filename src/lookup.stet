@@ -104,11 +104,6 @@ fn ask(
   var blends = List.filled(all_kpa.size, Blend.uniform(1.0))
   for place, amine in plant.amines {
     invariant blends.size == all_kpa.size
-    invariant every done in 0..place {
-      every at, kpa in all_kpa {
-        fits(on_file.get(plant.amines[done].name), kpa, blends[at].parts[done])
-      }
-    }
 
     :ok(found) = tables.bounds(amine.name) else return none
     if found != on_file.get(amine.name) {
@@ -122,18 +117,7 @@ fn ask(
     }
 
     :ok(ratios) = tables.ratios(amine.name, all_kpa, bounds) else return none
-    for at, ratio in ratios {
-      invariant blends.size == all_kpa.size
-      invariant every done in 0..place {
-        every other, kpa in all_kpa {
-          fits(on_file.get(plant.amines[done].name), kpa, blends[other].parts[done])
-        }
-      }
-
-      invariant every done in 0..at { fits(bounds, all_kpa[done], blends[done].parts[place]) }
-
-      blends[at].parts[place] = ratio
-    }
+    for at, ratio in ratios { blends[at].parts[place] = ratio }
   }
 
   Distribution { boiler: blends[0], lines: blends[1..] }

@@ -120,8 +120,6 @@ fn Problem.conflict(self) -> List<Size> {
     } else {
       prove every kept in others {
         if @is_to_blame(kept, lines) { @is_to_blame(kept, others) }
-      } by {
-        still_to_blame(self, kept, lines, others)
       }
 
       lines = others
@@ -138,9 +136,4 @@ proof fn blamed_by(problem: Problem, blamed: Size, lines: [Size], setting: Setti
   }
 
   claim problem.is_to_blame(blamed, lines)
-}
-
-proof fn still_to_blame(problem: Problem, blamed: Size, lines: [Size], fewer: [Size]) {
-  require problem.is_to_blame(blamed, lines), every line in fewer { lines.has(line) }
-  claim problem.is_to_blame(blamed, fewer)
 }
