@@ -123,7 +123,8 @@ fn main() -> u8 {
   }
 
   {
-    if options.once { return take_reading(options, tables).exit_code }
+    // Returning would close `tables`, and a crash of the module then would change the exit code.
+    if options.once { tasks.quit(take_reading(options, tables).exit_code) }
     keep_advising(options, tables)
   } catch e {
     return io.report(3, "amine-advisor: the advice was lost: {e}")
