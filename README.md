@@ -24,7 +24,7 @@ That prints:
     heating           8.50          8.58
     tank farm         8.50          8.54
 
-Leave out `--once` to keep it running, and set the time between readings as in `--every 2m`. With `--once`, it exits with 0 for a dose, 1 if a target can't be reached, 2 if it can give no advice, and 3 if its output was lost.
+Leave out `--once` to keep it running, and set the time between readings as in `--every 2m`. With `--once`, it exits with 0 for a dose, 1 if a target can't be reached, 2 if it can give no advice, and 3 if its output was lost. In either mode it doesn't start if the C module's process is killed in the first few milliseconds, before any table is read. It then exits with 2, or with 101 and a panic's trace.
 
 ## Its files
 example/ has one of each, with made-up figures.
@@ -33,18 +33,19 @@ example/ has one of each, with made-up figures.
 - **The tables** are a folder with a file AMINE.ratios for each amine. Each row is a pressure in kPa absolute and the amine's concentration in steam divided by that in water. Pressures rise from row to row, and ratios between rows are interpolated linearly.
 
 ## What's proved
-Each line's pH target is turned into a whole-number rule about the pumps' steps, and the proofs are about those rules. They hold whenever the search finishes.
+Each line's pH target is turned into a whole-number rule about the pumps' steps, and the proofs about doses stop at those rules. They hold whenever the search finishes, and cover everything from the parsed layout and pressures to the verdict that's put into words.
 - A recommended setting has every pump at a whole step within its range, is within the dosage ceiling, and meets every line's rule.
-- If any such setting exists, one is recommended, and none of them costs less.
-- The lines that a refusal names really can't have their rules met within the ranges and the ceiling, each alone or all together, as it says.
-- Lines that are accepted as a tree have no cycle, and all lead to the boiler.
+- If any such setting exists, one is recommended, and none of them costs less at the layout's prices.
+- If some lines' rules can't be met even alone, within the ranges and the ceiling, the refusal names exactly those lines. Any other refusal names lines whose rules can't be met together, and could be without any one of them.
+- An accepted layout's lines have different names, each is fed by the line or boiler that it names, and they all lead to the boiler with no cycle.
+- Advice rests only on ratios that are positive and within the bounds that were found for their table, at pressures within those bounds. This relies on the check below. Finding the bounds is only tested.
 
 ## What's checked as it runs
-Every ratio from the C module is positive, and within the least and greatest ratio that the module reports for that table. If one isn't, the module is rebuilt and asked again.
+Whenever the C module loads its tables, the advisor reads the same files itself, and finds each table's lowest and highest pressure and ratio. At each reading the module has to report those same bounds, and every ratio from it has to be positive and within them. If not, the module is rebuilt and asked again. A wrong ratio that's within the bounds isn't noticed.
 
 ## What's only tested
-- The chemistry, which is in floats: the predicted pH, and that a line's rule matches its target. It's compared with textbook solutions, and with a separate model that tries every setting. It hasn't been compared with a real plant.
-- That every real tree is accepted, that a rejected layout names the right line, and that a refusal names all the lines that are out of reach.
-- Reading the files, printing the advice, and the C module.
-- Carrying on after a crash, by killing the module's process under the running program.
+- The chemistry, which is in floats: the predicted pH, and that a line's rule matches its target. It's compared with textbook solutions, with a separate model that tries every setting of one to eight amines, and with that model's pH at the ends of every range. It hasn't been compared with a real plant.
+- Reading the files, the C module's interpolation, asking it about the right pressure, and printing the advice. A second model checks what the built program prints for 800 drawn sets of files, with one to eight amines.
+- That every real tree is accepted, and that a rejected layout names the right line.
+- Carrying on when the module's real process is killed, even during its first load, when it's frozen, and when a call hangs in it. Replacing a frozen one needs Linux, and that the advisor's own two processes aren't frozen too.
 - Speed. A reading of 10,000 lines and eight amines usually takes under a second. Several amines with identical properties can make the search run out of time.
