@@ -1,5 +1,5 @@
 #!/bin/sh
-# Kills the C module after its last answer, which mustn't change the exit code of --once.
+# Freezes the C module after its last answer. With --once, the advisor has to exit without noticing.
 set -eu
 . "$(dirname "$0")/advisor.sh"
 
@@ -13,7 +13,8 @@ advisor=$!
 exec 3<advice
 
 read -r _ <&3
-signal_module KILL
+signal_module STOP
 cat <&3 >out
 wait $advisor
 grep -q '^Cost: ' out
+test ! -s err
