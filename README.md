@@ -33,7 +33,7 @@ example/ has one of each, with made-up figures.
 - **The tables** are a folder with a file AMINE.ratios for each amine. Each row is a pressure in kPa absolute and the amine's concentration in steam divided by that in water. Pressures rise from row to row, and ratios between rows are interpolated linearly.
 
 ## What's proved
-Each line's pH target is turned into a whole-number rule about the pumps' steps, and the proofs about doses stop at those rules. They hold whenever the search finishes, and cover everything from the parsed layout and pressures to the verdict that's put into words.
+Each line's pH target is turned into a whole-number rule about the pumps' steps, and the proofs about doses stop at those rules. Making the rules and wording the advice are only tested. The proofs hold whenever the search finishes.
 - A recommended setting has every pump at a whole step within its range, is within the dosage ceiling, and meets every line's rule.
 - If any such setting exists, one is recommended, and none of them costs less at the layout's prices.
 - If some lines' rules can't be met even alone, within the ranges and the ceiling, the refusal names exactly those lines. Any other refusal names lines whose rules can't be met together, and could be without any one of them.
