@@ -59,6 +59,11 @@ test "a damaged table is refused, with its file and line" {
     == "a.ratios: a table needs at least two rows"
 }
 
+test "a table that stops in the middle of a row is refused" {
+  expect complaint(grants.readable("testdata/cut_short"))
+    == "a.ratios: line 3: it doesn't end with a newline, so the file may be half written"
+}
+
 test "a ratio that isn't positive, or is outside its table's bounds, is never returned" {
   tables = good_tables()
   sim.allow_panics(1)

@@ -1,0 +1,3 @@
+100 4.0
+450 9.0
+1500 1
