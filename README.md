@@ -30,7 +30,7 @@ Leave out `--once` to keep it running, and set the time between readings as in `
 example/ has one of each, with made-up figures.
 - **The layout** is JSON. It has the boiler, the dosage ceiling, one to eight amines with a pump each, and the lines. A line's `upstream` is another line or the boiler, and `condensate_kg_per_h` is the steam that condenses in that line itself. A pump feeds `step_g_per_h` of pure amine for each step, from `min_steps` (0 if left out) to `max_steps`. An amine's `pka` is its conjugate acid's.
 - **The pressures** are CSV, with a row for the boiler and for each line, in kPa absolute. The file has to end with a newline.
-- **The tables** are a folder with a file AMINE.ratios for each amine. Each row is a pressure in kPa absolute and the amine's concentration in steam divided by that in water. Pressures rise from row to row, and ratios between rows are interpolated linearly.
+- **The tables** are a folder with a file AMINE.ratios for each amine. Each row is a pressure in kPa absolute and the amine's concentration in steam divided by that in water. Pressures rise from row to row, and ratios between rows are interpolated linearly. Each file has to end with a newline.
 
 ## What's proved
 Each line's pH target is turned into a whole-number rule about the pumps' steps, and the proofs about doses stop at those rules. Making the rules and wording the advice are only tested. The proofs hold whenever the search finishes.

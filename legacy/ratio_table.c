@@ -50,6 +50,9 @@ static const char *add_row(struct ratio_table *table, size_t *capacity, struct r
 
 static const char *add_line(struct ratio_table *table, size_t *capacity, char *text, size_t size) {
   if (strlen(text) != size) return "it has a zero byte";
+
+  /* Otherwise a ratio of 16 could be read as 1 from a file that's cut short. */
+  if (text[size - 1] != '\n') return "it doesn't end with a newline, so the file may be half written";
   text[strcspn(text, "#")] = '\0';
   if (*skip_spaces(text) == '\0') return NULL;
 

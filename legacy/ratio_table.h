@@ -1,7 +1,7 @@
 /* Tables of an amine's distribution ratio by pressure.
  *
  * Each row of a table's file is an absolute pressure in kPa and a ratio, with spaces between them.
- * Pressures rise from row to row. A # starts a comment.
+ * Pressures rise from row to row. A # starts a comment. Every line ends with a newline.
  */
 #ifndef RATIO_TABLE_H
 #define RATIO_TABLE_H
