@@ -18,6 +18,11 @@ test "a layout that isn't a tree is rejected" {
   expect complaint(`"upstream": "main", `, "") == "line far is stranded: it has no upstream line"
 }
 
+test "a line whose upstream is left blank is stranded" {
+  expect complaint(`"upstream": "main"`, each(`"upstream": ""`, `"upstream": " "`))
+    == "line far is stranded: it has no upstream line"
+}
+
 test "a value that's out of range is rejected, with its place" {
   expect complaint(`"target_ph": 8.8`, `"target_ph": 88`).contains("lines[0].target_ph")
   expect complaint("4000", "0").contains("condensate_kg_per_h must be above 0")
