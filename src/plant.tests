@@ -23,6 +23,15 @@ test "a line whose upstream is left blank is stranded" {
     == "line far is stranded: it has no upstream line"
 }
 
+test "whatever a stranded line's upstream says, the line is named in text that's safe to print" (
+  upstream: Text,
+) {
+  if upstream is "boiler" | "main" | "far" { return }
+  message = complaint(`"upstream": "main"`, `"upstream": ` + json.encode(upstream))
+  expect message.starts_with("line far is stranded: ")
+  expect not message.chars.any(c => c.is_unsafe_to_print())
+}
+
 test "a value that's out of range is rejected, with its place" {
   expect complaint(`"target_ph": 8.8`, `"target_ph": 88`).contains("lines[0].target_ph")
   expect complaint("4000", "0").contains("condensate_kg_per_h must be above 0")
