@@ -25,7 +25,7 @@ pub data Boiler { name: Name, blowdown_kg_per_h: Flow }
 
 pub data Line {
   name: Name,
-  upstream: Name?,
+  upstream: Text?,  // If this names no line, the tree says which line is stranded.
   condensate_kg_per_h: Flow,
   co2_mg_per_kg: Concentration,
   target_ph: Ph,

@@ -1,6 +1,8 @@
 // Reads a layout's lines as a tree that grows from the boiler. A line is known by its position in
 // the layout.
 
+import printf
+
 // One line as the layout gives it. Its upstream is another line's name, or the boiler's.
 pub data Link { name: Text, upstream: Text? }
 
@@ -13,9 +15,11 @@ pub Fault is Shown {
   fn text(self) -> Text {
     match self {
       :named_twice(line) => "the name {line} is used twice"
-      :stranded(line, none) => "line {line} is stranded: it has no upstream line"
-      :stranded(line, some(upstream)) =>
-        "line {line} is stranded: its upstream line {upstream} isn't in the layout"
+      :stranded(line, some(upstream)) if not upstream.is_blank() => {
+        shown = printf.replace_control_chars(upstream)
+        "line {line} is stranded: its upstream line {shown} isn't in the layout"
+      }
+      :stranded(line, _) => "line {line} is stranded: it has no upstream line"
       :cycle(lines) => "line {lines[0]} is in a cycle: {lines.join(" <- ")} <- {lines[0]}"
     }
   }
