@@ -42,6 +42,11 @@ test "a value that's out of range is rejected, with its place" {
   expect complaint(`"far"`, `"f\u001bar"`).contains("must be printable")
 }
 
+test "a name with a space at either end is rejected, since its row of pressures would be trimmed" {
+  expect complaint(`"far"`, each(`"far "`, `" far"`))
+    == `"lines[0].name": can't begin or end with a space`
+}
+
 test "a misspelled field isn't skipped" {
   expect complaint("min_steps", "minimum")
     == `"amines[1].pump": line 8: the name at column 36 isn't allowed here`
