@@ -1,4 +1,5 @@
-import ./samples { pressures_csv, small_plant }
+import json
+import ./samples { layout_json, pressures_csv, small_plant }
 
 fn parse(text: Str) -> Pressures { Pressures.parse(text, small_plant()) }
 
@@ -15,6 +16,19 @@ test "the boiler and each line need exactly one positive pressure" {
   expect parse(
     pressures_csv.replace("700", each("0", "-5", "NaN", "inf", "1e999", "", "high"))
   ) fails Fault.invalid("main")
+}
+
+test "any name that the layout accepts can be given a pressure" (middle: Text) {
+  edge = each("", " ", "\t", "\u{a0}", "\u{feff}", "\"", ",", "#", "'")
+  name = each(edge + middle, middle + edge)
+  plant = Plant.parse(layout_json.replace(`"far"`, json.encode(name))) catch _ { return }
+
+  var file = csv.Writer.for_programs(',')
+  for (line, kpa) in [("line", "kpa_abs"), (name[..], "200"), ("main", "700"), ("boiler", "1100")] {
+    file.write_row([line, kpa])
+  }
+
+  expect Pressures.parse(file.take_text(), plant).lines == [200.0, 700.0]
 }
 
 test "no part of a half-written file is accepted" {
