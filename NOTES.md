@@ -31,5 +31,5 @@ SPEC.md gives no chemistry, units or file formats. A water chemist should confir
 - Of settings that cost the same, any may be recommended, but the same files always give the same one.
 - Rounding favors the line: a setting that clears a target by less than a millionth of the amine needed may be passed over.
 - A reading is given up after as much processor time as the interval between readings, or a minute if that's longer.
-- A layout is rejected if it has an unknown field, a name that's used twice, or pumps whose lowest settings are already over the ceiling.
+- A layout is rejected if it has an unknown field, a name that's used twice or has a space at either end, or pumps whose lowest settings are already over the ceiling.
 - A layout's numbers have limits, which keep costs and doses exact: 100,000 steps, 10,000 g/h a step, a price from 0.01 to 10,000 a kg, flows to 10,000,000 kg/h and concentrations to 1,000 mg/kg. Prices and pH targets have up to two decimal places, and the others three. A table's ratios are from 0.000001 to 1,000,000.

@@ -17,9 +17,11 @@ pub type Flow = Thousandths where 0 <= it <= 10_000_000
 pub type Concentration = Thousandths where 0 <= it <= 1000
 pub type Ph = Hundredths where 0 <= it <= 14
 
+// The pressures file's cells are trimmed, so it couldn't give a name with a space at either end.
 pub type Name = Text
   where not it.is_blank() and not it.chars.any(c => c.is_unsafe_to_print()),
-    "must be printable, and not blank"
+    "must be printable, and not blank",
+    it == it.trim(), "can't begin or end with a space"
 
 pub data Boiler { name: Name, blowdown_kg_per_h: Flow }
 
