@@ -2,7 +2,7 @@
 // uses the dual simplex method, in floats. The search checks each hint exactly, so a rounding error
 // here can only make it slower.
 
-import ./blend { Blend }
+import ./blend { Blend, dot }
 import ./plant { max_amines }
 import ./rules { Multiple, Region, Rule, Weights }
 
@@ -33,19 +33,24 @@ pub type Relaxation { costs: Blend, rows: List<Row> }
 // No cost may be negative.
 pub fn Relaxation.new(costs: Weights, rules: [Rule]) -> Relaxation {
   rows = List.filled_by(rules.size, at => {
-    weights = floats(rules[at].weights)
-    scale = max(largest_part(weights), 1.0)
+    weights = Blend.of_ints(rules[at].weights)
+    scale = max(weights.largest_part(), 1.0)
     Row { weights: weights / scale, least: F64(rules[at].least) / scale, rule: at, scale }
   })
 
-  Relaxation { costs: floats(costs), rows }
+  Relaxation { costs: Blend.of_ints(costs), rows }
 }
 
 pub fn Relaxation.hint(self, region: Region) -> Hint {
-  floors =
-    List.filled_by(max_amines, pump => Row { weights: axis(pump), least: F64(region.low[pump]) })
-  ceilings =
-    List.filled_by(max_amines, pump => Row { weights: -axis(pump), least: -F64(region.high[pump]) })
+  floors = List.filled_by(max_amines, pump => Row {
+    weights: Blend.axis(pump),
+    least: F64(region.low[pump]),
+  })
+
+  ceilings = List.filled_by(max_amines, pump => Row {
+    weights: -Blend.axis(pump),
+    least: -F64(region.high[pump]),
+  })
 
   // Start at the cheapest corner, and take in one missed row at a time, at the least extra cost.
   lowest = Blend.of(floors.map(floor => floor.least))
@@ -75,7 +80,7 @@ fn Corner.cheapest_edge_toward(self, row: Row, costs: Blend) -> Size? {
   var cheapest: Size? = none, least_cost = F64.infinity()
   for at, edge in @edges {
     gain = dot(row.weights, edge)
-    if gain > tolerance * largest_part(edge) and dot(costs, edge) / gain < least_cost {
+    if gain > tolerance * edge.largest_part() and dot(costs, edge) / gain < least_cost {
       cheapest = at
       least_cost = dot(costs, edge) / gain
     }
@@ -108,20 +113,4 @@ fn Corner.hint(self, weights: Blend, opposite: Row) -> Hint {
   })
 
   Hint { steps: @steps, mixture }
-}
-
-fn floats(numbers: Weights) -> Blend { Blend.of(numbers.map(number => F64(number))) }
-
-fn axis(pump: Int) -> Blend {
-  var unit = Blend.uniform(0.0)
-  unit.parts[pump] = 1.0
-  unit
-}
-
-fn dot(a: Blend, b: Blend) -> F64 { (a * b).total() }
-
-fn largest_part(blend: Blend) -> F64 {
-  var largest = 0.0
-  for part in blend.parts { largest = max(largest, part.abs()) }
-  largest
 }

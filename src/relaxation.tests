@@ -15,14 +15,14 @@ fn budget(most: Int) -> Rule { Rule { weights: weights_of(-30, -20), least: -mos
 
 test "the hint is the cheapest fractional setting, and shows that nothing costs less" {
   hint = Relaxation.new(costs, needs).hint(region)
-  expect largest_part(hint.steps - Blend.of([3.5, 1.5])) < 1.0e-9
+  expect (hint.steps - Blend.of([3.5, 1.5])).largest_part() < 1.0e-9
   expect rules_out(needs + [budget(134)], hint.mixture, region)
   expect not rules_out(needs + [budget(136)], hint.mixture, region)
 }
 
 test "the hint keeps to the region" {
   hint = Relaxation.new(costs, needs).hint(region.split(0, 3).0)
-  expect largest_part(hint.steps - Blend.of([3.0, 3.0])) < 1.0e-9
+  expect (hint.steps - Blend.of([3.0, 3.0])).largest_part() < 1.0e-9
 }
 
 test "the hint shows when rules can't be met together" {
