@@ -65,3 +65,27 @@ test "eight amines that are just alike don't take forever" {
   expect find(:cheapest, alike, [need], range)?.sum() == 2001
   expect find(:cheapest, alike, [need, Rule.at_most(alike, 1_000_499)], range) is none
 }
+
+test "seven amines that are just alike, beside a dearer one, don't take forever" {
+  range = Region { low: [0; 8], high: [1000; 8] }
+  need = Rule { weights: [10; 8], least: 20_005 }
+  best = find(:cheapest, [401, 400, 400, 400, 400, 400, 400, 400], [need], range)
+    else panic("the need can be met")
+  expect best[0] == 0 and best.sum() == 2001
+}
+
+// Two pumps that are just alike can do what one with twice the range can.
+test "a standby pump for each amine doesn't take forever" {
+  needs = [
+    Rule { weights: [701, 701, 113, 113, 59, 59, 0, 0], least: 9_000_000 },
+    Rule { weights: [97, 97, 811, 811, 131, 131, 0, 0], least: 9_000_000 },
+    Rule { weights: [43, 43, 151, 151, 907, 907, 0, 0], least: 9_000_000 },
+  ]
+
+  costs: Weights = [310, 310, 421, 421, 563, 563, 0, 0]
+  paired = Region { low: [0; 8], high: [10_000, 10_000, 10_000, 10_000, 10_000, 10_000, 0, 0] }
+  single = Region { low: [0; 8], high: [20_000, 0, 20_000, 0, 20_000, 0, 0, 0] }
+  expected = find(:cheapest, costs, needs, single) else panic("the needs can be met")
+  expect find(:cheapest, costs, needs, paired).map(best => weigh(costs, best))
+    == weigh(costs, expected)
+}
