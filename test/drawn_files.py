@@ -13,6 +13,7 @@ import sys
 from decimal import Decimal
 
 CASE_COUNT = 800
+ALIKE_CASE_COUNT = 200
 rng = random.Random(int(sys.argv[1]) if len(sys.argv) > 1 else 1)
 
 
@@ -143,6 +144,19 @@ class Plant:
         return [setting for setting in itertools.product(*ranges) if self.dose(setting) <= exact(self.ceiling)]
 
 
+def plant_with_alike_amines(amine_count):
+    """Some pumps feed the same amine as another, at the same or another price and step."""
+    plant = Plant(amine_count, rng.choice([1000, 10_000]))
+    originals = plant.amines[:rng.randint(1, amine_count // 2)]
+    for amine in plant.amines[len(originals):]:
+        original = rng.choice(originals)
+        amine["g_per_mol"], amine["pka"] = original["g_per_mol"], original["pka"]
+        amine["price_per_kg"] = round(original["price_per_kg"] + rng.choice([0, 0, 0.01, 0.3]), 2)
+        amine["pump"]["step_g_per_h"] = rng.choice([original, amine])["pump"]["step_g_per_h"]
+        plant.tables[amine["name"]] = plant.tables[original["name"]]
+    return plant
+
+
 def checked_dose(plant, text):
     """Returns the printed setting, once it's safe and every figure beside it is right."""
     pump_text, dose, ceiling, cost, line_text = re.fullmatch(
@@ -211,19 +225,28 @@ def check_fine_pumps(plant, result):
     return "fine dose"
 
 
+def check(folder, plant, judge):
+    result = plant.run(folder)
+    try:
+        assert result.stderr == ""
+        return judge(plant, result)
+    except Exception:
+        print(f"{folder} exited with {result.returncode}:\n{result.stdout}{result.stderr}")
+        raise
+
+
 seen = collections.Counter()
 for case in range(CASE_COUNT):
     amine_count = case % 8 + 1
     is_fine = case % 5 == 0
     plant = Plant(amine_count, 500 if is_fine else [200, 20, 7, 4, 3, 2, 2, 1][amine_count - 1])
-    result = plant.run(f"case{case}")
-    try:
-        assert result.stderr == ""
-        seen[(check_fine_pumps if is_fine else check_coarse_pumps)(plant, result), amine_count] += 1
-    except Exception:
-        print(f"case{case} exited with {result.returncode}:\n{result.stdout}{result.stderr}")
-        raise
+    seen[check(f"case{case}", plant, check_fine_pumps if is_fine else check_coarse_pumps), amine_count] += 1
 
 for amine_count in range(1, 9):
     assert all(seen[kind, amine_count] for kind in ["dose", "out of reach", "fine dose"]), seen
 assert any(seen["in conflict", amine_count] for amine_count in range(4, 9)), seen
+
+alike = [
+    check(f"alike{case}", plant_with_alike_amines(case % 7 + 2), check_fine_pumps) for case in range(ALIKE_CASE_COUNT)
+]
+assert alike.count("fine dose") > ALIKE_CASE_COUNT / 4, collections.Counter(alike)
