@@ -10,14 +10,24 @@ import ./rules { Multiple, Region, Rule, Weights }
 const max_pivots = 200
 const tolerance = 1.0e-11
 
+// A smaller gain than this may be only the rounding in the weights of two amines that are alike.
+const least_gain = 1.0e-9
+
+// A hint's steps count as whole if they're this close.
+pub const slack = 1.0e-6
+
 // The largest multiple in a mixture. It leaves room in an i128 for the sums of `rules_out`.
 const max_multiple = 1 << 56
 
 pub data Hint {
   steps: Blend,  // the cheapest setting, if steps could be fractions
 
+  // The ways out from `steps` that keep to the rules that it just meets. This is none if no steps
+  // meet all the rules.
+  edges: List<Blend>? = none,
+
   // The rules that stand in the way of a cheaper setting. The position after the last rule stands
-  // for a limit on cost.
+  // for a limit on cost, and the cuts come after that.
   mixture: List<Multiple>,
 }
 
@@ -32,16 +42,20 @@ pub type Relaxation { costs: Blend, rows: List<Row> }
 
 // No cost may be negative.
 pub fn Relaxation.new(costs: Weights, rules: [Rule]) -> Relaxation {
-  rows = List.filled_by(rules.size, at => {
-    weights = Blend.of_ints(rules[at].weights)
-    scale = max(weights.largest_part(), 1.0)
-    Row { weights: weights / scale, least: F64(rules[at].least) / scale, rule: at, scale }
-  })
-
-  Relaxation { costs: Blend.of_ints(costs), rows }
+  Relaxation { costs: Blend.of_ints(costs), rows: rows_of(rules, 0) }
 }
 
-pub fn Relaxation.hint(self, region: Region) -> Hint {
+fn rows_of(rules: [Rule], first: Size) -> List<Row> {
+  List.filled_by(rules.size, at => {
+    weights = Blend.of_ints(rules[at].weights)
+    scale = max(weights.largest_part(), 1.0)
+    Row { weights: weights / scale, least: F64(rules[at].least) / scale, rule: first + at, scale }
+  })
+}
+
+// `cuts` are further rules, for this hint alone.
+pub fn Relaxation.hint(self, region: Region, cuts: [Rule] = []) -> Hint {
+  cut_rows = rows_of(cuts, @rows.size + 1)
   floors = List.filled_by(max_amines, pump => Row {
     weights: Blend.axis(pump),
     least: F64(region.low[pump]),
@@ -58,14 +72,17 @@ pub fn Relaxation.hint(self, region: Region) -> Hint {
   for _ in 0..max_pivots {
     missed = most_missed(floors, corner.steps)
       else most_missed(ceilings, corner.steps)
+      else most_missed(cut_rows, corner.steps)
       else most_missed(@rows, corner.steps)
       else break
     edge =
       corner.cheapest_edge_toward(missed, @costs) else return corner.hint(-missed.weights, missed)
     corner.pivot(edge, missed)
+    corner.polish()
   }
 
-  corner.hint(@costs, Row { weights: -@costs, least: 0.0, rule: @rows.size })
+  cost_limit = Row { weights: -@costs, least: 0.0, rule: @rows.size }
+  Hint { ..corner.hint(@costs, cost_limit), edges: corner.edges }
 }
 
 fn Row.shortfall(self, steps: Blend) -> F64 { @least - dot(@weights, steps) }
@@ -80,7 +97,7 @@ fn Corner.cheapest_edge_toward(self, row: Row, costs: Blend) -> Size? {
   var cheapest: Size? = none, least_cost = F64.infinity()
   for at, edge in @edges {
     gain = dot(row.weights, edge)
-    if gain > tolerance * edge.largest_part() and dot(costs, edge) / gain < least_cost {
+    if gain > least_gain * edge.largest_part() and dot(costs, edge) / gain < least_cost {
       cheapest = at
       least_cost = dot(costs, edge) / gain
     }
@@ -95,6 +112,11 @@ fn Corner.pivot(edit self, at: Size, row: Row) {
   for edit edge in @edges { edge -= direction * dot(row.weights, edge) }
   @edges[at] = direction
   @rows[at] = row
+}
+
+// A pivot between amines that are alike loses many digits. Taking in each row again wins them back.
+fn Corner.polish(edit self) {
+  for at in 0..max_amines { @pivot(at, @rows[at]) }
 }
 
 // Mixes the corner's rows so that they add up to `weights`, which `opposite` then cancels. The

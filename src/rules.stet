@@ -47,10 +47,6 @@ pub fn weigh(weights: Weights, setting: Setting) -> Int {
 pub fn Rule.at_most(weights: Weights, most: Int) -> Rule {
   claim every setting: Setting { meets(setting, result) == (total(weights, setting) <= most) }
 
-  var negated = weights
-  for pump in 0..max_amines { negated[pump] = -weights[pump] }
-  prove every setting: Setting { total(negated, setting) == -total(weights, setting) }
-
   divisor = common_divisor(weights)
   rounded = most - most.floor_mod(divisor)
   prove every setting: Setting {
@@ -60,7 +56,21 @@ pub fn Rule.at_most(weights: Weights, most: Int) -> Rule {
     multiple_below(total(weights, setting), most, divisor)
   }
 
-  Rule { weights: negated, least: -rounded }
+  Rule { weights: negated(weights), least: -rounded }
+}
+
+pub fn Rule.more_than(weights: Weights, most: Int) -> Rule {
+  claim every setting: Setting { meets(setting, result) == (total(weights, setting) > most) }
+
+  Rule.at_most(negated(weights), -most - 1)
+}
+
+fn negated(weights: Weights) -> Weights {
+  claim every setting: Setting { total(result, setting) == -total(weights, setting) }
+
+  var opposite = weights
+  for pump in 0..max_amines { opposite[pump] = -weights[pump] }
+  opposite
 }
 
 fn common_divisor(weights: Weights) -> Int {

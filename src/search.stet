@@ -1,15 +1,19 @@
 // Finds the cheapest setting that meets some rules, by branch and bound.
 
 import ./blend { Blend }
+import ./cuts
 import ./plant { Steps, max_amines }
-import ./relaxation { Relaxation }
+import ./relaxation { Relaxation, slack }
 import ./rules { Region, Rule, Setting, Weights, is_in, meets, meets_all, rules_out, total, weigh }
 
-// A hint's steps count as whole if they're this close.
-const slack = 1.0e-6
+// Rounding can make cuts go on without getting anywhere. Splitting a region always gets somewhere.
+const max_cuts = 200
 
 // If any setting will do, the costs only steer the search.
 pub type Goal = cheapest | any_setting
+
+// A part of the search: the settings in a region that also meet some cuts.
+type Branch { region: Region, cuts: List<Rule> = [] }
 
 // Returns none if no setting in the range meets all the rules.
 pub fn find(goal: Goal, costs: Weights, rules: [Rule], range: Region) -> Setting? {
@@ -25,38 +29,43 @@ pub fn find(goal: Goal, costs: Weights, rules: [Rule], range: Region) -> Setting
 
   // The last of these is the budget, which drops to just below each setting that's found.
   var wanted = rules + [Rule.at_most(costs, weigh(costs, range.high))]
-  var best: Setting? = none, pending: List<Region> = [range]
-  while pending.pop() is some(region) {
+  var best: Setting? = none, pending: List<Branch> = [Branch { region: range }]
+  while pending.pop() is some(branch) {
     invariant wanted.size == rules.size + 1 and wanted[..rules.size] == rules
     invariant if best is some(found) { is_in(found, range) and meets_all(found, rules) }
     invariant every other: Setting {
       if meets(other, wanted[rules.size]) { beats(other, best, costs) }
     }
 
-    invariant every region in pending { is_part(region, range) }
+    invariant every branch in pending { is_part(branch.region, range) }
 
     // Any setting that would beat the best so far is within the budget, and is still to be
     // searched.
     invariant every other: Setting {
       if is_in(other, range) and meets_all(other, rules) and beats(other, best, costs) {
-        meets(other, wanted[rules.size]) and any region in pending { is_in(other, region) }
+        meets(other, wanted[rules.size]) and any branch in pending { holds(branch, other) }
       }
     }
 
-    hint = relaxation.hint(region)
-    if rules_out(wanted, hint.mixture, region) { continue }
+    region = branch.region
+    hint = relaxation.hint(region, branch.cuts)
+    if rules_out(copy wanted + branch.cuts, hint.mixture, region) { continue }
 
     candidate = rounded_up(hint.steps, region)
     if wanted.all(rule => rule.is_met_by(candidate)) {
       if goal is :any_setting { return candidate }
       best = candidate
       wanted[rules.size] = Rule.at_most(costs, weigh(costs, candidate) - 1)
-      pending.push(region)
+      pending.push(branch)
+    } else if branch.cuts.size < max_cuts
+        and cuts.around(hint, region, costs, -wanted[rules.size].least) is some((below, above)) {
+      pending.push(Branch { region, cuts: branch.cuts + [above] })
+      pending.push(Branch { region, cuts: branch.cuts + [below] })
     } else if region.low != region.high {
       (pump, steps) = where_to_split(region, hint.steps, costs)
       (lower, upper) = region.split(pump, steps)
-      pending.push(upper)
-      pending.push(lower)
+      pending.push(Branch { region: upper, cuts: branch.cuts })
+      pending.push(Branch { region: lower, cuts: branch.cuts })
     } else {
       // The region holds only the candidate.
       prove every other: Setting {
@@ -75,6 +84,10 @@ pub fn find(goal: Goal, costs: Weights, rules: [Rule], range: Region) -> Setting
 
 spec fn beats(setting: Setting, best: Setting?, costs: Weights) -> Bool {
   if best is some(found) { total(costs, setting) < total(costs, found) } else { true }
+}
+
+spec fn holds(branch: Branch, setting: Setting) -> Bool {
+  is_in(setting, branch.region) and meets_all(setting, branch.cuts)
 }
 
 spec fn is_part(region: Region, range: Region) -> Bool {

@@ -31,7 +31,7 @@ def draw_amine(number, step_count, most_g_per_h):
         "pka": round(rng.uniform(8.3, 10.8), 2),
         "price_per_kg": round(rng.uniform(1, 9), 2),
         "pump": {
-            "step_g_per_h": round(most_g_per_h * rng.uniform(0.3, 1) / step_count, 3),
+            "step_g_per_h": max(round(most_g_per_h * rng.uniform(0.3, 1) / step_count, 3), 0.001),
             "min_steps": lowest,
             "max_steps": lowest + step_count,
         },

@@ -1,0 +1,24 @@
+import ./relaxation { Relaxation }
+import ./small_problems { setting_of, weights_of }
+
+const costs = weights_of(40, 40)
+const region = Region { low: setting_of(0, 0), high: setting_of(1000, 1000) }
+
+fn cuts_for(least: Int) -> (Rule, Rule)? {
+  need = Rule { weights: weights_of(10, 10), least }
+  around(Relaxation.new(costs, [need]).hint(region), region, costs, 20_039)
+}
+
+test "two pumps for one amine are cut by their total" {
+  (one, other) = cuts_for(5005) else panic("500.5 steps can be cut around")
+  (few, many) = if one.is_met_by(setting_of(0, 0)) { (one, other) } else { (other, one) }
+  first = each(0, 250, 500)
+  expect few.is_met_by(setting_of(first, 500 - first))
+  expect not few.is_met_by(setting_of(first, 501 - first))
+  expect many.is_met_by(setting_of(first, 501 - first))
+  expect not many.is_met_by(setting_of(first, 500 - first))
+}
+
+test "there's no cut around whole steps, or if no steps meet the rules" {
+  expect cuts_for(each(5000, 20_005)) is none
+}
