@@ -45,7 +45,7 @@ Whenever the C module loads its tables, the advisor reads the same files itself,
 
 ## What's only tested
 - The chemistry, which is in floats: the predicted pH, and that a line's rule matches its target. It's compared with textbook solutions, with a separate model that tries every setting of one to eight amines, and with that model's pH at the ends of every range. It hasn't been compared with a real plant.
-- Reading the files and refusing one that's cut short, the C module's interpolation, asking it about the right pressure, and printing the advice. A second model checks what the built program prints for 1,000 drawn sets of files, with one to eight amines.
+- Reading the files, even ones that are cut short, the C module's interpolation, asking it about the right pressure, and printing the advice. A second model checks what the built program prints for 1,000 drawn sets of files, with one to eight amines.
 - That every real tree is accepted, and that a rejected layout names the right line.
 - Carrying on when the module's real process is killed, even during its first load, when it's frozen, and when a call hangs in it. Replacing a frozen one needs Linux, and that the advisor's own two processes aren't frozen too.
 - Speed. A reading of 10,000 lines and eight amines usually takes under a second. So do nearly all plants with several pumps for one amine, but a few, with six or more pumps of 100,000 steps, take minutes or run out of time.
