@@ -1,21 +1,9 @@
 # Notes
 
 ## Open questions
-SPEC.md gives no chemistry, units or file formats. A water chemist should confirm these choices before anyone doses by them.
-
-1. **Is amine that comes back with the condensate worth counting?** It isn't counted: the amine passes through once. In a plant that reuses its condensate, the real pH and the real amine level will both be higher than predicted.
-2. **Where does the acid come from?** Each line has a measured level of carbon dioxide in its condensate, and nothing else is in the water. pH is that of a sample cooled to 25 °C.
-3. **What does the dosage ceiling limit?** The feed of all the amines together, for each kilogram of steam that the boiler makes. A limit on one amine has to be set through its pump's range.
-4. **Which lines are return lines?** All of them. Each line condenses some steam and has a target of its own, so one that's shut off has to be taken out of the layout.
-5. **Is anything vented at the end of a line?** Nothing is. All the steam that reaches a last line condenses there, so that line's own pressure doesn't change its pH. The pressures upstream of it do.
-
-SPEC.md is silent on these too, and they're the owner's to decide.
-
-6. **How old may the pressures be?** Any age. If the recorder stops, the advice goes on from its last file, and `--once` doesn't even print that file's time. The alternative is to give no advice past some age.
-7. **Is it enough that a ratio is within its table's bounds?** That's all that's checked, so a module that returns a wrong ratio inside them can underdose a line with no warning. The alternative is to check it against the neighboring rows too.
-8. **Should a changed table be picked up without a restart?** It isn't, until the module happens to crash. A rebuild that finds a table missing, or cut off after a whole row, keeps what it found even once the file is mended. The alternative is to rebuild whenever the files change.
-9. **Can the files be on a share that hangs?** A read has no time limit, so one that never ends stops all later readings, with no message. The alternative is to read in a process of its own, or to have a supervisor watch for the headings.
-10. **Should one malformed row of pressures stop the advice?** It does, even if it's about a gauge that isn't in the layout. The message gives its line number, unless the fault is that the file isn't UTF-8. The alternative is to skip such rows.
+1. **How old may the pressures be?** Any age. If the recorder stops, the advice goes on from its last file, and `--once` doesn't even print that file's time. The alternative is to give no advice past some age.
+2. **Should a changed table be picked up without a restart?** It isn't, until the module happens to crash. A rebuild that finds a table missing, or cut off after a whole row, keeps what it found even once the file is mended. The alternative is to rebuild whenever the files change.
+3. **Can the files be on a share that hangs?** A read has no time limit, so one that never ends stops all later readings, with no message. The alternative is to read in a process of its own, or to have a supervisor watch for the headings.
 
 ## Rules that must always hold
 1. A recommended setting brings every return line to its pH target.
@@ -27,8 +15,14 @@ SPEC.md is silent on these too, and they're the owner's to decide.
 7. A crash of the ratio module, or a bad reading, doesn't stop the advisor.
 
 ## Other rules
+- Amine that comes back with the condensate isn't counted.
+- A line's only acid is its measured carbon dioxide, and its pH is that of a sample cooled to 25 °C.
+- The dosage ceiling limits the feed of all the amines together, for each kilogram of steam.
+- Every line is a return line, with some condensate and a target of its own.
+- Nothing is vented at the end of a line.
+- A ratio is checked against its table's bounds, and not against the neighboring rows.
 - The layout and the pressures are read at every reading. The tables are read only at the start and at each rebuild, so restart the advisor after you add or change one.
-- The advisor doesn't start if its first load finds a damaged table. If the ratio module crashes at all three tries of that load, the advisor starts anyway, and each reading tries again. A table that's damaged at a rebuild stops the advice until it's mended (but see question 8).
+- The advisor doesn't start if its first load finds a damaged table. If the ratio module crashes at all three tries of that load, the advisor starts anyway, and each reading tries again. A table that's damaged at a rebuild stops the advice until it's mended (but see question 2).
 - If `--tables` is reached through a link that's then pointed elsewhere, the next rebuild can't read it, and there's no advice until a restart.
 - A reading asks the ratio module up to three times. After that it gives no advice, and the next reading tries again.
 - A ratio module that takes over 30 seconds to load, or 10 to answer, is rebuilt. On Linux, so is one whose process is frozen for five seconds.
@@ -36,7 +30,8 @@ SPEC.md is silent on these too, and they're the owner's to decide.
 - A pressure outside an amine's table gets no advice. Ratios are never extrapolated.
 - A reading that gives no advice says why on standard output. Earlier advice is never repeated in its place.
 - Old pressures are still used. Without `--once`, each reading's heading says when their file was written.
-- The pressures file has to be well-formed CSV in UTF-8. Its rows that name nothing in the layout are ignored, whatever pressure they give.
+- One malformed row of pressures stops the advice, even if it's about a gauge that isn't in the layout. The message gives its line number, unless the fault is that the file isn't UTF-8.
+- Well-formed rows that name nothing in the layout are ignored, whatever pressure they give.
 - If every line can be reached alone but not all at once, the refusal names a set of lines that conflict, with none to spare.
 - Of settings that cost the same, any may be recommended, but the same files always give the same one.
 - Rounding favors the line: a setting that clears a target by less than a millionth of the amine needed may be passed over.

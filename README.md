@@ -1,7 +1,13 @@
 # Condensate Amine Advisor
 Tells a boiler's operator how far to set each amine pump: the cheapest setting that brings every condensate return line to its pH target. It keeps running, and reads the layout and the line pressures again every five minutes. Its distribution ratios come from a C module, in legacy/, which it rebuilds whenever that crashes.
 
-Read the open questions in NOTES.md before you dose by it.
+## What the chemistry assumes
+Read these before you dose by it.
+- **Amine that comes back with the condensate isn't counted.** The amine is taken to pass through once. In a plant that reuses its condensate, the real pH and the real amine level will both be higher than predicted, so the real level can be over the dosage ceiling.
+- The only acid is carbon dioxide, at the level that's measured in each line's condensate, and nothing but it and the amines is in the water. pH is that of a sample cooled to 25 °C.
+- The dosage ceiling limits the feed of all the amines together, for each kilogram of steam that the boiler makes. To limit one amine, use its pump's range.
+- Every line is a return line, which condenses some steam and has a target of its own. Take one that's shut off out of the layout.
+- Nothing is vented. All the steam that reaches a last line condenses there, so that line's own pressure doesn't change its pH. The pressures upstream of it do.
 
 ## Running it
 Building needs a C compiler. The program needs the folder main.foreign beside it.
