@@ -2,8 +2,7 @@
 
 ## Open questions
 1. **How old may the pressures be?** Any age. If the recorder stops, the advice goes on from its last file, and `--once` doesn't even print that file's time. The alternative is to give no advice past some age.
-2. **Should a changed table be picked up without a restart?** It isn't, until the module happens to crash. A rebuild that finds a table missing, or cut off after a whole row, keeps what it found even once the file is mended. The alternative is to rebuild whenever the files change.
-3. **Can the files be on a share that hangs?** A read has no time limit, so one that never ends stops all later readings, with no message. The alternative is to read in a process of its own, or to have a supervisor watch for the headings.
+2. **Can the files be on a share that hangs?** A read has no time limit, so one that never ends stops all later readings, with no message. The alternative is to read in a process of its own, or to have a supervisor watch for the headings.
 
 ## Rules that must always hold
 1. A recommended setting brings every return line to its pH target.
@@ -13,6 +12,7 @@
 5. A layout with a cycle or a stranded line gets no advice, and the message names that line.
 6. No advice rests on a ratio that isn't positive, or that's outside its table's bounds.
 7. A crash of the ratio module, or a bad reading, doesn't stop the advisor.
+8. A running advisor's dose is the one that a fresh start would give on the same files.
 
 ## Other rules
 - Amine that comes back with the condensate isn't counted.
@@ -21,9 +21,10 @@
 - Every line is a return line, with some condensate and a target of its own.
 - Nothing is vented at the end of a line.
 - A ratio is checked against its table's bounds, and not against the neighboring rows.
-- The layout and the pressures are read at every reading. The tables are read only at the start and at each rebuild, so restart the advisor after you add or change one.
-- The advisor doesn't start if its first load finds a damaged table. If the ratio module crashes at all three tries of that load, the advisor starts anyway, and each reading tries again. A table that's damaged at a rebuild stops the advice until it's mended (but see question 2).
-- If `--tables` is reached through a link that's then pointed elsewhere, the next rebuild can't read it, and there's no advice until a restart.
+- Each reading uses the layout, the pressures and the tables as they then are. It follows a link that has been repointed, or a folder that has been replaced.
+- The advisor doesn't start if its first load finds a damaged table. If the ratio module crashes at all three tries of that load, the advisor starts anyway, and each reading tries again.
+- Once it's running, a damaged table gives "No advice:" with the file's name and what's wrong, until it's mended. As at the start, that includes a table that the layout doesn't use. The ratio module is rebuilt after each such reading, in case the fault is its own.
+- A table that's cut off after a whole row, with at least two left, counts as a shorter table. A pressure that it no longer covers gets no advice.
 - A reading asks the ratio module up to three times. After that it gives no advice, and the next reading tries again.
 - A ratio module that takes over 30 seconds to load, or 10 to answer, is rebuilt. On Linux, so is one whose process is frozen for five seconds.
 - A table's numbers have to be decimal, as in 450 or 4.5e2.

@@ -1,5 +1,5 @@
 # Condensate Amine Advisor
-Tells a boiler's operator how far to set each amine pump: the cheapest setting that brings every condensate return line to its pH target. It keeps running, and reads the layout and the line pressures again every five minutes. Its distribution ratios come from a C module, in legacy/, which it rebuilds whenever that crashes.
+Tells a boiler's operator how far to set each amine pump: the cheapest setting that brings every condensate return line to its pH target. It keeps running, and reads the layout, the line pressures and the ratio tables again every five minutes. Its distribution ratios come from a C module, in legacy/, which it rebuilds whenever that crashes.
 
 ## What the chemistry assumes
 Read these before you dose by it.
@@ -47,11 +47,12 @@ Each line's pH target is turned into a whole-number rule about the pumps' steps,
 - Advice rests only on ratios that are positive and within the bounds that were found for their table, at pressures within those bounds. This relies on the check below. Finding the bounds is only tested.
 
 ## What's checked as it runs
-Whenever the C module loads its tables, the advisor reads the same files itself, and finds each table's lowest and highest pressure and ratio. At each reading the module has to report those same bounds, and every ratio from it has to be positive and within them. If not, the module is rebuilt and asked again. A wrong ratio that's within the bounds isn't noticed.
+At each reading the advisor reads the tables' files, has the C module load them, and finds each table's lowest and highest pressure and ratio itself. The module has to report those same bounds, and every ratio from it has to be positive and within them. If not, the module is rebuilt and asked again. A wrong ratio that's within the bounds isn't noticed.
 
 ## What's only tested
 - The chemistry, which is in floats: the predicted pH, and that a line's rule matches its target. It's compared with textbook solutions, with a separate model that tries every setting of one to eight amines, and with that model's pH at the ends of every range. It hasn't been compared with a real plant.
 - Reading the files, even ones that are cut short, the C module's interpolation, asking it about the right pressure, and printing the advice. A second model checks what the built program prints for 1,000 drawn sets of files, with one to eight amines.
+- That a running advisor says what a fresh start would. The two are compared after each of 200 drawn changes to the tables, with and without crashes.
 - That every real tree is accepted, and that a rejected layout names the right line.
 - Carrying on when the module's real process is killed, even during its first load, when it's frozen, and when a call hangs in it. Replacing a frozen one needs Linux, and that the advisor's own two processes aren't frozen too.
 - Speed. A reading of 10,000 lines and eight amines usually takes under a second. So do nearly all plants with several pumps for one amine, but a few, with six or more pumps of 100,000 steps, take minutes or run out of time.

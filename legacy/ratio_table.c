@@ -61,15 +61,9 @@ static const char *add_line(struct ratio_table *table, size_t *capacity, char *t
   return reason ? reason : add_row(table, capacity, row);
 }
 
-int ratio_table_load(struct ratio_table *table, const char *path, struct ratio_error *error) {
+int ratio_table_load(struct ratio_table *table, FILE *file, struct ratio_error *error) {
   *table = (struct ratio_table){.least_ratio = INFINITY, .greatest_ratio = -INFINITY};
   *error = (struct ratio_error){0};
-
-  FILE *file = fopen(path, "r");
-  if (!file) {
-    error->reason = strerror(errno);
-    return -1;
-  }
 
   char *text = NULL;
   size_t text_capacity = 0, row_capacity = 0;
@@ -83,7 +77,6 @@ int ratio_table_load(struct ratio_table *table, const char *path, struct ratio_e
   if (!error->reason && table->row_count < 2)
     *error = (struct ratio_error){.reason = "a table needs at least two rows"};
   free(text);
-  fclose(file);
 
   if (!error->reason) return 0;
   ratio_table_free(table);

@@ -7,6 +7,7 @@
 #define RATIO_TABLE_H
 
 #include <stddef.h>
+#include <stdio.h>
 
 struct ratio_row {
   double kpa;
@@ -25,8 +26,9 @@ struct ratio_error {
   const char *reason;
 };
 
-/* Returns 0 on success. Otherwise returns -1, fills in the error and leaves nothing to free. */
-int ratio_table_load(struct ratio_table *table, const char *path, struct ratio_error *error);
+/* Returns 0 on success. Otherwise returns -1, fills in the error and leaves nothing to free.
+ * Either way, the file is the caller's to close. */
+int ratio_table_load(struct ratio_table *table, FILE *file, struct ratio_error *error);
 
 /* Interpolates linearly. The pressure has to lie between the first row's and the last row's. */
 double ratio_table_at(const struct ratio_table *table, double kpa);

@@ -4,7 +4,7 @@ import tasks
 import ./blend { Blend }
 import ./plant { Plant }
 import ./pressures { Pressures }
-import ./ratios { Bounds, Ratios, Tables }
+import ./ratios { Bounds, Ratios, TableFile, Tables }
 import ./steam { Distribution }
 import ./table_files { Damage }
 
@@ -25,41 +25,34 @@ pub Fault is Shown {
   }
 }
 
-// What the files said of each table when the module last read them.
-type FileBounds { by_amine: Map<Text, Bounds> = Map() }
+// Fails if a table is damaged. If the module crashes at every try, that's left to the readings.
+pub fn check_tables(tables: Tables, files: [TableFile]) {
+  _ = with_retries(() => load(tables, files))
+}
 
-fn FileBounds.get(self) -> Map<Text, Bounds> { @by_amine }
-
-fn FileBounds.set(edit self, take by_amine: Map<Text, Bounds>) { @by_amine = by_amine }
-
-shared port OnFile = FileBounds { get, set }
-default OnFile = FileBounds {}
-
-// Loads the tables ahead of the first reading, and fails if one is damaged. If the module crashes
-// at every try, that leaves the load to the readings.
-pub fn preload(tables: Tables, folder: Path) { _ = with_retries(() => load(tables, folder)) }
-
-// `tables` has to come from `reopen.after_crash`. Each try starts over, so that one answer never
-// mixes tables from before and after a rebuild.
+// `tables` has to come from `reopen.after_crash`. Each try loads the files afresh, so the answer
+// never depends on what the module held before.
 pub fn distribution(
   tables: Tables,
-  folder: Path,
+  files: [TableFile],
   plant: Plant,
   pressures: Pressures,
 ) -> Distribution {
   // However many tries it takes, no ratio is zero or less, outside its table or extrapolated.
   claim if succeeds {
-    any OnFile.get() returned on_file { is_within(on_file, plant, pressures, result) }
+    any table_files.find_bounds(given) returned on_file {
+      given == files and is_within(on_file, plant, pressures, result)
+    }
   }
 
-  with_retries(() => {
-    on_file = load(tables, folder) catch damage {
-      Log.line("the tables can't be loaded: {damage.message}")
-      none
-    }
-
-    ask(tables, try on_file, plant, pressures)
-  }) else fail Fault.no_answer
+  {
+    with_retries(() => ask(tables, try load(tables, files), plant, pressures))
+      else fail Fault.no_answer
+  } catch Damage(damage) {
+    // The fault may be in the module's memory, and mustn't outlast this reading.
+    end_module()
+    fail damage
+  }
 }
 
 // Rebuilds the module after each try that gives no answer.
@@ -70,22 +63,24 @@ fn with_retries<R: Copy + Owned, E: Copy>(attempt: concurrent fn() -> R? fails E
     if answer is not none { return answer }
 
     // A module that gave a wrong answer, or none, may still be running with its memory damaged.
-    _ = tasks.isolated(() => { _ = Ratios.end_process() }) catch tasks.StopReport(_) {}
+    end_module()
   }
 
   none
 }
 
-// Loads the module if it's new, and returns the bounds that its tables should have. Returns none if
-// it doesn't answer in time.
-fn load(tables: Tables, folder: Path) -> Map<Text, Bounds>? {
-  match tables.load() {
-    :ok(was_read) => if was_read { OnFile.set(table_files.read_bounds(folder)) }
-    :failed(failure) => fail Damage { message: failure.message }
-    :timed_out | :canceled | :malformed => return none
-  }
+fn end_module() {
+  _ = tasks.isolated(() => { _ = Ratios.end_process() }) catch tasks.StopReport(_) {}
+}
 
-  OnFile.get()
+// Returns the bounds that the module's tables should now have, or none if it doesn't answer in
+// time.
+fn load(tables: Tables, files: [TableFile]) -> Map<Text, Bounds>? {
+  match tables.load(files) {
+    :ok(_) => table_files.find_bounds(files)
+    :failed(failure) => fail Damage { message: failure.message }
+    :timed_out | :canceled | :malformed => none
+  }
 }
 
 // Returns none if the module doesn't answer in time, or is wrong about a table's bounds.

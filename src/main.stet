@@ -1,5 +1,4 @@
 import cli
-import grants
 import io
 import reopen
 import tasks
@@ -10,6 +9,7 @@ import ./plant { Plant }
 import ./pressures { Pressures }
 import ./ratios { Tables }
 import ./report
+import ./table_files { Damage }
 
 type Interval = Duration where it > 0s, "must be above 0"
 
@@ -38,10 +38,13 @@ table Outcome | exit_code: u8 {
 // Why there's no advice, in the operator's words.
 type Trouble { message: Text }
 
-fn load_tables(folder: Path, grant: grants.Readable) -> Tables {
-  :ok(tables) = reopen.after_crash(() => Tables.open(grant))
+fn open_tables(folder: Path) -> Tables {
+  :ok(tables) = reopen.after_crash(() => Tables.open())
     else fail Trouble { message: "the ratio module didn't answer" }
-  lookup.preload(tables, folder) catch damage { fail Trouble { message: damage.message } }
+  lookup.check_tables(tables, table_files.read(folder)) catch damage {
+    fail Trouble { message: damage.message }
+  }
+
   tables
 }
 
@@ -50,11 +53,14 @@ fn read_file(file: cli.File) -> Text {
 }
 
 fn advise(options: Options, tables: Tables) -> (Outcome, Text) {
-  // What's put into words is the advice for this layout, from ratios that have been checked.
+  // What's put into words is the advice for this layout, from ratios that have been checked
+  // against the tables that this reading found.
   claim before report.describe(plant, ratios, verdict) {
     any Plant.parse(_) returned parsed { identical(parsed, plant) }
-      and any lookup.distribution(_, _, asked, _) returned checked {
-        identical(asked, plant) and identical(checked, ratios)
+      and any lookup.distribution(_, files, asked, _) returned checked {
+        identical(asked, plant)
+          and identical(checked, ratios)
+          and any table_files.read(_) returned found { found == files }
       }
       and verdict == advice.advise(plant, ratios)
   }
@@ -67,7 +73,8 @@ fn advise(options: Options, tables: Tables) -> (Outcome, Text) {
     fail Trouble { message: "{options.pressures}: {e}" }
   }
 
-  ratios = lookup.distribution(tables, options.tables.path(), plant, pressures) catch e {
+  files = table_files.read(options.tables.path())
+  ratios = lookup.distribution(tables, files, plant, pressures) catch lookup.Fault(e) {
     fail Trouble { message: "{e}" }
   }
 
@@ -82,6 +89,7 @@ fn take_reading(options: Options, tables: Tables) -> Outcome {
   (outcome, text) = tasks.isolated(limits, () => advise(options, tables)) catch e {
     reason = match e {
       Trouble(trouble) => trouble.message
+      Damage(damage) => "{options.tables}: {damage.message}"
       tasks.StopReport(stop) if stop.reason is :cpu => "the search took more than {time_limit}"
       tasks.StopReport(stop) => "{stop}"
     }
@@ -116,8 +124,7 @@ fn keep_advising(options: Options, tables: Tables) {
 
 fn main() -> u8 {
   options = cli.read<Options>("amine-advisor") catch e { return cli.report(e) }
-  folder = options.tables.path()
-  tables = load_tables(folder, grants.readable(folder)) catch trouble {
+  tables = open_tables(options.tables.path()) catch trouble {
     io.print_error("amine-advisor: {options.tables}: {trouble.message}")
     return Outcome.no_advice.exit_code
   }

@@ -7,7 +7,6 @@ import ./samples { layout_json, pressures_csv }
 
 const files = "--layout layout.json --pressures now.csv --tables testdata/ratios"
 
-// The C module reads the real folder, so the simulated disk needs the same files.
 const table_texts = embed "../testdata/ratios/"
 
 fn with_plant(scene: fn()) {
@@ -101,9 +100,10 @@ test "a ratio is never guessed" with scenarios {
 
 test "the advisor doesn't start on a damaged table" with scenarios {
   with_plant(() => {
-    expect run_command(files.replace("/ratios", "/one_row")) == CommandResult {
+    write_file("testdata/ratios/a.ratios", "100 1\n")
+    expect run_command(files) == CommandResult {
       exit_code: 2,
-      stderr: "amine-advisor: testdata/one_row: a.ratios: a table needs at least two rows\n",
+      stderr: "amine-advisor: testdata/ratios: a.ratios: a table needs at least two rows\n",
     }
   })
 }
@@ -218,9 +218,13 @@ test "a module that's wrong about a table's bounds is ended and asked again" wit
 
 // The module's ratios are within its own bounds here, but not within the file's.
 test "a module that always misreads a table gives no advice" with scenarios {
-  for _ in 0..3 { Ratios.end_process.answer_next(:timed_out) }
+  for _ in 0..3 {
+    Ratios.bounds.answer_next(:ok(mild))
+    Ratios.end_process.answer_next(:timed_out)
+  }
+
   with_plant(() => {
-    write_file("testdata/ratios/volatile.ratios", "100 4\n1100 5\n")
+    write_file("testdata/ratios/mild.ratios", "100 0.5\n1100 1\n")
     outcome = run_command("{files} --once")
     expect outcome.exit_code == 2
     expect outcome.stdout
@@ -228,13 +232,23 @@ test "a module that always misreads a table gives no advice" with scenarios {
   })
 }
 
-test "a table's file isn't read again until the module is rebuilt" with scenarios {
+test "a damaged table is named at each reading until it's mended" with scenarios {
+  for _ in 0..2 { Ratios.end_process.answer_next(:timed_out) }
   with_plant(() => {
+    path = "testdata/ratios/mild.ratios"
+    whole = scenarios.read_file(path) else panic("the table is there")
     advisor = start_command(files)
     _ = tasks.sleep(1m)
-    write_file("testdata/ratios/mild.ratios", "half writ")
+    write_file(path, "100 1\nhalf written\n")
+    _ = tasks.sleep(10m)
+    write_file(path, whole)
     _ = tasks.sleep(5m)
-    expect readings(advisor.stdout()) == List.filled(2, copy first_advice.trim())
+
+    advice = first_advice.trim()
+    damage = "No advice: testdata/ratios: mild.ratios: line 2: expected a pressure and a ratio"
+    expect readings(advisor.stdout()) == [advice, damage, damage, advice]
     advisor.signal(:term)
   })
+
+  expect Ratios.end_process.calls.size == 2
 }

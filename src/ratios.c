@@ -1,9 +1,7 @@
 // Answers the port in ratios.stet with the table module in legacy/.
 // files: legacy src/watchdog.c
 // cc: -Ilegacy legacy/ratio_table.c src/watchdog.c -lm -lrt -pthread
-#include <dirent.h>
-#include <errno.h>
-#include <stdatomic.h>
+#include <pthread.h>
 #include <stdio.h>
 #include <stdlib.h>
 #include <string.h>
@@ -11,107 +9,82 @@
 #include "ratio_table.h"
 #include "stet.h"
 
-static const char suffix[] = ".ratios";
-
 typedef struct {
   char *amine;
   struct ratio_table table;
 } Entry;
 
-typedef struct {
-  Entry *entries;
-  size_t count;
-} Entries;
-
-// `loaded` is set once and then never changes, so threads can share it without a lock.
+// A call that timed out may still be running when the next arrives, so each holds `lock`.
 struct Tables {
-  char *folder;
-  _Atomic(Entries *) loaded;
+  pthread_mutex_t lock;
+  Entry *entries;  // This is NULL unless the tables are loaded.
+  size_t count;
 };
 
-static void free_entries(Entries *list) {
-  if (!list) return;
-  for (size_t i = 0; i < list->count; i++) {
-    free(list->entries[i].amine);
-    ratio_table_free(&list->entries[i].table);
+static void unload(Tables *tables) {
+  for (size_t i = 0; i < tables->count; i++) {
+    free(tables->entries[i].amine);
+    ratio_table_free(&tables->entries[i].table);
   }
-  free(list->entries);
-  free(list);
+  free(tables->entries);
+  tables->entries = NULL;
+  tables->count = 0;
 }
 
-static Tables *ratios_Tables_open(Text folder) {
+static Tables *ratios_Tables_open(void) {
   Tables *tables = calloc(1, sizeof *tables);
-  if (!tables || !(tables->folder = strndup(folder.data, folder.size))) abort();
+  if (!tables || pthread_mutex_init(&tables->lock, NULL) != 0) abort();
   return tables;
 }
 
 static void ratios_free_Tables(Tables *self) {
-  free_entries(self->loaded);
-  free(self->folder);
+  unload(self);
+  pthread_mutex_destroy(&self->lock);
   free(self);
 }
 
-static int is_table_file(const struct dirent *file) {
-  const char *dot = strrchr(file->d_name, '.');
-  return file->d_name[0] != '.' && dot && strcmp(dot, suffix) == 0;
-}
+static StetOutcome add_table(Tables *tables, TableFile file) {
+  FILE *stream = fmemopen((void *)file.contents.data, file.contents.size, "r");
+  if (!stream) abort();
 
-static StetOutcome add_table(Entries *list, const char *folder, const char *file_name) {
-  char *path = stet_allocate(strlen(folder) + strlen(file_name) + 2);
-  sprintf(path, "%s/%s", folder, file_name);
-
-  Entry *entry = &list->entries[list->count];
+  Entry *entry = &tables->entries[tables->count];
   struct ratio_error error;
-  if (ratio_table_load(&entry->table, path, &error) != 0) {
-    if (error.line == 0) return stet_fail("%s: %s", file_name, error.reason);
-    return stet_fail("%s: line %zu: %s", file_name, error.line, error.reason);
+  int status = ratio_table_load(&entry->table, stream, &error);
+  fclose(stream);
+  if (status != 0) {
+    if (error.line == 0) return stet_fail("%s.ratios: %s", file.amine.data, error.reason);
+    return stet_fail("%s.ratios: line %zu: %s", file.amine.data, error.line, error.reason);
   }
 
-  entry->amine = strndup(file_name, strlen(file_name) - strlen(suffix));
+  entry->amine = strndup(file.amine.data, file.amine.size);
   if (!entry->amine) abort();
-  list->count++;
+  tables->count++;
   return (StetOutcome){.is_ok = true};
 }
 
-static StetOutcome ratios_Tables_load(Tables *self, StetOutcome ok(bool was_read)) {
-  if (self->loaded) return ok(false);
-
-  struct dirent **files;
-  int file_count = scandir(self->folder, &files, is_table_file, alphasort);
-  if (file_count < 0) return stet_fail("%s", strerror(errno));
-
-  Entries *list = calloc(1, sizeof *list);
-  if (!list || !(list->entries = calloc((size_t)file_count + 1, sizeof(Entry)))) abort();
+static StetOutcome ratios_Tables_load(Tables *self, TableFileList files, StetOutcome ok(void)) {
+  pthread_mutex_lock(&self->lock);
+  unload(self);
+  if (!(self->entries = calloc(files.size + 1, sizeof(Entry)))) abort();
 
   StetOutcome outcome = {.is_ok = true};
-  for (int i = 0; i < file_count; i++) {
-    if (outcome.is_ok) outcome = add_table(list, self->folder, files[i]->d_name);
-    free(files[i]);
-  }
-  free(files);
-
-  // A load that timed out may still be running, and the first to finish wins.
-  Entries *unset = NULL;
-  if (!outcome.is_ok || !atomic_compare_exchange_strong(&self->loaded, &unset, list))
-    free_entries(list);
-  return outcome.is_ok ? ok(true) : outcome;
+  for (size_t i = 0; outcome.is_ok && i < files.size; i++) outcome = add_table(self, files.data[i]);
+  if (!outcome.is_ok) unload(self);
+  pthread_mutex_unlock(&self->lock);
+  return outcome.is_ok ? ok() : outcome;
 }
 
 static const struct ratio_table *find_table(Tables *tables, Text amine) {
-  const Entries *list = tables->loaded;
-  for (size_t i = 0; list && i < list->count; i++) {
-    const Entry *entry = &list->entries[i];
+  for (size_t i = 0; i < tables->count; i++) {
+    const Entry *entry = &tables->entries[i];
     if (strlen(entry->amine) == amine.size && memcmp(entry->amine, amine.data, amine.size) == 0)
       return &entry->table;
   }
   return NULL;
 }
 
-static StetOutcome ratios_Tables_bounds(Tables *self, Text amine, StetOutcome ok(BoundsOrNone result)) {
-  if (!self->loaded) return stet_fail("the tables aren't loaded");
-
-  const struct ratio_table *table = find_table(self, amine);
-  if (!table) return ok((BoundsOrNone){.is_some = false});
+static BoundsOrNone bounds_of(const struct ratio_table *table) {
+  if (!table) return (BoundsOrNone){.is_some = false};
 
   Bounds bounds = {
       .low_kpa = table->rows[0].kpa,
@@ -119,11 +92,20 @@ static StetOutcome ratios_Tables_bounds(Tables *self, Text amine, StetOutcome ok
       .least_ratio = table->least_ratio,
       .greatest_ratio = table->greatest_ratio,
   };
-  return ok((BoundsOrNone){.is_some = true, .value = bounds});
+  return (BoundsOrNone){.is_some = true, .value = bounds};
+}
+
+static StetOutcome ratios_Tables_bounds(Tables *self, Text amine, StetOutcome ok(BoundsOrNone result)) {
+  pthread_mutex_lock(&self->lock);
+  StetOutcome outcome =
+      self->entries ? ok(bounds_of(find_table(self, amine))) : stet_fail("the tables aren't loaded");
+  pthread_mutex_unlock(&self->lock);
+  return outcome;
 }
 
 static F64List ratios_Tables_ratios(Tables *self, Text amine, F64Slice pressures, Bounds bounds) {
   (void)bounds;
+  pthread_mutex_lock(&self->lock);
 
   // The table is gone if the module has crashed since the caller got its bounds. The port's guard
   // then refuses the empty answer.
@@ -131,6 +113,7 @@ static F64List ratios_Tables_ratios(Tables *self, Text amine, F64Slice pressures
   F64List ratios = {0};
   for (size_t i = 0; table && i < pressures.size; i++)
     stet_push(&ratios, ratio_table_at(table, pressures.data[i]));
+  pthread_mutex_unlock(&self->lock);
   return ratios;
 }
 

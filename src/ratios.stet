@@ -2,7 +2,6 @@
 // steam divided by its concentration in the water that the steam touches.
 
 import glue
-import grants
 
 // Every amine's table, in the C module's memory.
 pub foreign type Tables
@@ -12,13 +11,17 @@ pub data Bounds { low_kpa: F64, high_kpa: F64, least_ratio: F64, greatest_ratio:
 
 pub fn Bounds.covers(self, kpa: F64) -> Bool { @low_kpa <= kpa <= @high_kpa }
 
-pub port Ratios {
-  // Only notes the folder, so it has no tables yet. A crash in the call that makes main's handle
-  // can't be caught, so that call runs none of the older module.
-  Tables.open(folder: grants.Readable) readonly within 10s -> Tables
+// What AMINE.ratios held when it was read.
+pub data TableFile { amine: Text, contents: List<u8> }
 
-  // Loads each AMINE.ratios file in the folder, unless that's been done.
-  Tables.load(self) within 30s -> ok(was_read: Bool) | failed(glue.LibraryError)
+pub port Ratios {
+  // It has no tables yet. A crash in the call that makes main's handle can't be caught, so that
+  // call runs none of the older module.
+  Tables.open() readonly within 10s -> Tables
+
+  // Replaces all the tables, and leaves none if one is damaged. The module doesn't open the files
+  // itself, since its sandbox would keep it to the folder that was there at the start.
+  Tables.load(self, files: [TableFile]) within 30s -> ok(()) | failed(glue.LibraryError)
 
   // Returns none if the amine has no table. Fails if the module has crashed since it was loaded.
   Tables.bounds(self, amine: Str) readonly within 10s -> ok(Bounds?) | failed(glue.LibraryError)

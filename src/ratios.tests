@@ -1,16 +1,24 @@
 // These tests call the real C code, in its sandbox.
-import grants
 import sim
 import tasks
 
-fn opened(folder: grants.Readable) -> Tables {
-  :ok(tables) = Tables.open(folder) else panic("the module answers")
+fn opened() -> Tables {
+  :ok(tables) = Tables.open() else panic("the module answers")
   tables
 }
 
+fn file(amine: Str, contents: [u8]) -> TableFile { TableFile { amine, contents } }
+
+const good_texts = embed "../testdata/ratios/"
+
 fn good_tables() -> Tables {
-  tables = opened(grants.readable("testdata/ratios"))
-  expect tables.load() == :ok(true)
+  var files = List<TableFile>()
+  for (name, text) in good_texts {
+    if name.strip_suffix(".ratios") is some(amine) { files.push(file(amine, text)) }
+  }
+
+  tables = opened()
+  expect tables.load(files) is :ok(_)
   tables
 }
 
@@ -20,8 +28,8 @@ fn ratios_of(tables: Tables, amine: Str, pressures: [F64]) -> List<F64> {
   ratios
 }
 
-fn complaint(folder: grants.Readable) -> Text? {
-  :failed(failure) = opened(folder).load() else return none
+fn complaint(contents: [u8]) -> Text? {
+  :failed(failure) = opened().load([file("a", contents)]) else return none
   failure.message
 }
 
@@ -45,22 +53,31 @@ test "a table's bounds are its extremes, and only an exact name finds it" {
 }
 
 test "tables that were lost in a crash aren't taken for missing" {
-  expect opened(grants.readable("testdata/ratios")).bounds("mild") is :failed(_)
+  expect opened().bounds("mild") is :failed(_)
+}
+
+test "a load keeps nothing from the one before, even if it fails" {
+  tables = good_tables()
+  expect tables.load([file("mild", "100 2\n300 4\n")]) is :ok(_)
+  expect ratios_of(tables, "mild", [200.0]) == [3.0]
+  expect tables.bounds("volatile") == :ok(none)
+
+  expect tables.load([file("mild", "100 2\n300 4\n"), file("volatile", "")]) is :failed(_)
+  expect tables.bounds("mild") is :failed(_)
 }
 
 test "a damaged table is refused, with its file and line" {
-  expect complaint(grants.readable("testdata/unsorted"))
+  expect complaint("100 1\n300 2\n300 3\n")
     == "a.ratios: line 3: the pressure must be higher than the row before"
-  expect complaint(grants.readable("testdata/zero_ratio"))
+  expect complaint("100 1\n300 0\n")
     == "a.ratios: line 2: the ratio must be from 0.000001 to 1000000"
-  expect complaint(grants.readable("testdata/not_numbers"))
-    == "a.ratios: line 2: expected a pressure and a ratio"
-  expect complaint(grants.readable("testdata/one_row"))
-    == "a.ratios: a table needs at least two rows"
+  expect complaint("100 1\n300 2,5\n") == "a.ratios: line 2: expected a pressure and a ratio"
+  expect complaint("100 1\n") == "a.ratios: a table needs at least two rows"
+  expect complaint("") == "a.ratios: a table needs at least two rows"
 }
 
 test "a table that stops in the middle of a row is refused" {
-  expect complaint(grants.readable("testdata/cut_short"))
+  expect complaint("100 4.0\n450 9.0\n1500 1")
     == "a.ratios: line 3: it doesn't end with a newline, so the file may be half written"
 }
 

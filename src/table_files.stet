@@ -1,22 +1,44 @@
-// Finds each table's bounds from its file, without the C module, so that the module isn't the only
-// judge of its own answers.
+// Reads the tables' files, and finds each table's bounds without the C module, so that the module
+// isn't the only judge of its own answers.
 
 import io
-import ./ratios { Bounds }
+import ./ratios { Bounds, TableFile }
 
 pub data Damage { message: Text }
 
-pub fn read_bounds(folder: Path) -> Map<Text, Bounds> {
+// If the folder is swapped meanwhile, as by repointing a link, this starts over, so as not to mix
+// the tables of two folders.
+pub fn read(folder: Path) -> List<TableFile> {
+  loop {
+    before = identity(folder)
+    files = read_each(folder)
+    if identity(folder) == before { return files }
+  }
+}
+
+fn identity(folder: Path) -> (Int, Int)? {
+  stat = io.stat(folder) catch e { fail Damage { message: "{e.reason}" } }
+  stat.map(found => (found.device, found.inode))
+}
+
+fn read_each(folder: Path) -> List<TableFile> {
+  var files = List<TableFile>()
+  names = io.list_names(folder) catch e { fail Damage { message: "{e.reason}" } }
+  for name in names {
+    amine = name.strip_suffix(".ratios") else continue
+    if name.starts_with(".") { continue }
+    contents = io.read("{folder}/{name}") catch e { fail Damage { message: "{name}: {e.reason}" } }
+    files.push(TableFile { amine, contents })
+  }
+
+  files
+}
+
+pub fn find_bounds(files: [TableFile]) -> Map<Text, Bounds> {
   var by_amine = Map<Text, Bounds>()
-  {
-    for name in io.list_names(folder) {
-      amine = name.strip_suffix(".ratios") else continue
-      if name.starts_with(".") { continue }
-      by_amine[amine] = bounds_of(io.read("{folder}/{name}"))
-        else fail Damage { message: "{name}: it isn't a table of decimal numbers" }
-    }
-  } catch io.Error(e) {
-    fail Damage { message: "{e.unquoted()}" }
+  for file in files {
+    by_amine[file.amine] = bounds_of(file.contents)
+      else fail Damage { message: "{file.amine}.ratios: it isn't a table of decimal numbers" }
   }
 
   by_amine

@@ -20,10 +20,16 @@ test "only a visible file that ends in .ratios is a table" {
   io.save("tables/mild.ratios", "100 0.5\n1100 1.5\n")
   io.save("tables/.mild.ratios", "an editor's copy")
   io.save("tables/mild.ratios.old", "not a table")
-  expect read_bounds("tables") == Map.of_pairs([("mild", bounds)])
+  expect find_bounds(read("tables")) == Map.of_pairs([("mild", bounds)])
 
   io.save("tables/new.ratios", "100 x\n")
-  expect read_bounds("tables") fails Damage {
+  expect find_bounds(read("tables")) fails Damage {
     message: "new.ratios: it isn't a table of decimal numbers",
   }
+}
+
+test "a folder or a table that can't be read says why" {
+  expect read("tables") fails Damage { message: "no such file or folder" }
+  io.make_folders("tables/odd.ratios")
+  expect read("tables") fails Damage { message: "odd.ratios: it's a folder" }
 }

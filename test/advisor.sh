@@ -35,3 +35,6 @@ change() {
   sed "$2" "$1" >changed
   mv changed "$1"
 }
+
+# The module takes some tenths of a second to load this, though the layout doesn't use it.
+add_long_table() { seq -f '%.0f 1.5' 3000000 >ratios/long.ratios; }

@@ -13,20 +13,19 @@ for _ in 1 2 3; do
 done
 test "$(grep -E '^(Cost|No )' out | sort -u)" = "$first_cost"
 
-# The rebuild reads the files. While one is damaged there's no advice, and the log says why.
+# While a table is damaged there's no advice, and the reading says why.
 change ratios/deae.ratios 's/^450 /oops /'
 signal_module KILL
-await '^No advice: the ratio module keeps failing'
-grep -q 'deae.ratios: line 4: expected a pressure and a ratio' err
+await '^No advice: ratios: deae.ratios: line 4: expected a pressure and a ratio$'
 change ratios/deae.ratios 's/^oops /450 /'
 await "^$first_cost"
 
 change pressures.csv 's/,170/,90/'
 await '^No advice: tank farm is at 90 kPa'
 
-# Wider tables take effect at the next rebuild, for the module and for the check of its bounds.
+# Wider tables take effect, for the module and for the check of its bounds.
 for table in ratios/*; do change "$table" 's/^100 /80 /'; done
-await '^== '
-await '^No advice: tank farm is at 90 kPa'
+await '^Cost: '
 signal_module KILL
+await '^== '
 await '^Cost: '

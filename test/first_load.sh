@@ -1,17 +1,17 @@
 #!/bin/sh
-# Kills the C module in the middle of its first load, where a named pipe holds it up.
+# Kills the C module in the middle of its first load, where a long table holds it up.
 set -eu
 . "$(dirname "$0")/advisor.sh"
 start --once
 wait $advisor
 mv out expected
 
-# Opening the pipe to write waits until the module has opened it to read.
-mv ratios/deae.ratios table
-mkfifo ratios/deae.ratios
+# The 14th field is the processor time that it has used, in hundredths of a second.
+is_loading() { find_module && test "$(cut -d ' ' -f 14 "/proc/$module/stat")" -ge 3; }
+
+add_long_table
 start --once
-exec 3>ratios/deae.ratios
-mv table ratios/deae.ratios
+eventually is_loading
 signal_module KILL
 
 wait $advisor

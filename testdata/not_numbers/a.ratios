@@ -1,2 +1,0 @@
-100 1
-300 2,5

@@ -1,3 +1,0 @@
-100 1
-300 2
-300 3
