@@ -252,3 +252,71 @@ test "a damaged table is named at each reading until it's mended" with scenarios
 
   expect Ratios.end_process.calls.size == 2
 }
+
+// What can hang, and how long a reading may take to give up on it.
+table Share | path: Str                     | limit: Duration | subject: Str {
+  layout    | "layout.json"                 | 32s             | "layout.json"
+  pressures | "now.csv"                     | 32s             | "now.csv"
+  folder    | "testdata/ratios"             | 3m              | "testdata/ratios"
+  one_table | "testdata/ratios/mild.ratios" | 3m              | "testdata/ratios: mild.ratios"
+}
+
+fn Share.complaint(self) -> Text {
+  "No advice: {@subject}: it couldn't be read within 30 seconds"
+}
+
+type Outage { share: Share, readings: Int } where 1 <= readings <= 4
+type Outages = List<Outage> where it.size <= 5
+
+fn last_reading(advisor: scenarios.HostProcess) -> Text? { readings(advisor.stdout()).last() }
+
+test "whatever hangs, each reading ends in time, and the advice comes back" (outages: Outages)
+    with scenarios {
+  with_plant(() => {
+    advisor = start_command(files)
+    _ = tasks.sleep(4m)
+    for outage in outages {
+      scenarios.set_disk_fault(:stalled(outage.share.path))
+      for _ in 0..outage.readings {
+        _ = tasks.sleep(1m + outage.share.limit)
+        expect last_reading(advisor) == outage.share.complaint()
+        _ = tasks.sleep(4m - outage.share.limit)
+      }
+
+      scenarios.set_disk_fault(:ok)
+      write_file("now.csv", pressures_csv)
+      _ = tasks.sleep(5m)
+      expect last_reading(advisor) == first_advice.trim()
+    }
+
+    expect readings(advisor.stdout()).size == 1 + outages.sum(outage => outage.readings + 1)
+    advisor.signal(:term)
+  })
+}
+
+test "with --once, whatever hangs ends in no advice" with scenarios {
+  share = each(Share.all)
+  with_plant(() => {
+    scenarios.set_disk_fault(:stalled(share.path))
+    advisor = start_command("{files} --once")
+    expect advisor.wait_for_exit(share.limit) == 2
+    expect advisor.stdout() == "{share.complaint()}\n"
+  })
+}
+
+test "an advisor that starts on a share that hangs for a day advises once it's back"
+    with scenarios {
+  share = each(Share.all)
+  with_plant(() => {
+    scenarios.set_disk_fault(:stalled(share.path))
+    advisor = start_command(files)
+    _ = tasks.sleep(24h - 1m)
+    expect readings(advisor.stdout()) == List.filled(288, share.complaint())
+
+    scenarios.set_disk_fault(:ok)
+    write_file("now.csv", pressures_csv)
+    _ = tasks.sleep(5m)
+    expect last_reading(advisor) == first_advice.trim()
+    advisor.signal(:term)
+  })
+}
