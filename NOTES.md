@@ -2,7 +2,6 @@
 
 ## Open questions
 1. **How old may the pressures be?** Any age. If the recorder stops, the advice goes on from its last file, and `--once` doesn't even print that file's time. The alternative is to give no advice past some age.
-2. **Can the files be on a share that hangs?** A read has no time limit, so one that never ends stops all later readings, with no message. The alternative is to read in a process of its own, or to have a supervisor watch for the headings.
 
 ## Rules that must always hold
 1. A recommended setting brings every return line to its pH target.
@@ -13,6 +12,7 @@
 6. No advice rests on a ratio that isn't positive, or that's outside its table's bounds.
 7. A crash of the ratio module, or a bad reading, doesn't stop the advisor.
 8. A running advisor's dose is the one that a fresh start would give on the same files.
+9. No missing, damaged or hanging file stops the later readings.
 
 ## Other rules
 - Amine that comes back with the condensate isn't counted.
@@ -25,12 +25,15 @@
 - The advisor doesn't start if its first load finds a damaged table. If the ratio module crashes at all three tries of that load, the advisor starts anyway, and each reading tries again.
 - Once it's running, a damaged table gives "No advice:" with the file's name and what's wrong, until it's mended. As at the start, that includes a table that the layout doesn't use. The ratio module is rebuilt after each such reading, in case the fault is its own.
 - A table that's cut off after a whole row, with at least two left, counts as a shorter table. A pressure that it no longer covers gets no advice.
+- A reading gives up after waiting 30 seconds for the layout, or for the pressures. The tables get three tries of 30 seconds, each for all of them together.
+- Tables that hang at the start don't stop it. After 30 seconds they're left to the readings.
+- Any of the files may be a named pipe, which has to deliver once for each reading. A table that's a pipe isn't checked at the start.
 - A reading asks the ratio module up to three times. After that it gives no advice, and the next reading tries again.
 - A ratio module that takes over 30 seconds to load, or 10 to answer, is rebuilt. On Linux, so is one whose process is frozen for five seconds.
 - A table's numbers have to be decimal, as in 450 or 4.5e2.
 - A pressure outside an amine's table gets no advice. Ratios are never extrapolated.
 - A reading that gives no advice says why on standard output. Earlier advice is never repeated in its place.
-- Old pressures are still used. Without `--once`, each reading's heading says when their file was written.
+- Old pressures are still used. Without `--once`, each reading's heading says when their file was written, unless finding that out fails or takes over a second.
 - One malformed row of pressures stops the advice, even if it's about a gauge that isn't in the layout. The message gives its line number, unless the fault is that the file isn't UTF-8.
 - Well-formed rows that name nothing in the layout are ignored, whatever pressure they give.
 - If every line can be reached alone but not all at once, the refusal names a set of lines that conflict, with none to spare.

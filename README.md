@@ -38,6 +38,8 @@ example/ has one of each, with made-up figures.
 - **The pressures** are CSV, with a row for the boiler and for each line, in kPa absolute. The file has to end with a newline.
 - **The tables** are a folder with a file AMINE.ratios for each amine. Each row is a pressure in kPa absolute and the amine's concentration in steam divided by that in water. Pressures rise from row to row, and ratios between rows are interpolated linearly. Each file has to end with a newline.
 
+A file that's missing or damaged, or that hangs, costs only the readings that meet it. Each says "No advice:" and why, after waiting 30 seconds for the layout or the pressures, or 90 for the tables. A table that's damaged at the start stops the start.
+
 ## What's proved
 Each line's pH target is turned into a whole-number rule about the pumps' steps, and the proofs about doses stop at those rules. Making the rules and wording the advice are only tested. The proofs hold whenever the search finishes.
 - A recommended setting has every pump at a whole step within its range, is within the dosage ceiling, and meets every line's rule.
@@ -53,6 +55,7 @@ At each reading the advisor reads the tables' files, has the C module load them,
 - The chemistry, which is in floats: the predicted pH, and that a line's rule matches its target. It's compared with textbook solutions, with a separate model that tries every setting of one to eight amines, and with that model's pH at the ends of every range. It hasn't been compared with a real plant.
 - Reading the files, even ones that are cut short, the C module's interpolation, asking it about the right pressure, and printing the advice. A second model checks what the built program prints for 1,000 drawn sets of files, with one to eight amines.
 - That a running advisor says what a fresh start would. The two are compared after each of 200 drawn changes to the tables, with and without crashes.
+- Giving up on a file that hangs, and advising again afterward. That's tested with named pipes and on a simulated share, but not on a real one. There each call that's given up keeps a thread until the share answers.
 - That every real tree is accepted, and that a rejected layout names the right line.
 - Carrying on when the module's real process is killed, even during its first load, when it's frozen, and when a call hangs in it. Replacing a frozen one needs Linux, and that the advisor's own two processes aren't frozen too.
 - Speed. A reading of 10,000 lines and eight amines usually takes under a second. So do nearly all plants with several pumps for one amine, but a few, with six or more pumps of 100,000 steps, take minutes or run out of time.

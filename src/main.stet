@@ -4,12 +4,13 @@ import reopen
 import tasks
 import time
 import ./advice
+import ./disk
 import ./lookup
 import ./plant { Plant }
 import ./pressures { Pressures }
 import ./ratios { Tables }
 import ./report
-import ./table_files { Damage }
+import ./table_files { Damage, Stall }
 
 type Interval = Duration where it > 0s, "must be above 0"
 
@@ -41,7 +42,7 @@ type Trouble { message: Text }
 fn open_tables(folder: Path) -> Tables {
   :ok(tables) = reopen.after_crash(() => Tables.open())
     else fail Trouble { message: "the ratio module didn't answer" }
-  lookup.check_tables(tables, table_files.read(folder)) catch damage {
+  lookup.check_tables(tables, table_files.peek(folder)) catch damage {
     fail Trouble { message: damage.message }
   }
 
@@ -49,7 +50,8 @@ fn open_tables(folder: Path) -> Tables {
 }
 
 fn read_file(file: cli.File) -> Text {
-  io.read_text(file.path()) catch e { fail Trouble { message: "{e.unquoted()}" } }
+  contents = disk.read(file.path()) catch e { fail Trouble { message: "{file}: {e}" } }
+  contents.into_text() else fail Trouble { message: "{file}: it isn't UTF-8 text" }
 }
 
 fn advise(options: Options, tables: Tables) -> (Outcome, Text) {
@@ -90,6 +92,7 @@ fn take_reading(options: Options, tables: Tables) -> Outcome {
     reason = match e {
       Trouble(trouble) => trouble.message
       Damage(damage) => "{options.tables}: {damage.message}"
+      Stall(stall) => "{options.tables}: {stall.message}"
       tasks.StopReport(stop) if stop.reason is :cpu => "the search took more than {time_limit}"
       tasks.StopReport(stop) => "{stop}"
     }
@@ -103,8 +106,8 @@ fn take_reading(options: Options, tables: Tables) -> Outcome {
 
 // Gives the pressures' age, since a recorder that has stopped leaves a file that still looks fine.
 fn heading(options: Options) -> Text {
-  // If the file can't be looked at, the reading goes on to say why.
-  stat = io.stat(options.pressures.path()) catch _ { none }
+  // If the file can't be looked at, the reading goes on to say why, and does the long wait itself.
+  stat = tasks.limit_waits(1s, () => disk.stat(options.pressures.path())) catch _ { none }
   written =
     stat.map(file => ", with pressures written at {to_the_second(file.modified.moment())}") else ""
   "== {to_the_second(Clock.now())}{written} ==\n"

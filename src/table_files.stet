@@ -1,37 +1,75 @@
 // Reads the tables' files, and finds each table's bounds without the C module, so that the module
 // isn't the only judge of its own answers.
 
-import io
+import tasks
+import ./disk
 import ./ratios { Bounds, TableFile }
+
+// With the waits for the layout and the pressures, these have to fit in three minutes.
+const max_tries = 3
 
 pub data Damage { message: Text }
 
+// The files couldn't be read in time, so nothing is known about them.
+pub data Stall { message: Text }
+
+pub fn read(folder: Path) -> List<TableFile> {
+  for _ in 1..max_tries {
+    return try_to_read(folder, with_pipes: true) catch Stall(_) { continue }
+  }
+
+  try_to_read(folder, with_pipes: true)
+}
+
+// For the check at the start, which leaves a share that hangs for the readings to report. It leaves
+// them any pipe too, since what a pipe delivers can be read only once.
+pub fn peek(folder: Path) -> List<TableFile> {
+  try_to_read(folder, with_pipes: false) catch Stall(_) { [] }
+}
+
 // If the folder is swapped meanwhile, as by repointing a link, this starts over, so as not to mix
 // the tables of two folders.
-pub fn read(folder: Path) -> List<TableFile> {
-  loop {
-    before = identity(folder)
-    files = read_each(folder)
-    if identity(folder) == before { return files }
+fn try_to_read(folder: Path, with_pipes: Bool) -> List<TableFile> {
+  tasks.limit_waits(
+    disk.max_wait,
+    () => loop {
+      before = identity(folder)
+      files = read_each(folder, with_pipes)
+      if identity(folder) == before { return files }
+    },
+  ) catch disk.Fault(fault) {
+    give_up(fault, "{fault}")
   }
 }
 
 fn identity(folder: Path) -> (Int, Int)? {
-  stat = io.stat(folder) catch e { fail Damage { message: "{e.reason}" } }
-  stat.map(found => (found.device, found.inode))
+  disk.stat(folder).map(stat => (stat.device, stat.inode))
 }
 
-fn read_each(folder: Path) -> List<TableFile> {
+fn read_each(folder: Path, with_pipes: Bool) -> List<TableFile> {
   var files = List<TableFile>()
-  names = io.list_names(folder) catch e { fail Damage { message: "{e.reason}" } }
-  for name in names {
+  for name in disk.list_names(folder) {
     amine = name.strip_suffix(".ratios") else continue
     if name.starts_with(".") { continue }
-    contents = io.read("{folder}/{name}") catch e { fail Damage { message: "{name}: {e.reason}" } }
-    files.push(TableFile { amine, contents })
+
+    // `any_links` lets a table be a pipe. package.stet still keeps links inside the folder.
+    listed: Path = "{folder}/{name}"
+    path = listed.any_links()
+    {
+      if with_pipes or disk.stat(path)?.kind != :pipe {
+        files.push(TableFile { amine, contents: disk.read(path) })
+      }
+    } catch fault {
+      give_up(fault, "{name}: {fault}")
+    }
   }
 
   files
+}
+
+fn give_up(fault: disk.Fault, message: Str) -> never {
+  if fault is :stalled { fail Stall { message } }
+  fail Damage { message }
 }
 
 pub fn find_bounds(files: [TableFile]) -> Map<Text, Bounds> {

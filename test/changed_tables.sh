@@ -37,3 +37,10 @@ await '^Cost: 11.25 '
 signal_module KILL
 await '^== '
 await '^Cost: 11.25 '
+
+# A table may be a link to another in its folder, but not to anything outside it.
+ln -s deae.ratios second/standby.ratios
+await '^== '
+await '^Cost: 11.25 '
+ln -s ../whole second/outside.ratios
+await '^No advice: ratios: outside.ratios: '

@@ -52,6 +52,22 @@ reads_a_slow_pipe() {
   grep -q '^Cost: 11.25 ' out
 }
 
+# The first table has been read from the old folder by the time that the link is repointed.
+never_mixes_folders() {
+  mv ratios new
+  cp -R new old
+  ln -s old ratios
+  change old/cyclohexylamine.ratios 's/^450    9.0/450    5.0/'
+  hang "$1"
+  start --once
+  exec 3>"$1"
+  ln -sfn new ratios
+  cat whole >&3
+  exec 3>&-
+  wait $advisor
+  grep -q '^Cost: 11.25 ' out
+}
+
 jobs=
 try() {
   (cd "$(mktemp -d case.XXXXXX)" && . "$helpers"; "$@") &
@@ -65,6 +81,7 @@ for file in layout.json pressures.csv; do
 done
 try tries_again ratios/deae.ratios
 try reads_a_slow_pipe ratios/deae.ratios
+try never_mixes_folders ratios/deae.ratios
 
 failed=
 for job in $jobs; do wait "${job%%:*}" || failed="$failed ${job#*:}"; done
