@@ -320,3 +320,123 @@ test "an advisor that starts on a share that hangs for a day advises once it's b
     advisor.signal(:term)
   })
 }
+
+const too_old: Text =
+  "No advice: now.csv: it's older than --max-age allows, so the recorder may have stopped"
+
+test "a running advisor stops advising an hour after the pressures were written" with scenarios {
+  with_plant(() => {
+    _ = tasks.sleep(1m)
+    advisor = start_command(files)
+    _ = tasks.sleep(69m)
+    write_file("now.csv", pressures_csv)
+    _ = tasks.sleep(5m)
+
+    advice: Text = first_advice.trim()
+    expect readings(advisor.stdout()) == List.filled(12, advice) + [too_old, too_old, advice]
+    advisor.signal(:term)
+  })
+}
+
+test "the age comes after the layout's faults, and before all others" with scenarios {
+  with_plant(() => {
+    command = "{files} --once --max-age 1us"
+    write_file(
+      "now.csv",
+      each("line,kpa_abs\nboiler,x\n", "boiler,11", "").bytes + each([], [0xff]),
+    )
+    change_layout(
+      `"ceiling_mg_per_kg": 20`,
+      each(`"ceiling_mg_per_kg": 20`, `"ceiling_mg_per_kg": 3`),
+    )
+    expect run_command(command) == CommandResult { exit_code: 2, stdout: "{too_old}\n" }
+
+    change_layout(`"upstream": "boiler"`, `"upstream": "main"`)
+    expect run_command(command).stdout
+      == "No advice: layout.json: line main is in a cycle: main <- main\n"
+  })
+}
+
+// The files in example/, with deae a little dearer.
+const example_texts = embed "../example/"
+
+fn with_example(scene: fn()) {
+  scenarios.run(main, autostart: false, () => {
+    for (name, text) in example_texts { write_file(name, text.replace("4.20", "4.25")) }
+    scene()
+  })
+}
+
+fn edit_file(path: Str, from: Str, to: Str) {
+  text = scenarios.read_file(path) else panic("the file is there")
+  write_file(path, text.replace(from, to))
+}
+
+fn run_example(options: Str) -> CommandResult {
+  run_command("--layout layout.json --pressures pressures.csv --tables ratios --once{options}")
+}
+
+test "the example gets a dose only while its pressures are within --max-age" with scenarios {
+  with_example(() => {
+    expect run_example(" --max-age 1h") == CommandResult {
+      stdout: """
+        Pump             Steps  Range  Feed (g/h)
+        morpholine          16  0-100          32
+        deae                 0  0-100           0
+        cyclohexylamine     44  0-100          66
+        Dose: 4.9 mg per kg of steam, with a ceiling of 15
+        Cost: 11.25 a day
+
+        Return line  Target pH  Predicted pH
+        header            8.50          8.51
+        dryers            8.50          8.89
+        heating           8.50          8.58
+        tank farm         8.50          8.54
+
+        """,
+    }
+
+    zero = run_example(" --max-age 0s")
+    expect zero.exit_code == 2 and zero.stdout == "" and zero.stderr.contains("--max-age")
+
+    refused = CommandResult { exit_code: 2, stdout: too_old.replace("now", "pressures") + "\n" }
+    expect run_example(" --max-age 1us") == refused
+    edit_file("layout.json", `"ceiling_mg_per_kg": 15`, `"ceiling_mg_per_kg": 0`)
+    expect run_example(" --max-age 1us") == refused
+
+    edit_file("layout.json", `"dryers", "upstream": "header",`, `"dryers",`)
+    expect run_example(" --max-age 1us") == CommandResult {
+      exit_code: 2,
+      stdout: "No advice: layout.json: line dryers is stranded: it has no upstream line\n",
+    }
+  })
+}
+
+test "the example's advice follows a table that's corrected or cut off" with scenarios {
+  with_example(() => {
+    edit_file("ratios/cyclohexylamine.ratios", "450    9.0", "450    5.0")
+    expect run_example("") == CommandResult {
+      stdout: """
+        Pump             Steps  Range  Feed (g/h)
+        morpholine           1  0-100           2
+        deae                41  0-100          82
+        cyclohexylamine     17  0-100        25.5
+        Dose: 5.475 mg per kg of steam, with a ceiling of 15
+        Cost: 11.94 a day
+
+        Return line  Target pH  Predicted pH
+        header            8.50          8.50
+        dryers            8.50          9.09
+        heating           8.50          9.02
+        tank farm         8.50          8.52
+
+        """,
+    }
+
+    edit_file("ratios/cyclohexylamine.ratios", "5.0\n1500   16.0\n4200   10.0\n", "9.0\n")
+    expect run_example("") == CommandResult {
+      exit_code: 2,
+      stdout: "No advice: boiler is at 1480 kPa, but the table for cyclohexylamine covers only 100 to 450 kPa\n",
+    }
+  })
+}
