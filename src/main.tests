@@ -440,3 +440,43 @@ test "the example's advice follows a table that's corrected or cut off" with sce
     }
   })
 }
+
+// Spans come in steps of ten seconds, and a limit lies between two, so that no case is a near tie.
+type Tens = Int where 0 <= it <= 8
+
+// The pressures go on aging while a reading waits for its tables.
+test "there's a dose just if the pressures are within the limit when it's given" (
+  age: Tens,
+  delay: Tens,
+  limit: Tens,
+  is_once: Bool,
+  is_clock_behind: Bool,
+) with scenarios {
+  with_plant(() => {
+    command = "{files} --max-age {limit * 10 + 5}s"
+    advisor = if is_once { none } else { start_command(command) }
+
+    // The reading that counts is at five minutes.
+    _ = tasks.sleep(5m - 10s * age - 1s)
+    write_file("now.csv", pressures_csv)
+    if is_clock_behind { scenarios.move_clock(-1h) }
+    _ = tasks.sleep(10s * age)
+    if delay > 0 {
+      scenarios.set_disk_fault(:stalled("testdata/ratios"), optional: true)
+    }
+
+    process = advisor else start_command("{command} --once")
+    _ = tasks.sleep(10s * delay + 1s)
+    scenarios.set_disk_fault(:ok)
+    _ = tasks.sleep(1m)
+
+    said = if is_once { process.stdout() } else { last_reading(process) else "" }
+    is_fresh = is_clock_behind or age + delay <= limit
+    expect said.trim() == if is_fresh { first_advice.trim() } else { too_old }
+    if is_once {
+      expect process.exit_code() == if is_fresh { 0 } else { 2 }
+    } else {
+      process.signal(:term)
+    }
+  })
+}
