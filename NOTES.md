@@ -1,7 +1,7 @@
 # Notes
 
 ## Open questions
-1. **How old may the pressures be?** Any age. If the recorder stops, the advice goes on from its last file, and `--once` doesn't even print that file's time. The alternative is to give no advice past some age.
+None.
 
 ## Rules that must always hold
 1. A recommended setting brings every return line to its pH target.
@@ -13,6 +13,7 @@
 7. A crash of the ratio module, or a bad reading, doesn't stop the advisor.
 8. A running advisor's dose is the one that a fresh start would give on the same files.
 9. No missing, damaged or hanging file stops the later readings.
+10. No advice rests on pressures older than the limit.
 
 ## Other rules
 - Amine that comes back with the condensate isn't counted.
@@ -33,7 +34,10 @@
 - A table's numbers have to be decimal, as in 450 or 4.5e2.
 - A pressure outside an amine's table gets no advice. Ratios are never extrapolated.
 - A reading that gives no advice says why on standard output. Earlier advice is never repeated in its place.
-- Old pressures are still used. Without `--once`, each reading's heading says when their file was written, unless finding that out fails or takes over a second.
+- The pressures' age is the time since their file was last written, and one that's dated ahead of the clock counts as new. A pipe is as old as its last delivery.
+- A fault in the layout is reported first. The age comes before any fault in the pressures' rows or the tables, and before any verdict on the targets.
+- The age is checked again once the advice is ready, so pressures that pass the limit during a slow reading get none.
+- Without `--once`, each reading's heading says when their file was written, unless finding that out fails or takes over a second.
 - One malformed row of pressures stops the advice, even if it's about a gauge that isn't in the layout. The message gives its line number, unless the fault is that the file isn't UTF-8.
 - Well-formed rows that name nothing in the layout are ignored, whatever pressure they give.
 - If every line can be reached alone but not all at once, the refusal names a set of lines that conflict, with none to spare.

@@ -30,7 +30,9 @@ That prints:
     heating           8.50          8.58
     tank farm         8.50          8.54
 
-Leave out `--once` to keep it running, and set the time between readings as in `--every 2m`. With `--once`, it exits with 0 for a dose, 1 if a target can't be reached, 2 if it can give no advice, and 3 if its output was lost. In either mode it doesn't start if the C module's process is killed in the first few milliseconds, before any table is read. It then exits with 2, or with 101 and a panic's trace. It also exits with 101 if its own second process, which starts the module, is killed, so run it under something that restarts it.
+Leave out `--once` to keep it running, and set the time between readings as in `--every 2m`. A running advisor gives no advice on pressures that were written over an hour ago, and `--max-age 20m` sets another limit. With `--once` there's no limit unless you give one, so you can study saved files.
+
+With `--once`, it exits with 0 for a dose, 1 if a target can't be reached, 2 if it can give no advice, and 3 if its output was lost. In either mode it doesn't start if the C module's process is killed in the first few milliseconds, before any table is read. It then exits with 2, or with 101 and a panic's trace. It also exits with 101 if its own second process, which starts the module, is killed, so run it under something that restarts it.
 
 ## Its files
 example/ has one of each, with made-up figures.
@@ -47,6 +49,8 @@ Each line's pH target is turned into a whole-number rule about the pumps' steps,
 - If some lines' rules can't be met even alone, within the ranges and the ceiling, the refusal names exactly those lines. Any other refusal names lines whose rules can't be met together, and could be without any one of them.
 - An accepted layout's lines have different names, each is fed by the line or boiler that it names, and they all lead to the boiler with no cycle.
 - Advice rests only on ratios that are positive and within the bounds that were found for their table, at pressures within those bounds. This relies on the check below. Finding the bounds is only tested.
+- Those tables are ones that the same reading read from `--tables`.
+- When a dose or a refusal has been worded, the time that was found for the pressures' file is within the age limit, by the clock. Finding that time is only tested.
 
 ## What's checked as it runs
 At each reading the advisor reads the tables' files, has the C module load them, and finds each table's lowest and highest pressure and ratio itself. The module has to report those same bounds, and every ratio from it has to be positive and within them. If not, the module is rebuilt and asked again. A wrong ratio that's within the bounds isn't noticed.

@@ -19,7 +19,27 @@ pub Fault is Shown {
   }
 }
 
-pub fn read(path: Path) -> List<u8> { in_time(() => io.read(path)) }
+pub data Snapshot { contents: List<u8>, written: Moment }
+
+// The time comes from the open file, so it's that of these contents even if the name is given to
+// another file meanwhile.
+pub fn read(path: Path) -> Snapshot {
+  in_time(() => {
+    file = io.open(path)
+    before = file.stat()
+    contents = file.read_all()
+    after = file.stat()
+
+    // A pipe is written as it's read. For a file, a write during the read may not be in `contents`.
+    written = if after.kind is :pipe {
+      after.modified
+    } else {
+      min(before.modified, after.modified)
+    }
+
+    Snapshot { contents, written: written.moment() }
+  })
+}
 
 pub fn list_names(folder: Path) -> List<Text> { in_time(() => io.list_names(folder)) }
 

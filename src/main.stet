@@ -4,7 +4,7 @@ import reopen
 import tasks
 import time
 import ./advice
-import ./disk
+import ./disk { Snapshot }
 import ./lookup
 import ./plant { Plant }
 import ./pressures { Pressures }
@@ -20,6 +20,7 @@ data Options {
   pressures: cli.File,      // each line's pressure, as CSV
   tables: cli.File,         // the folder that has an AMINE.ratios file for each amine
   interval: Interval = 5m,  // the time between readings
+  max_age: Interval?,       // how old the pressures may be (1h by default, or any age with --once)
   once: Bool,               // take one reading and exit
 }
 
@@ -27,7 +28,12 @@ Options is cli.Cli {
   layout as "--layout FILE",
   pressures as "--pressures FILE",
   tables as "--tables FOLDER",
-  interval as "--every TIME"
+  interval as "--every TIME",
+  max_age as "--max-age TIME"
+}
+
+fn Options.age_limit(self) -> Duration? {
+  if @max_age is none and not @once { 1h } else { @max_age }
 }
 
 table Outcome | exit_code: u8 {
@@ -49,9 +55,20 @@ fn open_tables(folder: Path) -> Tables {
   tables
 }
 
-fn read_file(file: cli.File) -> Text {
-  contents = disk.read(file.path()) catch e { fail Trouble { message: "{file}: {e}" } }
-  contents.into_text() else fail Trouble { message: "{file}: it isn't UTF-8 text" }
+fn read_file(file: cli.File) -> Snapshot {
+  disk.read(file.path()) catch e { fail Trouble { message: "{file}: {e}" } }
+}
+
+fn text_of(file: cli.File, snapshot: Snapshot) -> Text {
+  snapshot.contents.utf8() else fail Trouble { message: "{file}: it isn't UTF-8 text" }
+}
+
+fn check_age(options: Options, readings: Snapshot) {
+  now = Clock.now()
+  if options.age_limit() is some(limit) and now - readings.written > limit {
+    reason = "it's older than --max-age allows, so the recorder may have stopped"
+    fail Trouble { message: "{options.pressures}: {reason}" }
+  }
 }
 
 fn advise(options: Options, tables: Tables) -> (Outcome, Text) {
@@ -67,11 +84,26 @@ fn advise(options: Options, tables: Tables) -> (Outcome, Text) {
       and verdict == advice.advise(plant, ratios)
   }
 
-  layout = read_file(options.layout)
+  // By the clock once the advice is worded, its pressures are within the limit.
+  claim after report.describe(_, _, _) returned _ { fails or Clock.now called }
+  claim if succeeds {
+    last read_file(file) returned snapshot
+      and file == options.pressures
+      and last Clock.now() returned now
+      and if options.max_age is some(limit) {
+        now - snapshot.written <= limit
+      } else {
+        options.once or now - snapshot.written <= 1h
+      }
+  }
+
+  layout = text_of(options.layout, read_file(options.layout))
   plant = Plant.parse(layout) catch e { fail Trouble { message: "{options.layout}: {e}" } }
 
   readings = read_file(options.pressures)
-  pressures = Pressures.parse(readings, plant) catch e {
+  check_age(options, readings)
+  text = text_of(options.pressures, readings)
+  pressures = Pressures.parse(text, plant) catch e {
     fail Trouble { message: "{options.pressures}: {e}" }
   }
 
@@ -81,7 +113,11 @@ fn advise(options: Options, tables: Tables) -> (Outcome, Text) {
   }
 
   verdict = advice.advise(plant, ratios)
-  (if verdict is :dose(_) { :dose } else { :no_dose }, report.describe(plant, ratios, verdict))
+  words = report.describe(plant, ratios, verdict)
+
+  // The tables and the search can take minutes.
+  check_age(options, readings)
+  (if verdict is :dose(_) { :dose } else { :no_dose }, words)
 }
 
 fn take_reading(options: Options, tables: Tables) -> Outcome {

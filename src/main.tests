@@ -141,7 +141,7 @@ test "each reading sees the files as they are then, and a bad one doesn't end th
 test "the time between readings can be set, but not to nothing" with scenarios {
   with_plant(() => {
     expect run_command("{files} --every 0s").exit_code == 2
-    advisor = start_command("{files} --every 12h")
+    advisor = start_command("{files} --every 12h --max-age 1000h")
     _ = tasks.sleep(24h * 21 - 1m)
     expect readings(advisor.stdout()) == List.filled(42, copy first_advice.trim())
     advisor.close_output()
@@ -309,7 +309,7 @@ test "an advisor that starts on a share that hangs for a day advises once it's b
   share = each(Share.all)
   with_plant(() => {
     scenarios.set_disk_fault(:stalled(share.path))
-    advisor = start_command(files)
+    advisor = start_command("{files} --max-age 25h")
     _ = tasks.sleep(24h - 1m)
     expect readings(advisor.stdout()) == List.filled(288, share.complaint())
 

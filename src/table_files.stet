@@ -57,7 +57,7 @@ fn read_each(folder: Path, with_pipes: Bool) -> List<TableFile> {
     path = listed.any_links()
     {
       if with_pipes or disk.stat(path)?.kind != :pipe {
-        files.push(TableFile { amine, contents: disk.read(path) })
+        files.push(TableFile { amine, contents: disk.read(path).contents })
       }
     } catch fault {
       give_up(fault, "{name}: {fault}")
