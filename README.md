@@ -40,7 +40,7 @@ example/ has one of each, with made-up figures.
 - **The pressures** are CSV, with a row for the boiler and for each line, in kPa absolute. The file has to end with a newline.
 - **The tables** are a folder with a file AMINE.ratios for each amine. Each row is a pressure in kPa absolute and the amine's concentration in steam divided by that in water. Pressures rise from row to row, and ratios between rows are interpolated linearly. Each file has to end with a newline.
 
-A file that's missing or damaged, or that hangs, costs only the readings that meet it. Each says "No advice:" and why, after waiting 30 seconds for the layout or the pressures, or 90 for the tables. A table that's damaged at the start stops the start.
+A file that's missing or damaged, or that hangs, costs only the readings that meet it. Each says "No advice:" and why. A reading waits up to 30 seconds for the layout, 30 for the pressures and 90 for the tables. But a table that's damaged at the start stops the start.
 
 ## What's proved
 Each line's pH target is turned into a whole-number rule about the pumps' steps, and the proofs about doses stop at those rules. Making the rules and wording the advice are only tested. The proofs hold whenever the search finishes.
@@ -49,8 +49,8 @@ Each line's pH target is turned into a whole-number rule about the pumps' steps,
 - If some lines' rules can't be met even alone, within the ranges and the ceiling, the refusal names exactly those lines. Any other refusal names lines whose rules can't be met together, and could be without any one of them.
 - An accepted layout's lines have different names, each is fed by the line or boiler that it names, and they all lead to the boiler with no cycle.
 - Advice rests only on ratios that are positive and within the bounds that were found for their table, at pressures within those bounds. This relies on the check below. Finding the bounds is only tested.
-- Those tables are ones that the same reading read from `--tables`.
-- When a dose or a refusal has been worded, the time that was found for the pressures' file is within the age limit, by the clock. Finding that time is only tested.
+- Those bounds come from tables that the same reading read. Reading them, and that the module's ratios come from the same tables, are only tested.
+- When a dose or a refusal has been worded, the time that was found for the pressures' file is within the age limit, by the clock. Finding that time, and that fresh pressures aren't refused, are only tested.
 
 ## What's checked as it runs
 At each reading the advisor reads the tables' files, has the C module load them, and finds each table's lowest and highest pressure and ratio itself. The module has to report those same bounds, and every ratio from it has to be positive and within them. If not, the module is rebuilt and asked again. A wrong ratio that's within the bounds isn't noticed.
