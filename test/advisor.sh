@@ -5,7 +5,7 @@ start() {
   : >out
   "$PROGRAM" --layout layout.json --pressures pressures.csv --tables ratios "$@" >out 2>err &
   advisor=$!
-  trap 'kill $advisor 2>/dev/null || true' EXIT
+  trap '{ kill $advisor && kill -CONT $advisor; } 2>/dev/null || true' EXIT
 }
 
 # Runs a command until it succeeds, for up to 30 seconds.

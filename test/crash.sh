@@ -13,9 +13,12 @@ for _ in 1 2 3; do
 done
 test "$(grep -E '^(Cost|No )' out | sort -u)" = "$first_cost"
 
-# While a table is damaged there's no advice, and the reading says why.
+# While a table is damaged there's no advice, and the reading says why. The advisor is paused until
+# the crash, since a reading that met the damage first would end the module, and leave none to kill.
+kill -STOP $advisor
 change ratios/deae.ratios 's/^450 /oops /'
 signal_module KILL
+kill -CONT $advisor
 await '^No advice: ratios: deae.ratios: line 4: expected a pressure and a ratio$'
 change ratios/deae.ratios 's/^oops /450 /'
 await "^$first_cost"
