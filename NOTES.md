@@ -24,7 +24,7 @@ None.
 - A ratio is checked against its table's bounds, and not against the neighboring rows.
 - Each reading uses the layout, the pressures and the tables as they then are. It follows a link that has been repointed, or a folder that has been replaced.
 - The advisor doesn't start if its first load finds a damaged table. If the ratio module crashes at all three tries of that load, the advisor starts anyway, and each reading tries again.
-- Once it's running, a damaged table gives "No advice:" with the file's name and what's wrong, until it's mended. As at the start, that includes a table that the layout doesn't use. The ratio module is rebuilt after each such reading, in case the fault is its own.
+- Once it's running, a damaged table gives "No advice:" with the file's name and what's wrong, until it's mended. As at the start, that includes a table that the layout doesn't use. Each such reading ends the ratio module, in case the fault is its own, and the next one starts it again. Standard error reports that as it would a crash.
 - A table that's cut off after a whole row, with at least two left, counts as a shorter table. A pressure that it no longer covers gets no advice.
 - A reading gives up after waiting 30 seconds for the layout, or for the pressures. The tables get three tries of 30 seconds, each for all of them together.
 - Tables that hang at the start don't stop it. After 30 seconds they're left to the readings.
