@@ -4,8 +4,8 @@
 None.
 
 ## Rules that must always hold
-1. A recommended setting brings every return line to its pH target.
-2. Every pump is set to a whole number of steps within its range, and the dose is never over the ceiling.
+1. A recommended setting brings every return line to its pH target, at any returns within the layout's ranges.
+2. Every pump is set to a whole number of steps within its range, and at any of those returns, the amine that's fed and returned together is never over the ceiling.
 3. No cheaper setting would have done.
 4. I'm told that a target can't be reached only when it can't. Then I'm told which line, and I get no partial dose.
 5. A layout with a cycle or a stranded line gets no advice, and the message names that line.
@@ -16,9 +16,15 @@ None.
 10. No advice rests on pressures older than the limit.
 
 ## Other rules
-- Amine that comes back with the condensate isn't counted.
+- The advice is for a plant that has settled. What enters the boiler is each amine's feed plus what returns, and only the feed costs money.
+- Targets are judged with every line at its least return, and the ceiling with every line at its most. A refusal says so if any line's two ends differ.
+- Where some amine returns, a setting within a millionth of the ceiling may count as over it, even if it's exactly at the ceiling. That goes for refusals and for the pumps' lowest settings too.
+- If the pumps' lowest settings are over the ceiling only with the most return, that reading gives no advice and says so.
+- With no blowdown and every line's max at 100, an amine with no deaerator loss rejects the layout, even if its pump is off. That's checked last, and the first such amine is named.
+- What returns is printed if any line's max is above 0, even if the deaerator loses it all. Each range runs from the least return to the most, and is one number if both ends print alike. Like the dose, amounts are rounded to three places, with a tie going to the even digit.
+- `returned_percent` and `deaerator_loss_percent` may be left out, but can't be null.
 - A line's only acid is its measured carbon dioxide, and its pH is that of a sample cooled to 25 °C.
-- The dosage ceiling limits the feed of all the amines together, for each kilogram of steam.
+- The dosage ceiling limits all the amines that enter the boiler together, fed or returned, for each kilogram of steam.
 - Every line is a return line, with some condensate and a target of its own.
 - Nothing is vented at the end of a line.
 - A ratio is checked against its table's bounds, and not against the neighboring rows.
@@ -45,5 +51,5 @@ None.
 - Rounding favors the line: a setting that clears a target by less than a millionth of the amine needed may be passed over.
 - A reading is given up after as much processor time as the interval between readings, or a minute if that's longer.
 - An amine that's fed by two pumps is listed twice, under two names, with a table for each.
-- A layout is rejected if it has an unknown field, a name that's used twice or has a space at either end, or pumps whose lowest settings are already over the ceiling.
-- A layout's numbers have limits, which keep costs and doses exact: 100,000 steps, 10,000 g/h a step, a price from 0.01 to 10,000 a kg, flows to 10,000,000 kg/h and concentrations to 1,000 mg/kg. Prices and pH targets have up to two decimal places, and the others three. A table's ratios are from 0.000001 to 1,000,000.
+- A layout is rejected if it has an unknown field, a name that's used twice or has a space at either end, or pumps whose lowest settings are over the ceiling by their feed alone.
+- A layout's numbers have limits, which keep costs and doses exact: 100,000 steps, 10,000 g/h a step, a price from 0.01 to 10,000 a kg, flows to 10,000,000 kg/h and concentrations to 1,000 mg/kg. Prices, percentages and pH targets have up to two decimal places, and the others three. A table's ratios are from 0.000001 to 1,000,000.
