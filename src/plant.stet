@@ -1,6 +1,7 @@
 // The layout file: the boiler, its lines, and the amines that can be fed to it.
 
 import json { Json }
+import ./percent { Percent }
 import ./tree { Link, Tree }
 
 // A blend is a vector of a fixed size, and the search for the cheapest one is exponential in it.
@@ -25,18 +26,31 @@ pub type Name = Text
 
 pub data Boiler { name: Name, blowdown_kg_per_h: Flow }
 
+// The share of a line's own condensate that goes back to the boiler. It varies within this range.
+pub data Returns { min: Percent, max: Percent }
+  where min.basis_points <= max.basis_points, "min is above max"
+
 pub data Line {
   name: Name,
   upstream: Text?,  // If this names no line, the tree says which line is stranded.
   condensate_kg_per_h: Flow,
   co2_mg_per_kg: Concentration,
   target_ph: Ph,
+  returned_percent: Returns = Returns { min: percent.zero, max: percent.zero },
 } where condensate_kg_per_h > 0, "condensate_kg_per_h must be above 0"
 
 pub data Pump { step_g_per_h: StepSize, min_steps: Steps = 0, max_steps: Steps }
   where min_steps <= max_steps, "min_steps is above max_steps"
 
-pub data Amine { name: Name, g_per_mol: F64, pka: F64, price_per_kg: Price, pump: Pump }
+pub data Amine {
+  name: Name,
+  g_per_mol: F64,
+  pka: F64,
+  price_per_kg: Price,
+  pump: Pump,
+  // This is of what returns. The pumps feed after it.
+  deaerator_loss_percent: Percent = percent.zero,
+}
   where 1.0 <= g_per_mol <= 10_000.0, "g_per_mol must be 1 to 10000",
     0.0 <= pka <= 14.0, "pka must be 0 to 14"
 
@@ -47,7 +61,12 @@ pub data Layout is Json {
   lines: List<Line>,
 }
 
-pub type Fault = no_lines | amine_count | amine_twice(name: Text) | lowest_dose_over_ceiling
+pub type Fault =
+  | no_lines
+  | amine_count
+  | amine_twice(name: Text)
+  | lowest_dose_over_ceiling
+  | no_way_out(amine: Text)
 
 pub Fault is Shown {
   fn text(self) -> Text {
@@ -56,6 +75,8 @@ pub Fault is Shown {
       :amine_count => "there must be 1 to {max_amines} amines"
       :amine_twice(name) => "the amine {name} is listed twice"
       :lowest_dose_over_ceiling => "the pumps' lowest settings are already over the dosage ceiling"
+      :no_way_out(amine) =>
+        "nothing removes {amine} from the loop, so it would build up without limit"
     }
   }
 }
@@ -93,6 +114,15 @@ pub fn Plant.of(take layout: Layout) -> Plant {
       and result.lines == (old layout).lines
   }
 
+  // Every amine has a way out of the loop, even when the most returns.
+  claim if succeeds {
+    every amine in result.amines {
+      result.boiler.blowdown_kg_per_h > 0
+        or amine.deaerator_loss_percent.basis_points > 0
+        or any line in result.lines { line.returned_percent.max.basis_points < percent.whole }
+    }
+  }
+
   Layout { boiler, ceiling_mg_per_kg, amines, lines } = take layout
   if lines.is_empty() { fail Fault.no_lines }
   if not (1 <= amines.size <= max_amines) { fail Fault.amine_count }
@@ -105,7 +135,18 @@ pub fn Plant.of(take layout: Layout) -> Plant {
   plant = Plant { boiler, ceiling_mg_per_kg, amines, lines, tree }
   lowest_feed = plant.amines.sum(amine => amine.pump.min_steps * amine.pump.step_mg_per_h())
   if lowest_feed > plant.ceiling_mg_per_h() { fail Fault.lowest_dose_over_ceiling }
+  if plant.can_keep_all_water()
+      and plant.amines.first_where(amine => amine.deaerator_loss_percent == percent.zero)
+        is some(amine) {
+    fail Fault.no_way_out(amine.name)
+  }
+
   plant
+}
+
+fn Plant.can_keep_all_water(self) -> Bool {
+  @boiler.blowdown_kg_per_h == 0
+    and @lines.all(line => line.returned_percent.max.basis_points == percent.whole)
 }
 
 pub fn Pump.step_mg_per_h(self) -> Int { @step_g_per_h.units }

@@ -1,4 +1,4 @@
-import ./samples { layout_json, small_plant }
+import ./samples { layout_json, returning, small_plant }
 
 fn complaint(from: Str, to: Str) -> Text {
   _ = Plant.parse(layout_json.replace(from, to)) catch e { return "{e}" }
@@ -64,4 +64,60 @@ test "there are lines, and one to eight different amines" {
   amines = List.filled_by(each(0, 9), i => Amine { ..layout.amines[0], name: "amine {i}" })
   expect Plant.of(Layout { ..layout, amines }) fails Fault.amine_count
   expect complaint(`"volatile"`, `"mild"`) == "the amine mild is listed twice"
+}
+
+fn with_returns(value: Str) -> Text {
+  complaint(`"target_ph": 8.8`, `"target_ph": 8.8, "returned_percent": ` + value)
+}
+
+fn with_loss(value: Str) -> Text {
+  complaint(`"pka": 9.5`, `"pka": 9.5, "deaerator_loss_percent": ` + value)
+}
+
+test "a percentage is 0 to 100, with up to two decimal places" {
+  good = each("0", "0.01", "99.99", "100", " 7e1 ")
+  expect with_loss(good) == "accepted"
+  expect with_returns(`{"min": N, "max": N}`.replace("N", good)) == "accepted"
+
+  bad = each("-0.01", "100.01", "70.001", `"70"`, ` "70"`, "null", "true", "[70]")
+  expect with_loss(bad).contains("amines[0].deaerator_loss_percent")
+  expect with_returns(`{"min": N, "max": 100}`.replace("N", bad)).contains("returned_percent.min")
+  expect with_returns(`{"min": 0, "max": N}`.replace("N", bad)).contains("returned_percent.max")
+}
+
+test "a line's returns have both ends, in order, and nothing else" {
+  expect with_returns(`{"min": 70.01, "max": 70}`)
+    == `"lines[0].returned_percent": min is above max`
+  bad = each(
+    `{"min": 70}`,
+    `{"max": 85}`,
+    `{}`,
+    `{"min": 70, "max": 85, "usual": 80}`,
+    "80",
+    "[70, 85]",
+    "null",
+  )
+
+  expect with_returns(bad).contains("lines[0].returned_percent")
+}
+
+test "an amine with no way out of the loop is named, after the layout's other faults" {
+  sample = json.decode<Layout>(layout_json)
+  boiler = Boiler { ..sample.boiler, blowdown_kg_per_h: 0 }
+  lines = sample.lines.map(line => Line { ..line, returned_percent: returning(0, 10_000) })
+  var layout = Layout { ..sample, boiler, lines }
+  expect Plant.of(layout) fails Fault.no_way_out("mild")
+  expect Plant.of(Layout { ..layout, ceiling_mg_per_kg: 0 }) fails Fault.lowest_dose_over_ceiling
+
+  layout.amines[0].deaerator_loss_percent.basis_points = 1
+  expect Plant.of(layout) fails Fault.no_way_out("volatile")
+
+  // The smallest way out is enough.
+  match each("blowdown", "drain", "deaerator") {
+    "blowdown" => layout.boiler.blowdown_kg_per_h = 0.001
+    "drain" => layout.lines[1].returned_percent.max.basis_points = 9999
+    else => layout.amines[1].deaerator_loss_percent.basis_points = 1
+  }
+
+  _ = Plant.of(layout)
 }

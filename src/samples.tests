@@ -1,5 +1,6 @@
 // A small plant that several modules' tests share. Its amines have tables in testdata/ratios.
-import ./plant { Plant }
+import ./percent { Percent }
+import ./plant { Plant, Returns }
 
 pub const layout_json: Text = """
   \{
@@ -24,4 +25,9 @@ pub const pressures_csv: Text = "line,kpa_abs\nboiler,1100\nmain,700\nfar,200\n"
 
 pub fn small_plant() -> Plant {
   Plant.parse(layout_json) catch _ { panic("the sample is valid") }
+}
+
+// Both ends are in hundredths of a percent.
+pub fn returning(least: Int, most: Int) -> Returns {
+  Returns { min: Percent { basis_points: least }, max: Percent { basis_points: most } }
 }
