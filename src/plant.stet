@@ -30,6 +30,16 @@ pub data Boiler { name: Name, blowdown_kg_per_h: Flow }
 pub data Returns { min: Percent, max: Percent }
   where min.basis_points <= max.basis_points, "min is above max"
 
+// Every line at its least return, or every line at its most.
+pub type Extreme = least | most
+
+pub fn Returns.at(self, extreme: Extreme) -> Percent {
+  match extreme {
+    :least => @min
+    :most => @max
+  }
+}
+
 pub data Line {
   name: Name,
   upstream: Text?,  // If this names no line, the tree says which line is stranded.
@@ -147,6 +157,10 @@ pub fn Plant.of(take layout: Layout) -> Plant {
 fn Plant.can_keep_all_water(self) -> Bool {
   @boiler.blowdown_kg_per_h == 0
     and @lines.all(line => line.returned_percent.max.basis_points == percent.whole)
+}
+
+pub fn Plant.has_returns(self) -> Bool {
+  @lines.any(line => line.returned_percent.max != percent.zero)
 }
 
 pub fn Pump.step_mg_per_h(self) -> Int { @step_g_per_h.units }
