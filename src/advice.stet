@@ -1,7 +1,8 @@
 // Puts the plant's chemistry to the search as exact rules, and predicts what its answer will do.
 
 import ./blend { Blend }
-import ./plant { Amine, Line, Plant, max_amines }
+import ./ceiling { Ceiling }
+import ./plant { Amine, Extreme, Line, Plant, max_amines }
 import ./rules { Region, Rule, Setting, Weights, meets, meets_all, total }
 import ./steam { Distribution }
 import ./verdict { Problem, Verdict }
@@ -102,9 +103,34 @@ spec fn mg_per_h(plant: Plant, setting: Setting) -> Int {
 }
 
 // Each line's pH, in the layout's order.
-pub fn predict_ph(plant: Plant, ratios: Distribution, setting: Setting) -> List<F64> {
-  condensate = steam.in_condensate(plant, ratios, feed_mg_per_h(plant, setting))
+pub fn predict_ph(
+  plant: Plant,
+  ratios: Distribution,
+  setting: Setting,
+  extreme: Extreme,
+) -> List<F64> {
+  condensate = settled_condensate(plant, ratios, setting, extreme)
   List.filled_by(plant.lines.size, at => water.ph_of(plant.lines[at], plant.amines, condensate[at]))
+}
+
+// The amines in each line's condensate in mg/kg, both those that are fed and those that return.
+fn settled_condensate(
+  plant: Plant,
+  ratios: Distribution,
+  setting: Setting,
+  extreme: Extreme,
+) -> List<Blend> {
+  returned = returned_mg_per_h(plant, ratios, setting, extreme)
+  steam.in_condensate(plant, ratios, feed_mg_per_h(plant, setting) + returned)
+}
+
+pub fn returned_mg_per_h(
+  plant: Plant,
+  ratios: Distribution,
+  setting: Setting,
+  extreme: Extreme,
+) -> Blend {
+  feed_mg_per_h(plant, setting) * steam.returned_per_fed(plant, ratios, extreme)
 }
 
 pub fn feed_mg_per_h(plant: Plant, setting: Setting) -> Blend {
@@ -120,30 +146,33 @@ fn problem_for(plant: Plant, ratios: Distribution) -> Problem {
   claim every setting: Setting { total(result.costs, setting) == cost(plant, setting) }
   claim result.targets == target_rules(plant, ratios)
 
-  var costs: Weights = [0; max_amines], feeds: Weights = [0; max_amines]
+  var costs: Weights = [0; max_amines]
   var range = Region { low: [0; max_amines], high: [0; max_amines] }
   for at, amine in plant.amines {
     costs[at] = step_cost(amine)
-    feeds[at] = amine.pump.step_mg_per_h()
     range.low[at] = amine.pump.min_steps
     range.high[at] = amine.pump.max_steps
-  }
-
-  prove every setting: Setting { total(feeds, setting) == mg_per_h(plant, setting) } by {
-    feeds_add_up(plant, feeds, setting, max_amines)
   }
 
   prove every setting: Setting { total(costs, setting) == cost(plant, setting) } by {
     costs_add_up(plant, costs, setting, max_amines)
   }
 
+  limit = ceiling_rule(plant, ratios)
   Problem {
     costs,
-    feeds,
-    ceiling: plant.ceiling_mg_per_h(),
+    feeds: limit.weights,
+    ceiling: limit.most,
     range,
     targets: target_rules(plant, ratios),
   }
+}
+
+// More of any line's condensate brings back more of every amine, so the most return is the worst
+// for the ceiling.
+fn ceiling_rule(plant: Plant, ratios: Distribution) -> Ceiling {
+  if not plant.has_returns() { return Ceiling.on_feed(plant) }
+  Ceiling.with_returns(plant, returned_mg_per_h(plant, ratios, [1; max_amines], :most))
 }
 
 proof fn costs_add_up(plant: Plant, costs: Weights, setting: Setting, count: Int) {
@@ -179,7 +208,7 @@ proof fn feeds_add_up(plant: Plant, feeds: Weights, setting: Setting, count: Int
   if count > 0 { feeds_add_up(plant, feeds, setting, count - 1) }
 }
 
-// One rule for each line, in the layout's order.
+// One rule for each line, in the layout's order. The least return is the worst for all of them.
 fn target_rules(plant: Plant, ratios: Distribution) -> List<Rule> {
   claim result.size == plant.lines.size
 
@@ -190,7 +219,7 @@ fn target_rules(plant: Plant, ratios: Distribution) -> List<Rule> {
     }
   }
 
-  per_step = steam.in_condensate(plant, ratios, feed_mg_per_h(plant, [1; max_amines]))
+  per_step = settled_condensate(plant, ratios, [1; max_amines], :least)
   List.filled_by(plant.lines.size, at => target_rule(plant.lines[at], plant.amines, per_step[at]))
 }
 

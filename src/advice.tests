@@ -1,7 +1,8 @@
 import json
 import random
+import ./percent { Percent }
 import ./plant { Boiler, Concentration, Flow, Layout, Ph, Price, Pump, StepSize }
-import ./samples { layout_json }
+import ./samples { layout_json, returning }
 
 // The model shares no code with the advisor. It tries every setting of the pumps, follows each
 // amine's mass down the lines, and solves for the hydrogen ions.
@@ -34,10 +35,38 @@ fn model_share(plant: Plant, ratios: Distribution, amine: Int, name: Str, in_ste
   arriving * (if in_steam { ratio * vapor } else { liquid }) / (ratio * vapor + liquid)
 }
 
-fn model_ph(plant: Plant, ratios: Distribution, line: Line, setting: Setting) -> F64 {
+// How much of each amine enters the boiler for each gram that's fed, if each line returns these
+// hundredths of a percent. It sends the feed round the loop until no more of it comes back.
+fn model_gains(plant: Plant, ratios: Distribution, returns: [Int]) -> List<F64> {
+  List.filled_by(plant.amines.size, amine => {
+    var back = 0.0
+    for at, line in plant.lines {
+      back += model_share(plant, ratios, amine, line.name, false) * F64(returns[at]) / 10_000.0
+    }
+
+    back *= 1.0 - F64(plant.amines[amine].deaerator_loss_percent.basis_points) / 10_000.0
+    var entering = 0.0, going_round = 1.0
+    while going_round > 1.0e-18 {
+      entering += going_round
+      going_round *= back
+    }
+
+    entering
+  })
+}
+
+fn least_gains(plant: Plant, ratios: Distribution) -> List<F64> {
+  model_gains(plant, ratios, plant.lines.map(line => line.returned_percent.min.basis_points))
+}
+
+fn most_gains(plant: Plant, ratios: Distribution) -> List<F64> {
+  model_gains(plant, ratios, plant.lines.map(line => line.returned_percent.max.basis_points))
+}
+
+fn model_ph(plant: Plant, ratios: Distribution, gains: [F64], line: Line, setting: Setting) -> F64 {
   var bases = List<(F64, F64)>()
   for at, amine in plant.amines {
-    grams = F64(setting[at] * amine.pump.step_g_per_h.units) / 1000.0
+    grams = F64(setting[at] * amine.pump.step_g_per_h.units) / 1000.0 * gains[at]
     mol = grams * model_share(plant, ratios, at, line.name, false) / amine.g_per_mol
     bases.push((mol / model_water(line), F64(10).pow(-amine.pka)))
   }
@@ -56,8 +85,14 @@ fn model_ph(plant: Plant, ratios: Distribution, line: Line, setting: Setting) ->
   -most.log10()
 }
 
-fn model_reaches(plant: Plant, ratios: Distribution, line: Line, setting: Setting) -> Bool {
-  model_ph(plant, ratios, line, setting) >= F64(line.target_ph.units) / 100.0 - 1.0e-8
+fn model_reaches(
+  plant: Plant,
+  ratios: Distribution,
+  gains: [F64],
+  line: Line,
+  setting: Setting,
+) -> Bool {
+  model_ph(plant, ratios, gains, line, setting) >= F64(line.target_ph.units) / 100.0 - 1.0e-8
 }
 
 fn model_cost(plant: Plant, setting: Setting) -> Int {
@@ -69,7 +104,18 @@ fn model_cost(plant: Plant, setting: Setting) -> Int {
   cost
 }
 
-fn model_allowed(plant: Plant) -> List<Setting> {
+// These plants are small enough for this to be exact where nothing returns.
+fn model_is_within_ceiling(plant: Plant, gains: [F64], setting: Setting) -> Bool {
+  var mg = 0.0
+  for at, amine in plant.amines {
+    mg += F64(setting[at] * amine.pump.step_g_per_h.units) * gains[at]
+  }
+
+  grams_of_steam = plant.lines.sum(line => line.condensate_kg_per_h.units)
+  mg * 1.0e6 <= F64(plant.ceiling_mg_per_kg.units * grams_of_steam)
+}
+
+fn model_allowed(plant: Plant, gains: [F64]) -> List<Setting> {
   var settings: List<Setting> = [[0; 8]]
   for at, amine in plant.amines {
     var longer = List<Setting>()
@@ -84,12 +130,7 @@ fn model_allowed(plant: Plant) -> List<Setting> {
     settings = longer
   }
 
-  grams_of_steam = plant.lines.sum(line => line.condensate_kg_per_h.units)
-  settings.filter(setting => {
-    var mg = 0
-    for at, amine in plant.amines { mg += setting[at] * amine.pump.step_g_per_h.units }
-    mg * 1_000_000 <= plant.ceiling_mg_per_kg.units * grams_of_steam
-  })
+  settings.filter(setting => model_is_within_ceiling(plant, gains, setting))
 }
 
 // Beyond three pumps, each has fewer steps, so that the model can still try every setting.
@@ -128,24 +169,32 @@ fn random_ratios(edit rng: random.Rng) -> Blend {
 }
 
 fn checked_advice(plant: Plant, ratios: Distribution) -> Verdict {
-  allowed = model_allowed(plant)
-  good = allowed.filter(x => plant.lines.all(line => model_reaches(plant, ratios, line, x)))
+  least = least_gains(plant, ratios)
+  most = most_gains(plant, ratios)
+  allowed = model_allowed(plant, most)
+  good = allowed.filter(x => plant.lines.all(line => model_reaches(plant, ratios, least, line, x)))
   verdict = advise(plant, ratios)
   match verdict {
     :dose(setting) => {
       expect good.has(setting)
       expect good.all(other => model_cost(plant, setting) <= model_cost(plant, other))
-      for at, ph in predict_ph(plant, ratios, setting) {
-        expect (ph - model_ph(plant, ratios, plant.lines[at], setting)).abs() < 1.0e-6
+      for at, ph in predict_ph(plant, ratios, setting, :least) {
+        expect (ph - model_ph(plant, ratios, least, plant.lines[at], setting)).abs() < 1.0e-6
+      }
+
+      for at, ph in predict_ph(plant, ratios, setting, :most) {
+        expect (ph - model_ph(plant, ratios, most, plant.lines[at], setting)).abs() < 1.0e-6
       }
     }
     :out_of_reach(lines) => for at, line in plant.lines {
-      expect lines.has(at) == not allowed.any(x => model_reaches(plant, ratios, line, x))
+      expect lines.has(at) == not allowed.any(x => model_reaches(plant, ratios, least, line, x))
     }
     :in_conflict(lines) => {
       expect good.is_empty()
-      expect not allowed.any(x => lines.all(at => model_reaches(plant, ratios, plant.lines[at], x)))
-      expect plant.lines.all(line => allowed.any(x => model_reaches(plant, ratios, line, x)))
+      expect not allowed.any(
+        x => lines.all(at => model_reaches(plant, ratios, least, plant.lines[at], x))
+      )
+      expect plant.lines.all(line => allowed.any(x => model_reaches(plant, ratios, least, line, x)))
     }
   }
 
@@ -183,6 +232,65 @@ test "the advice agrees with the model for any number of amines" {
 
   // Every pump's place in the blend had a part in some dose.
   expect raised.size == amine_count and refusals > 0
+}
+
+// Some lines return nothing, some all of their condensate, and some anything between.
+fn with_random_returns(edit rng: random.Rng, plant: Plant) -> Plant {
+  lines = plant.lines.map(line => {
+    ends = List.filled_by(2, _ => one_of(edit rng, [0, 9000, 10_000, rng.below(10_001)])).sorted()
+    Line { ..line, returned_percent: returning(ends[0], ends[1]) }
+  })
+
+  amines = plant.amines.map(amine => {
+    basis_points = one_of(edit rng, [0, 1000, 10_000, rng.below(10_001)])
+    Amine { ..amine, deaerator_loss_percent: Percent { basis_points } }
+  })
+
+  Plant.of(Layout {
+    boiler: plant.boiler,
+    ceiling_mg_per_kg: plant.ceiling_mg_per_kg,
+    amines,
+    lines,
+  })
+}
+
+test "with returns, the advice agrees with the model for any number of amines" {
+  amine_count = each(1..=8)
+  var rng = random.new(amine_count), doses = 0
+  for _ in 0..80 {
+    once_through = random_plant(edit rng, amine_count)
+    plant = with_random_returns(edit rng, once_through)
+    boiler = random_ratios(edit rng)
+    ratios = Distribution { boiler, lines: plant.lines.map(_ => random_ratios(edit rng)) }
+    if checked_advice(plant, ratios) is :dose(_) { doses += 1 }
+  }
+
+  expect 5 < doses < 75
+}
+
+test "at any returns within their ranges, a dose reaches each target and is within the ceiling" {
+  var rng = random.new(5), doses = 0
+  for _ in 0..500 {
+    once_through = random_plant(edit rng, 3)
+    plant = with_random_returns(edit rng, once_through)
+    boiler = random_ratios(edit rng)
+    ratios = Distribution { boiler, lines: plant.lines.map(_ => random_ratios(edit rng)) }
+    :dose(setting) = advise(plant, ratios) else continue
+    doses += 1
+    for _ in 0..20 {
+      returns = plant.lines.map(line => {
+        least = line.returned_percent.min.basis_points
+        most = line.returned_percent.max.basis_points
+        one_of(edit rng, [least, most, least + rng.below(most - least + 1)])
+      })
+
+      gains = model_gains(plant, ratios, returns)
+      expect model_is_within_ceiling(plant, gains, setting)
+      expect plant.lines.all(line => model_reaches(plant, ratios, gains, line, setting))
+    }
+  }
+
+  expect doses > 50
 }
 
 test "as the ceiling rises, lines that need different amines are reached alone and then together" {
@@ -263,9 +371,10 @@ test "at the ends of every range, a dose still protects each line" {
     ratios = Distribution { boiler, lines: plant.lines.map(_ => extreme_ratios(edit rng)) }
     :dose(setting) = advise(plant, ratios) else continue
     if setting != [0; 8] { doses += 1 }
-    for at, ph in predict_ph(plant, ratios, setting) {
-      expect model_reaches(plant, ratios, plant.lines[at], setting)
-      expect (ph - model_ph(plant, ratios, plant.lines[at], setting)).abs() < 1.0e-6
+    gains = least_gains(plant, ratios)
+    for at, ph in predict_ph(plant, ratios, setting, :least) {
+      expect model_reaches(plant, ratios, gains, plant.lines[at], setting)
+      expect (ph - model_ph(plant, ratios, gains, plant.lines[at], setting)).abs() < 1.0e-6
     }
   }
 

@@ -54,7 +54,7 @@ fn totals(plant: Plant, setting: Setting) -> Text {
 
 fn ph_table(plant: Plant, ratios: Distribution, setting: Setting) -> Text {
   var rows: List<List<Text>> = [["Return line", "Target pH", "Predicted pH"]]
-  for at, ph in advice.predict_ph(plant, ratios, setting) {
+  for at, ph in advice.predict_ph(plant, ratios, setting, :least) {
     rows.push([plant.lines[at].name, "{plant.lines[at].target_ph}", ph.to_fixed(2)])
   }
 

@@ -5,8 +5,8 @@ import ./search
 
 pub data Problem {
   costs: Weights,
-  feeds: Weights,
-  ceiling: Int,  // the most that the feeds may add up to
+  feeds: Weights,  // what a step adds to the boiler, with any of it that returns
+  ceiling: Int,    // the most that the feeds may add up to
   range: Region,
   targets: List<Rule>,  // one for each line, in the layout's order
 }
