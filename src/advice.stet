@@ -109,19 +109,19 @@ pub fn predict_ph(
   setting: Setting,
   extreme: Extreme,
 ) -> List<F64> {
-  condensate = settled_condensate(plant, ratios, setting, extreme)
+  condensate =
+    steam.in_condensate(plant, ratios, entering_mg_per_h(plant, ratios, setting, extreme))
   List.filled_by(plant.lines.size, at => water.ph_of(plant.lines[at], plant.amines, condensate[at]))
 }
 
-// The amines in each line's condensate in mg/kg, both those that are fed and those that return.
-fn settled_condensate(
+// What's fed and what returns, once the plant has settled.
+pub fn entering_mg_per_h(
   plant: Plant,
   ratios: Distribution,
   setting: Setting,
   extreme: Extreme,
-) -> List<Blend> {
-  returned = returned_mg_per_h(plant, ratios, setting, extreme)
-  steam.in_condensate(plant, ratios, feed_mg_per_h(plant, setting) + returned)
+) -> Blend {
+  feed_mg_per_h(plant, setting) + returned_mg_per_h(plant, ratios, setting, extreme)
 }
 
 pub fn returned_mg_per_h(
@@ -133,7 +133,7 @@ pub fn returned_mg_per_h(
   feed_mg_per_h(plant, setting) * steam.returned_per_fed(plant, ratios, extreme)
 }
 
-pub fn feed_mg_per_h(plant: Plant, setting: Setting) -> Blend {
+fn feed_mg_per_h(plant: Plant, setting: Setting) -> Blend {
   step = Blend.of(plant.amines.map(amine => F64(amine.pump.step_mg_per_h())))
   step * Blend.of(setting.map(steps => F64(steps)))
 }
@@ -219,7 +219,8 @@ fn target_rules(plant: Plant, ratios: Distribution) -> List<Rule> {
     }
   }
 
-  per_step = settled_condensate(plant, ratios, [1; max_amines], :least)
+  entering = entering_mg_per_h(plant, ratios, [1; max_amines], :least)
+  per_step = steam.in_condensate(plant, ratios, entering)
   List.filled_by(plant.lines.size, at => target_rule(plant.lines[at], plant.amines, per_step[at]))
 }
 

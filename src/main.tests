@@ -480,3 +480,217 @@ test "there's a dose just if the pressures are within the limit when it's given"
     }
   })
 }
+
+fn with_returning_example(scene: fn()) {
+  with_example(() => {
+    layout = scenarios.read_file("layout_with_returns.json") else panic("the file is there")
+    write_file("layout.json", layout)
+    scene()
+  })
+}
+
+fn expect_example(exit_code: Int, text: Str) {
+  expect run_example("") == CommandResult { exit_code, stdout: text }
+}
+
+test "with returns, a tighter ceiling changes the blend, and then leaves no dose" with scenarios {
+  with_returning_example(() => {
+    expect_example(0, """
+      Pump             Steps  Range  Feed (g/h)  Returned (g/h)
+      morpholine           0  0-100           0               0
+      deae                25  0-100          50   41.269-57.631
+      cyclohexylamine      8  0-100          12     6.245-7.963
+      Dose: 3.1 mg per kg of steam
+      With what returns: 5.476-6.38 mg per kg of steam, with a ceiling of 15
+      Cost: 6.71 a day
+
+      Return line  Target pH  Predicted pH
+      header            8.50     8.53-8.69
+      dryers            8.50     9.08-9.22
+      heating           8.50     8.99-9.12
+      tank farm         8.50     8.55-8.98
+
+      """)
+
+    edit_file("layout.json", `"ceiling_mg_per_kg": 15`, `"ceiling_mg_per_kg": 6.2`)
+    expect_example(0, """
+      Pump             Steps  Range  Feed (g/h)  Returned (g/h)
+      morpholine           3  0-100           6    8.543-14.173
+      deae                13  0-100          26    21.46-29.968
+      cyclohexylamine     18  0-100          27   14.052-17.917
+      Dose: 2.95 mg per kg of steam
+      With what returns: 5.153-6.053 mg per kg of steam, with a ceiling of 6.2
+      Cost: 6.73 a day
+
+      Return line  Target pH  Predicted pH
+      header            8.50     8.50-8.66
+      dryers            8.50     9.00-9.14
+      heating           8.50     8.79-8.94
+      tank farm         8.50     8.53-8.94
+
+      """)
+
+    edit_file("layout.json", `"ceiling_mg_per_kg": 6.2`, `"ceiling_mg_per_kg": 5.9`)
+    expect_example(1, """
+      No dose is recommended.
+      No setting within the pumps' ranges and the dosage ceiling of 5.9 mg/kg reaches these targets together:
+        header (pH 8.50)
+        tank farm (pH 8.50)
+      Targets are judged at the least return, and the ceiling at the most.
+
+      """)
+  })
+}
+
+// Gives every line of the example the same returns.
+fn return_everywhere(range: Str) {
+  for old_range in [`{"min": 90, "max": 100}`, `{"min": 75, "max": 85}`, `{"min": 60, "max": 80}`] {
+    edit_file("layout.json", old_range, range)
+  }
+
+  edit_file("layout.json", "8.5}", `8.5, "returned_percent": ` + range + "}")
+}
+
+test "returns of zero give the plain advice, which may use all of the ceiling" with scenarios {
+  with_returning_example(() => {
+    return_everywhere(`{"min": 0, "max": 0}`)
+    edit_file("layout.json", `"ceiling_mg_per_kg": 15`, `"ceiling_mg_per_kg": 4.9`)
+    expect_example(0, """
+      Pump             Steps  Range  Feed (g/h)
+      morpholine          16  0-100          32
+      deae                 0  0-100           0
+      cyclohexylamine     44  0-100          66
+      Dose: 4.9 mg per kg of steam, with a ceiling of 4.9
+      Cost: 11.25 a day
+
+      Return line  Target pH  Predicted pH
+      header            8.50          8.51
+      dryers            8.50          8.89
+      heating           8.50          8.58
+      tank farm         8.50          8.54
+
+      """)
+  })
+}
+
+test "a closed loop is rejected by the first amine that nothing removes" with scenarios {
+  with_returning_example(() => {
+    return_everywhere(`{"min": 90, "max": 100}`)
+    edit_file("layout.json", `"blowdown_kg_per_h": 800`, `"blowdown_kg_per_h": 0`)
+    edit_file("layout.json", `, "deaerator_loss_percent": 10`, "")
+    edit_file("layout.json", `"deaerator_loss_percent": 20`, `"deaerator_loss_percent": 0`)
+    expect_example(2, """
+      No advice: layout.json: nothing removes deae from the loop, so it would build up without limit
+
+      """)
+  })
+}
+
+const one_line_layout: Text = """
+  \{
+    "boiler": \{"name": "boiler", "blowdown_kg_per_h": 0},
+    "ceiling_mg_per_kg": 15,
+    "amines": [
+      \{"name": "morpholine", "g_per_mol": 87.12, "pka": 8.49, "price_per_kg": 3.1,
+       "pump": \{"step_g_per_h": 2, "max_steps": 100}, "deaerator_loss_percent": 20}
+    ],
+    "lines": [
+      \{"name": "main", "upstream": "boiler", "condensate_kg_per_h": 10000,
+       "co2_mg_per_kg": 0.45, "target_ph": 8.5, "returned_percent": \{"min": 75, "max": 100}}
+    ]
+  }
+  """
+
+fn with_one_line(scene: fn()) {
+  with_example(() => {
+    write_file("layout.json", one_line_layout)
+    write_file("pressures.csv", "line,kpa_abs\nboiler,1480\nmain,620\n")
+    scene()
+  })
+}
+
+test "a range runs from the least return to the most, unless its ends are alike" with scenarios {
+  with_one_line(() => {
+    expect_example(0, """
+      Pump        Steps  Range  Feed (g/h)  Returned (g/h)
+      morpholine      5  0-100          10           15-40
+      Dose: 1 mg per kg of steam
+      With what returns: 2.5-5 mg per kg of steam, with a ceiling of 15
+      Cost: 0.74 a day
+
+      Return line  Target pH  Predicted pH
+      main              8.50     8.53-8.85
+
+      """)
+
+    edit_file("layout.json", `"blowdown_kg_per_h": 0`, `"blowdown_kg_per_h": 800`)
+    edit_file("layout.json", `, "deaerator_loss_percent": 20`, "")
+    edit_file("layout.json", `"min": 75`, `"min": 100`)
+    expect_example(0, """
+      Pump        Steps  Range  Feed (g/h)  Returned (g/h)
+      morpholine      1  0-100           2          29.762
+      Dose: 0.2 mg per kg of steam
+      With what returns: 3.176 mg per kg of steam, with a ceiling of 15
+      Cost: 0.15 a day
+
+      Return line  Target pH  Predicted pH
+      main              8.50          8.62
+
+      """)
+  })
+}
+
+test "a refusal mentions the returns only if they vary" with scenarios {
+  with_one_line(() => {
+    refusal = """
+      No dose is recommended.
+      No setting within the pumps' ranges and the dosage ceiling of 2 mg/kg reaches the target of:
+        main (pH 8.50)
+
+      """
+    edit_file("layout.json", `"ceiling_mg_per_kg": 15`, `"ceiling_mg_per_kg": 2`)
+    expect_example(
+      1,
+      refusal + "Targets are judged at the least return, and the ceiling at the most.\n",
+    )
+    edit_file("layout.json", `"min": 75`, `"min": 100`)
+    expect_example(1, refusal)
+  })
+}
+
+test "if the deaerator loses it all, the feed may use all of the ceiling" with scenarios {
+  with_one_line(() => {
+    edit_file("layout.json", `"deaerator_loss_percent": 20`, `"deaerator_loss_percent": 100`)
+    edit_file("layout.json", `"ceiling_mg_per_kg": 15`, `"ceiling_mg_per_kg": 2.4`)
+    expect_example(0, """
+      Pump        Steps  Range  Feed (g/h)  Returned (g/h)
+      morpholine     12  0-100          24               0
+      Dose: 2.4 mg per kg of steam
+      With what returns: 2.4 mg per kg of steam, with a ceiling of 2.4
+      Cost: 1.79 a day
+
+      Return line  Target pH  Predicted pH
+      main              8.50          8.51
+
+      """)
+  })
+}
+
+// 1.5 times an odd feed returns, and 2.5 times it enters the boiler, so both figures are ties.
+test "a tie in what returns is rounded to the even digit, as the dose is" with scenarios {
+  (feed, returned, level) = each(
+    ("2.001", "3.002", "5.002"),
+    ("2.003", "3.004", "5.008"),
+    ("2.005", "3.008", "5.012"),
+    ("2.007", "3.01", "5.018"),
+  )
+
+  with_one_line(() => {
+    edit_file("layout.json", `"step_g_per_h": 2`, `"step_g_per_h": ` + feed)
+    edit_file("layout.json", "10000", "1000")
+    edit_file("layout.json", `"max": 100`, `"max": 75`)
+    lines = run_example("").stdout.lines().map(line => line.words().list().join(" "))
+    expect lines[1] == "morpholine 1 0-100 {feed} {returned}"
+    expect lines[3] == "With what returns: {level} mg per kg of steam, with a ceiling of 15"
+  })
+}

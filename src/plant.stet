@@ -163,6 +163,10 @@ pub fn Plant.has_returns(self) -> Bool {
   @lines.any(line => line.returned_percent.max != percent.zero)
 }
 
+pub fn Plant.has_varying_returns(self) -> Bool {
+  @lines.any(line => line.returned_percent.min != line.returned_percent.max)
+}
+
 pub fn Pump.step_mg_per_h(self) -> Int { @step_g_per_h.units }
 
 // All the steam that the boiler makes condenses in one line or another.

@@ -2,7 +2,7 @@
 
 import unicode
 import ./advice
-import ./plant { Plant, Thousandths }
+import ./plant { Extreme, Plant, Thousandths }
 import ./rules { Setting }
 import ./steam { Distribution }
 import ./verdict { Verdict }
@@ -11,8 +11,9 @@ pub fn describe(plant: Plant, ratios: Distribution, verdict: Verdict) -> Text {
   limits =
     "within the pumps' ranges and the dosage ceiling of {plain(plant.ceiling_mg_per_kg)} mg/kg"
   match verdict {
-    :dose(setting) =>
-      pump_table(plant, setting) + totals(plant, setting) + ph_table(plant, ratios, setting)
+    :dose(setting) => pump_table(plant, ratios, setting)
+      + totals(plant, ratios, setting)
+      + ph_table(plant, ratios, setting)
     :out_of_reach(lines) => refusal(plant, lines, "No setting {limits} reaches the target of:")
     :in_conflict(lines) =>
       refusal(plant, lines, "No setting {limits} reaches these targets together:")
@@ -25,10 +26,14 @@ fn refusal(plant: Plant, lines: [Size], reason: Str) -> Text {
     text.add("  {plant.lines[line].name} (pH {plant.lines[line].target_ph})\n")
   }
 
+  if plant.has_varying_returns() {
+    text.add("Targets are judged at the least return, and the ceiling at the most.\n")
+  }
+
   text
 }
 
-fn pump_table(plant: Plant, setting: Setting) -> Text {
+fn pump_table(plant: Plant, ratios: Distribution, setting: Setting) -> Text {
   var rows: List<List<Text>> = [["Pump", "Steps", "Range", "Feed (g/h)"]]
   for at, amine in plant.amines {
     pump = amine.pump
@@ -36,10 +41,19 @@ fn pump_table(plant: Plant, setting: Setting) -> Text {
     rows.push([amine.name, "{setting[at]}", "{pump.min_steps}-{pump.max_steps}", plain(feed)])
   }
 
-  unicode.format_table(rows, [:left, :right, :right, :right])
+  if plant.has_returns() {
+    least = advice.returned_mg_per_h(plant, ratios, setting, :least)
+    most = advice.returned_mg_per_h(plant, ratios, setting, :most)
+    rows[0].push("Returned (g/h)")
+    for at in 0..plant.amines.size {
+      rows[at + 1].push(span(rounded(least.parts[at]), rounded(most.parts[at])))
+    }
+  }
+
+  unicode.format_table(rows, [:left, :right, :right, :right, :right])
 }
 
-fn totals(plant: Plant, setting: Setting) -> Text {
+fn totals(plant: Plant, ratios: Distribution, setting: Setting) -> Text {
   var cost = 0, feed_mg_per_h = 0
   for at, amine in plant.amines {
     cost += setting[at] * advice.step_cost(amine)
@@ -48,17 +62,48 @@ fn totals(plant: Plant, setting: Setting) -> Text {
 
   dose = Thousandths.from_ratio(feed_mg_per_h * 1000, plant.steam_g_per_h(), :half_even)
     else panic("the dose is within the ceiling")
-  "Dose: {plain(dose)} mg per kg of steam, with a ceiling of {plain(plant.ceiling_mg_per_kg)}\n"
+  var text = "Dose: {plain(dose)} mg per kg of steam"
+  if plant.has_returns() {
+    levels = span(level(plant, ratios, setting, :least), level(plant, ratios, setting, :most))
+    text.add("\nWith what returns: {levels} mg per kg of steam")
+  }
+
+  "{text}, with a ceiling of {plain(plant.ceiling_mg_per_kg)}\n"
     + "Cost: {(F64(cost) * 24.0 / 1.0e8).to_fixed(2)} a day\n\n"
+}
+
+// All that enters the boiler, in mg for each kilogram of steam.
+fn level(plant: Plant, ratios: Distribution, setting: Setting, extreme: Extreme) -> Text {
+  mg_per_h = advice.entering_mg_per_h(plant, ratios, setting, extreme).total()
+  rounded(mg_per_h * 1.0e6 / F64(plant.steam_g_per_h()))
 }
 
 fn ph_table(plant: Plant, ratios: Distribution, setting: Setting) -> Text {
   var rows: List<List<Text>> = [["Return line", "Target pH", "Predicted pH"]]
-  for at, ph in advice.predict_ph(plant, ratios, setting, :least) {
-    rows.push([plant.lines[at].name, "{plant.lines[at].target_ph}", ph.to_fixed(2)])
+  least = advice.predict_ph(plant, ratios, setting, :least)
+  most = if plant.has_varying_returns() {
+    advice.predict_ph(plant, ratios, setting, :most)
+  } else {
+    copy least
+  }
+
+  for at, line in plant.lines {
+    rows.push([line.name, "{line.target_ph}", span(least[at].to_fixed(2), most[at].to_fixed(2))])
   }
 
   unicode.format_table(rows, [:left, :right, :right])
+}
+
+fn span(least: Str, most: Str) -> Text {
+  if least == most { least } else { "{least}-{most}" }
+}
+
+// Rounds a number of thousandths as the dose is rounded, with a tie going to the even one. Round
+// figures in a layout often give a tie, which a float can miss by its last few digits.
+fn rounded(thousandths: F64) -> Text {
+  tie = thousandths.floor() + 0.5
+  meant = if (thousandths - tie).abs() <= min(1.0e-13 * tie, 1.0e-3) { tie } else { thousandths }
+  plain(Thousandths.units(meant.round_half_even().to_int() else panic("it's within the ceiling")))
 }
 
 fn plain(number: Thousandths) -> Text { number.text().without_trailing_zeros() }
