@@ -3,7 +3,7 @@
 import ./blend { Blend }
 import ./ceiling { Ceiling }
 import ./plant { Amine, Extreme, Line, Plant, max_amines }
-import ./rules { Region, Rule, Setting, Weights, meets, meets_all, total }
+import ./rules { Region, Rule, Setting, Weights, meets, meets_all, total, weigh }
 import ./steam { Distribution }
 import ./verdict { Problem, Verdict }
 import ./water
@@ -65,6 +65,15 @@ pub fn advise(plant: Plant, ratios: Distribution) -> Verdict {
   }
 
   verdict
+}
+
+// A layout's lowest settings are within the ceiling by their feed, but what returns of them depends
+// on the pressures.
+pub fn is_lowest_over_ceiling(plant: Plant, ratios: Distribution) -> Bool {
+  var lowest: Setting = [0; max_amines]
+  for at, amine in plant.amines { lowest[at] = amine.pump.min_steps }
+  limit = ceiling_rule(plant, ratios)
+  weigh(limit.weights, lowest) > limit.most
 }
 
 proof fn same_reach(plant: Plant, problem: Problem, lines: [Size]) {

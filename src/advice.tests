@@ -172,6 +172,7 @@ fn checked_advice(plant: Plant, ratios: Distribution) -> Verdict {
   least = least_gains(plant, ratios)
   most = most_gains(plant, ratios)
   allowed = model_allowed(plant, most)
+  expect is_lowest_over_ceiling(plant, ratios) == allowed.is_empty()
   good = allowed.filter(x => plant.lines.all(line => model_reaches(plant, ratios, least, line, x)))
   verdict = advise(plant, ratios)
   match verdict {

@@ -112,6 +112,12 @@ fn advise(options: Options, tables: Tables) -> (Outcome, Text) {
     fail Trouble { message: "{e}" }
   }
 
+  if advice.is_lowest_over_ceiling(plant, ratios) {
+    fail Trouble {
+      message: "with what returns, the pumps' lowest settings are already over the dosage ceiling",
+    }
+  }
+
   verdict = advice.advise(plant, ratios)
   words = report.describe(plant, ratios, verdict)
 

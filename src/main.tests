@@ -694,3 +694,41 @@ test "a tie in what returns is rounded to the even digit, as the dose is" with s
     expect lines[3] == "With what returns: {level} mg per kg of steam, with a ceiling of 15"
   })
 }
+
+const over_with_returns: Text =
+  "No advice: with what returns, the pumps' lowest settings are already over the dosage ceiling"
+
+test "lowest settings that are over the ceiling reject the layout only by their feed"
+    with scenarios {
+  with_one_line(() => {
+    edit_file("layout.json", `"max_steps": 100`, `"max_steps": 100, "min_steps": 14`)
+    expect run_example("").stdout.contains("With what returns: 7-14 mg")
+    edit_file("layout.json", `"min_steps": 14`, `"min_steps": 16`)
+    expect_example(2, "{over_with_returns}\n")
+    edit_file("layout.json", `"min_steps": 16`, `"min_steps": 75`)
+    expect_example(2, "{over_with_returns}\n")
+    edit_file("layout.json", `"min_steps": 75`, `"min_steps": 76`)
+    expect_example(
+      2,
+      "No advice: layout.json: the pumps' lowest settings are already over the dosage ceiling\n",
+    )
+  })
+}
+
+test "whether the lowest settings are over with what returns follows each reading's pressures"
+    with scenarios {
+  with_one_line(() => {
+    edit_file("layout.json", `"blowdown_kg_per_h": 0`, `"blowdown_kg_per_h": 800`)
+    edit_file("layout.json", `"max_steps": 100`, `"max_steps": 100, "min_steps": 20`)
+    advisor = start_command("--layout layout.json --pressures pressures.csv --tables ratios")
+    _ = tasks.sleep(1m)
+
+    // At a lower pressure, more of the amine stays in the boiler's water and is blown down.
+    edit_file("pressures.csv", "1480", "700")
+    _ = tasks.sleep(5m)
+    [first, second] = readings(advisor.stdout()) else panic("there are two readings")
+    expect first == over_with_returns
+    expect second.contains("morpholine     20")
+    advisor.signal(:term)
+  })
+}
