@@ -14,6 +14,7 @@ from decimal import Decimal
 
 CASE_COUNT = 800
 ALIKE_CASE_COUNT = 200
+RETURNS_CASE_COUNT = 600
 rng = random.Random(int(sys.argv[1]) if len(sys.argv) > 1 else 1)
 
 
@@ -43,6 +44,10 @@ def exact(number):
     return Decimal(str(number))
 
 
+def returned(line, end):
+    return line.get("returned_percent", {end: 0})[end]
+
+
 class Plant:
     def __init__(self, amine_count, step_count):
         self.lines = []
@@ -70,6 +75,21 @@ class Plant:
         self.kpa = {
             name: rng.choice([rng.choice(rows), round(rng.uniform(100, 2000), 1)]) for name in ["drum", *self.named]
         }
+
+    def with_returns(self):
+        for line in self.lines:
+            if rng.random() < 0.8:
+                ends = sorted(rng.choice([0, 80, 100, round(rng.uniform(0, 100), 2)]) for _ in range(2))
+                line["returned_percent"] = {"min": ends[0], "max": ends[1]}
+        is_closed = self.blowdown == 0 and all(returned(line, "max") == 100 for line in self.lines)
+        loss = rng.choice([10, 100, round(rng.uniform(0.01, 100), 2)])
+        for amine in self.amines:
+            if is_closed or rng.random() < 0.7:
+                amine["deaerator_loss_percent"] = rng.choice([loss, 5])
+        return self
+
+    def has_returns(self):
+        return any(returned(line, "max") > 0 for line in self.lines)
 
     def run(self, folder):
         os.makedirs(f"{folder}/ratios")
@@ -110,19 +130,27 @@ class Plant:
         held = self.ratio(amine, place) * vapor
         return arriving * water / (water + held), arriving * held / (water + held)
 
-    def net_charge(self, line, setting, ph):
+    @functools.cache
+    def gains(self, end):
+        """How much of each amine enters the boiler for each gram that's fed, with every line at this end."""
+        def back(amine):
+            sent = sum(self.shares(amine["name"], line["name"])[0] * returned(line, end) / 100 for line in self.lines)
+            return sent * (1 - amine.get("deaerator_loss_percent", 0) / 100)
+        return [1 / (1 - back(amine)) for amine in self.amines]
+
+    def net_charge(self, line, setting, ph, end="min"):
         h, k1, k2 = 10**-ph, 10**-6.35, 10**-10.33
         carbon = line["co2_mg_per_kg"] / 44010
         charge = h - 1e-14 / h - carbon * (k1 * h + 2 * k1 * k2) / (h * h + k1 * h + k1 * k2)
-        for amine, steps in zip(self.amines, setting):
-            grams = steps * amine["pump"]["step_g_per_h"] * self.shares(amine["name"], line["name"])[0]
+        for amine, steps, gain in zip(self.amines, setting, self.gains(end)):
+            grams = steps * gain * amine["pump"]["step_g_per_h"] * self.shares(amine["name"], line["name"])[0]
             charge += grams / amine["g_per_mol"] / line["condensate_kg_per_h"] * h / (h + 10 ** -amine["pka"])
         return charge
 
-    def ph(self, line, setting):
+    def ph(self, line, setting, end):
         ph = 0
         for digit in range(8):
-            while self.net_charge(line, setting, ph + 10**-digit) >= 0:
+            while self.net_charge(line, setting, ph + 10**-digit, end) >= 0:
                 ph += 10**-digit
         return ph
 
@@ -135,13 +163,22 @@ class Plant:
     def dose(self, setting):
         return sum(self.feeds(setting)) * 1000 / self.steam
 
+    def entering(self, setting, end):
+        return [feed * exact(gain) for feed, gain in zip(self.feeds(setting), self.gains(end))]
+
+    def level(self, setting, end):
+        return sum(self.entering(setting, end)) * 1000 / self.steam
+
+    def is_within_ceiling(self, setting):
+        return self.level(setting, "max") <= exact(self.ceiling)
+
     def daily_cost(self, setting):
         prices = [exact(amine["price_per_kg"]) for amine in self.amines]
         return sum(feed * price for feed, price in zip(self.feeds(setting), prices)) * 24 / 1000
 
     def allowed(self):
         ranges = [range(pump["min_steps"], pump["max_steps"] + 1) for pump in self.pumps]
-        return [setting for setting in itertools.product(*ranges) if self.dose(setting) <= exact(self.ceiling)]
+        return [setting for setting in itertools.product(*ranges) if self.is_within_ceiling(setting)]
 
 
 def plant_with_alike_amines(amine_count):
@@ -157,10 +194,21 @@ def plant_with_alike_amines(amine_count):
     return plant
 
 
+def check_range(text, figure_at, tolerance):
+    ends = text.split("-")
+    assert len(ends) == 1 or float(ends[0]) < float(ends[1])
+    assert abs(float(ends[0]) - float(figure_at("min"))) <= tolerance
+    assert abs(float(ends[-1]) - float(figure_at("max"))) <= tolerance
+
+
 def checked_dose(plant, text):
     """Returns the printed setting, once it's safe and every figure beside it is right."""
-    pump_text, dose, ceiling, cost, line_text = re.fullmatch(
-        r"Pump +Steps +Range +Feed \(g/h\)\n(.*)\nDose: (\S+) mg per kg of steam, with a ceiling of (\S+)\n"
+    column, with_returns = "", "()"
+    if plant.has_returns():
+        column, with_returns = r" +Returned \(g/h\)", r"\nWith what returns: (\S+) mg per kg of steam"
+    pump_text, dose, levels, ceiling, cost, line_text = re.fullmatch(
+        rf"Pump +Steps +Range +Feed \(g/h\){column}\n(.*)\n"
+        rf"Dose: (\S+) mg per kg of steam{with_returns}, with a ceiling of (\S+)\n"
         r"Cost: (\S+) a day\n\nReturn line +Target pH +Predicted pH\n(.*)\n", text, re.S).groups()
     pump_rows, line_rows = ([re.split("  +", row) for row in rows.split("\n")] for rows in (pump_text, line_text))
     setting = [int(row[1]) for row in pump_rows]
@@ -173,15 +221,24 @@ def checked_dose(plant, text):
     assert exact(dose) == round(plant.dose(setting), 3)
     assert abs(exact(cost) - plant.daily_cost(setting)) <= exact(0.005)
 
+    assert plant.is_within_ceiling(setting)
+    if plant.has_returns():
+        check_range(levels, lambda end: plant.level(setting, end), 0.0005 + 1e-9)
+        for at, feed in enumerate(plant.feeds(setting)):
+            check_range(pump_rows[at][4], lambda end: plant.entering(setting, end)[at] - feed, 0.0005 + 1e-9)
+
     assert [row[:2] for row in line_rows] == [[line["name"], f"{line['target_ph']:.2f}"] for line in plant.lines]
     assert plant.reaches(plant.lines, setting)
     for line, (_, target, predicted) in zip(plant.lines, line_rows):
-        assert abs(float(predicted) - plant.ph(line, setting)) <= 0.005 + 1e-6
-        assert float(predicted) >= float(target)
+        check_range(predicted, lambda end: plant.ph(line, setting, end), 0.005 + 1e-6)
+        assert float(predicted.split("-")[0]) >= float(target)
     return setting
 
 
 def checked_refusal(plant, text, allowed):
+    if any(returned(line, "min") != returned(line, "max") for line in plant.lines):
+        text, ending = text.split("Targets ")
+        assert ending == "are judged at the least return, and the ceiling at the most.\n"
     ceiling, kind, names = re.fullmatch(
         r"No dose is recommended.\nNo setting within the pumps' ranges and the dosage ceiling of (\S+) mg/kg "
         r"reaches (the target of|these targets together):\n(.*)", text, re.S).groups()
@@ -229,18 +286,27 @@ def check(folder, plant, judge):
     result = plant.run(folder)
     try:
         assert result.stderr == ""
+        if not plant.is_within_ceiling(plant.lowest):
+            reason = "with what returns, the pumps' lowest settings are already over the dosage ceiling"
+            assert (result.returncode, result.stdout) == (2, f"No advice: {reason}\n")
+            return "lowest over"
         return judge(plant, result)
     except Exception:
         print(f"{folder} exited with {result.returncode}:\n{result.stdout}{result.stderr}")
         raise
 
 
+def draw_case(case):
+    amine_count = case % 8 + 1
+    if case % 5 == 0:
+        return Plant(amine_count, 500), check_fine_pumps
+    return Plant(amine_count, [200, 20, 7, 4, 3, 2, 2, 1][amine_count - 1]), check_coarse_pumps
+
+
 seen = collections.Counter()
 for case in range(CASE_COUNT):
-    amine_count = case % 8 + 1
-    is_fine = case % 5 == 0
-    plant = Plant(amine_count, 500 if is_fine else [200, 20, 7, 4, 3, 2, 2, 1][amine_count - 1])
-    seen[check(f"case{case}", plant, check_fine_pumps if is_fine else check_coarse_pumps), amine_count] += 1
+    plant, judge = draw_case(case)
+    seen[check(f"case{case}", plant, judge), len(plant.amines)] += 1
 
 for amine_count in range(1, 9):
     assert all(seen[kind, amine_count] for kind in ["dose", "out of reach", "fine dose"]), seen
@@ -250,3 +316,9 @@ alike = [
     check(f"alike{case}", plant_with_alike_amines(case % 7 + 2), check_fine_pumps) for case in range(ALIKE_CASE_COUNT)
 ]
 assert alike.count("fine dose") > ALIKE_CASE_COUNT / 4, collections.Counter(alike)
+
+returning = collections.Counter()
+for case in range(RETURNS_CASE_COUNT):
+    plant, judge = (plant_with_alike_amines(case % 7 + 2), check_fine_pumps) if case % 3 == 0 else draw_case(case)
+    returning[check(f"returns{case}", plant.with_returns(), judge)] += 1
+assert all(returning[kind] for kind in ["dose", "fine dose", "out of reach", "in conflict", "lowest over"]), returning

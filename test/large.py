@@ -1,5 +1,6 @@
 #!/usr/bin/env python3
-"""Runs the built program on 10,000 lines and eight amines, under a loose and a tight ceiling."""
+"""Runs the built program on 10,000 lines and eight amines, under a loose and a tight ceiling, with and
+without returns."""
 import json
 import os
 import random
@@ -47,12 +48,23 @@ def advise(ceiling):
     return subprocess.run([os.environ["PROGRAM"], *arguments], capture_output=True, text=True, timeout=60)
 
 
-loose = advise(100)
-assert loose.returncode == 0, loose.stdout[:500] + loose.stderr
-predicted = [float(row.split()[2]) for row in loose.stdout.splitlines() if row.startswith("line")]
-assert len(predicted) == LINE_COUNT and min(predicted) == 8.5, min(predicted)
+def check_both_ceilings():
+    loose = advise(100)
+    assert loose.returncode == 0, loose.stdout[:500] + loose.stderr
+    predicted = [float(row.split()[2].split("-")[0]) for row in loose.stdout.splitlines() if row.startswith("line")]
+    assert len(predicted) == LINE_COUNT and min(predicted) == 8.5, min(predicted)
 
-tight = advise(3)
-assert tight.returncode == 1, tight.stdout[:500] + tight.stderr
-assert tight.stdout.startswith("No dose is recommended.") and "  line" in tight.stdout
-assert "amine" not in tight.stdout
+    tight = advise(3)
+    assert tight.returncode == 1, tight.stdout[:500] + tight.stderr
+    assert tight.stdout.startswith("No dose is recommended.") and "  line" in tight.stdout
+    assert "amine" not in tight.stdout
+
+
+check_both_ceilings()
+
+for line in lines:
+    least = round(rng.uniform(40, 80), 2)
+    line["returned_percent"] = {"min": least, "max": round(least + rng.uniform(0, 20), 2)}
+for amine in amines:
+    amine["deaerator_loss_percent"] = round(rng.uniform(0, 20), 2)
+check_both_ceilings()
