@@ -11,16 +11,18 @@ import ./water
 // What a line needs is counted in this many parts.
 const whole_need = 1_000_000_000_000
 
-// These claims are in the layout's own terms, apart from the rules that stand for the pH targets.
+// These claims are in the layout's own terms, apart from the rules that stand for the pH targets
+// and for the ceiling on what returns.
 pub fn advise(plant: Plant, ratios: Distribution) -> Verdict {
   spec targets = target_rules(plant, ratios)
+  spec limit = ceiling_rule(plant, ratios)
 
   // No pump is set outside its range, the steam is never overdosed, and no line is left short.
-  claim if result is :dose(dose) { is_allowed(plant, dose) and meets_all(dose, targets) }
+  claim if result is :dose(dose) { is_allowed(plant, limit, dose) and meets_all(dose, targets) }
 
   // If any setting would do, there's a dose, and it costs no more.
   claim every other: Setting {
-    if is_allowed(plant, other) and meets_all(other, targets) {
+    if is_allowed(plant, limit, other) and meets_all(other, targets) {
       result is :dose(dose) and cost(plant, dose) <= cost(plant, other)
     }
   }
@@ -28,20 +30,23 @@ pub fn advise(plant: Plant, ratios: Distribution) -> Verdict {
   // If some lines can't be reached even alone, the refusal names just those.
   claim if result is :out_of_reach(lines) {
     lines.size > 0 and every line in lines {
-      line < plant.lines.size and not can_reach(plant, targets, [line])
+      line < plant.lines.size and not can_reach(plant, limit, targets, [line])
     }
   }
 
   claim every line in 0..plant.lines.size {
-    can_reach(plant, targets, [line]) or (result is :out_of_reach(lines) and lines.has(line))
+    can_reach(plant, limit, targets, [line]) or (result is :out_of_reach(lines) and lines.has(line))
   }
 
   // Otherwise it names lines that can't be reached together, and that could be without any one.
-  claim if result is :in_conflict(lines) { lines.size > 0 and not can_reach(plant, targets, lines) }
+  claim if result is :in_conflict(lines) {
+    lines.size > 0 and not can_reach(plant, limit, targets, lines)
+  }
 
   claim if result is :in_conflict(lines) {
     every line in lines {
-      line < plant.lines.size and can_reach(plant, targets, lines.filter(other => other != line))
+      line < plant.lines.size
+        and can_reach(plant, limit, targets, lines.filter(other => other != line))
     }
   }
 
@@ -50,17 +55,17 @@ pub fn advise(plant: Plant, ratios: Distribution) -> Verdict {
 
   // These steps put `decide`'s reasons for a refusal in the layout's terms.
   prove every line in 0..plant.lines.size {
-    can_reach(plant, targets, [line]) != problem.is_impossible([line])
+    can_reach(plant, limit, targets, [line]) != problem.is_impossible([line])
   } by {
-    same_reach(plant, problem, [line])
+    same_reach(plant, limit, problem, [line])
   }
 
   if verdict is :in_conflict(lines) {
-    proof same_reach(plant, problem, lines)
+    proof same_reach(plant, limit, problem, lines)
     prove every line in lines {
-      can_reach(plant, targets, lines.filter(other => other != line))
+      can_reach(plant, limit, targets, lines.filter(other => other != line))
     } by {
-      reach_without(plant, problem, line, lines)
+      reach_without(plant, limit, problem, line, lines)
     }
   }
 
@@ -70,33 +75,55 @@ pub fn advise(plant: Plant, ratios: Distribution) -> Verdict {
 // A layout's lowest settings are within the ceiling by their feed, but what returns of them depends
 // on the pressures.
 pub fn is_lowest_over_ceiling(plant: Plant, ratios: Distribution) -> Bool {
+  claim result
+    == every setting: Setting { not is_allowed(plant, ceiling_rule(plant, ratios), setting) }
+
   var lowest: Setting = [0; max_amines]
   for at, amine in plant.amines { lowest[at] = amine.pump.min_steps }
   limit = ceiling_rule(plant, ratios)
+  prove is_allowed(plant, limit, lowest) == limit.holds(lowest)
+  prove every setting: Setting {
+    if is_allowed(plant, limit, setting) {
+      total(limit.weights, lowest) <= total(limit.weights, setting)
+    }
+  } by {
+    sum_le(
+      range_list(0, max_amines),
+      at => limit.weights[at] * lowest[at],
+      at => limit.weights[at] * setting[at],
+    )
+  }
+
   weigh(limit.weights, lowest) > limit.most
 }
 
-proof fn same_reach(plant: Plant, problem: Problem, lines: [Size]) {
-  require every setting: Setting { problem.allows(setting) == is_allowed(plant, setting) }
-  claim can_reach(plant, problem.targets, lines) != problem.is_impossible(lines)
+proof fn same_reach(plant: Plant, limit: Ceiling, problem: Problem, lines: [Size]) {
+  require every setting: Setting { problem.allows(setting) == is_allowed(plant, limit, setting) }
+  claim can_reach(plant, limit, problem.targets, lines) != problem.is_impossible(lines)
 }
 
-proof fn reach_without(plant: Plant, problem: Problem, line: Size, lines: [Size]) {
-  require every setting: Setting { problem.allows(setting) == is_allowed(plant, setting) }
+proof fn reach_without(plant: Plant, limit: Ceiling, problem: Problem, line: Size, lines: [Size]) {
+  require every setting: Setting { problem.allows(setting) == is_allowed(plant, limit, setting) }
   require problem.is_to_blame(line, lines)
-  claim can_reach(plant, problem.targets, lines.filter(other => other != line))
+  claim can_reach(plant, limit, problem.targets, lines.filter(other => other != line))
 }
 
-spec fn is_allowed(plant: Plant, setting: Setting) -> Bool {
+spec fn is_allowed(plant: Plant, limit: Ceiling, setting: Setting) -> Bool {
   every at, amine in plant.amines { amine.pump.min_steps <= setting[at] <= amine.pump.max_steps }
     and every unused in plant.amines.size..max_amines { setting[unused] == 0 }
-    and mg_per_h(plant, setting) * 1_000_000
-      <= plant.ceiling_mg_per_kg.units * plant.lines.sum(line => line.condensate_kg_per_h.units)
+    and is_under(plant, limit, setting)
 }
 
-spec fn can_reach(plant: Plant, targets: [Rule], lines: [Size]) -> Bool {
+// The feed alone is always within the ceiling. Only where something returns is more asked.
+spec fn is_under(plant: Plant, limit: Ceiling, setting: Setting) -> Bool {
+  ceiling.is_feed_within(plant, setting)
+    and (limit.holds(setting)
+      or every line in plant.lines { line.returned_percent.max.basis_points == 0 })
+}
+
+spec fn can_reach(plant: Plant, limit: Ceiling, targets: [Rule], lines: [Size]) -> Bool {
   any setting: Setting {
-    is_allowed(plant, setting)
+    is_allowed(plant, limit, setting)
       and every line in lines { line >= targets.size or meets(setting, targets[line]) }
   }
 }
@@ -105,10 +132,6 @@ spec fn cost(plant: Plant, setting: Setting) -> Int {
   range_list(0, plant.amines.size).sum(at => {
     plant.amines[at].price_per_kg.units * plant.amines[at].pump.step_g_per_h.units * setting[at]
   })
-}
-
-spec fn mg_per_h(plant: Plant, setting: Setting) -> Int {
-  range_list(0, plant.amines.size).sum(at => plant.amines[at].pump.step_g_per_h.units * setting[at])
 }
 
 // Each line's pH, in the layout's order.
@@ -151,7 +174,10 @@ fn feed_mg_per_h(plant: Plant, setting: Setting) -> Blend {
 pub fn step_cost(amine: Amine) -> Int { amine.price_per_kg.units * amine.pump.step_mg_per_h() }
 
 fn problem_for(plant: Plant, ratios: Distribution) -> Problem {
-  claim every setting: Setting { result.allows(setting) == is_allowed(plant, setting) }
+  claim every setting: Setting {
+    result.allows(setting) == is_allowed(plant, ceiling_rule(plant, ratios), setting)
+  }
+
   claim every setting: Setting { total(result.costs, setting) == cost(plant, setting) }
   claim result.targets == target_rules(plant, ratios)
 
@@ -180,6 +206,9 @@ fn problem_for(plant: Plant, ratios: Distribution) -> Problem {
 // More of any line's condensate brings back more of every amine, so the most return is the worst
 // for the ceiling.
 fn ceiling_rule(plant: Plant, ratios: Distribution) -> Ceiling {
+  claim every setting: Setting { result.holds(setting) == is_under(plant, result, setting) }
+  claim every weight in result.weights { weight >= 0 }
+
   if not plant.has_returns() { return Ceiling.on_feed(plant) }
   Ceiling.with_returns(plant, returned_mg_per_h(plant, ratios, [1; max_amines], :most))
 }
@@ -202,19 +231,6 @@ proof fn costs_add_up(plant: Plant, costs: Weights, setting: Setting, count: Int
     )
 
   if count > 0 { costs_add_up(plant, costs, setting, count - 1) }
-}
-
-proof fn feeds_add_up(plant: Plant, feeds: Weights, setting: Setting, count: Int) {
-  require 0 <= count <= max_amines
-  require every at in 0..max_amines {
-    feeds[at] == if at < plant.amines.size { plant.amines[at].pump.step_g_per_h.units } else { 0 }
-  }
-
-  claim range_list(0, count).sum(at => feeds[at] * setting[at])
-    == range_list(0, min(count, plant.amines.size))
-      .sum(at => plant.amines[at].pump.step_g_per_h.units * setting[at])
-
-  if count > 0 { feeds_add_up(plant, feeds, setting, count - 1) }
 }
 
 // One rule for each line, in the layout's order. The least return is the worst for all of them.
