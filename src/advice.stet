@@ -81,6 +81,8 @@ pub fn is_lowest_over_ceiling(plant: Plant, ratios: Distribution) -> Bool {
   var lowest: Setting = [0; max_amines]
   for at, amine in plant.amines { lowest[at] = amine.pump.min_steps }
   limit = ceiling_rule(plant, ratios)
+
+  // Only the ceiling can rule out the lowest setting, and no other setting weighs less.
   prove is_allowed(plant, limit, lowest) == limit.holds(lowest)
   prove every setting: Setting {
     if is_allowed(plant, limit, setting) {
