@@ -22,7 +22,7 @@ None.
 - If the pumps' lowest settings are over the ceiling only with the most return, that reading gives no advice and says so.
 - With no blowdown and every line's max at 100, an amine with no deaerator loss rejects the layout, even if its pump is off. That's checked last, and the first such amine is named.
 - What returns is printed if any line's max is above 0, even if the deaerator loses it all. Each range runs from the least return to the most, and is one number if both ends print alike. Like the dose, amounts are rounded to three places, with a tie going to the even digit.
-- `returned_percent` and `deaerator_loss_percent` may be left out, but can't be null.
+- `returned_percent` and `deaerator_loss_percent` may be left out, but can't be null, and their numbers can't be in quotes.
 - A line's only acid is its measured carbon dioxide, and its pH is that of a sample cooled to 25 °C.
 - The dosage ceiling limits all the amines that enter the boiler together, fed or returned, for each kilogram of steam.
 - Every line is a return line, with some condensate and a target of its own.

@@ -3,9 +3,11 @@ Tells a boiler's operator how far to set each amine pump: the cheapest setting t
 
 ## What the chemistry assumes
 Read these before you dose by it.
-- **Amine that comes back with the condensate isn't counted.** The amine is taken to pass through once. In a plant that reuses its condensate, the real pH and the real amine level will both be higher than predicted, so the real level can be over the dosage ceiling.
+- **The advice is for a plant that has settled.** Amine that comes back with the condensate goes round again, so its level takes time to settle after a start or a change, and the more returns, the longer it takes. Until then a line can be under its predicted pH, or the level can still be over the ceiling from an earlier dose.
+- **Only the returns that the layout gives are counted.** If more comes back than it says, the real level can be over the ceiling. If less does, a line can miss its target.
+- Returning condensate carries its own line's amines, less what the deaerator loses. The pumps feed after the deaerator. Returns don't change the flows, or any line's carbon dioxide.
 - The only acid is carbon dioxide, at the level that's measured in each line's condensate, and nothing but it and the amines is in the water. pH is that of a sample cooled to 25 °C.
-- The dosage ceiling limits the feed of all the amines together, for each kilogram of steam that the boiler makes. To limit one amine, use its pump's range.
+- The dosage ceiling limits all the amines that enter the boiler together, fed or returned, for each kilogram of steam that the boiler makes. To limit one amine, use its pump's range.
 - Every line is a return line, which condenses some steam and has a target of its own. Take one that's shut off out of the layout.
 - Nothing is vented. All the steam that reaches a last line condenses there, so that line's own pressure doesn't change its pH. The pressures upstream of it do.
 
@@ -30,6 +32,24 @@ That prints:
     heating           8.50          8.58
     tank farm         8.50          8.54
 
+example/layout_with_returns.json is the same plant, reusing its condensate. Its lines have fields such as `"returned_percent": {"min": 75, "max": 85}`, and its amines ones such as `"deaerator_loss_percent": 10`. With that as `--layout`, it prints:
+
+    Pump             Steps  Range  Feed (g/h)  Returned (g/h)
+    morpholine           0  0-100           0               0
+    deae                28  0-100          56   46.221-64.547
+    cyclohexylamine      5  0-100         7.5     3.903-4.977
+    Dose: 3.175 mg per kg of steam
+    With what returns: 5.681-6.651 mg per kg of steam, with a ceiling of 15
+    Cost: 6.65 a day
+
+    Return line  Target pH  Predicted pH
+    header            8.50     8.61-8.76
+    dryers            8.50     9.09-9.24
+    heating           8.50     9.04-9.16
+    tank farm         8.50     8.51-8.96
+
+Each range runs from the least return to the most, and "Returned" is what reaches the boiler. The setting is the cheapest that reaches every target with all lines at their least return, and is within the ceiling with all at their most. Only the feed costs money.
+
 Leave out `--once` to keep it running, and set the time between readings as in `--every 2m`. A running advisor gives no advice on pressures that were written over an hour ago, and `--max-age 20m` sets another limit. With `--once` there's no limit unless you give one, so you can study saved files.
 
 With `--once`, it exits with 0 for a dose, 1 if a target can't be reached, 2 if it can give no advice, and 3 if its output was lost. In either mode it doesn't start if the C module's process is killed in the first few milliseconds, before any table is read. It then exits with 2, or with 101 and a panic's trace. It also exits with 101 if its own second process, which starts the module, is killed, so run it under something that restarts it.
@@ -37,16 +57,21 @@ With `--once`, it exits with 0 for a dose, 1 if a target can't be reached, 2 if 
 ## Its files
 example/ has one of each, with made-up figures.
 - **The layout** is JSON. It has the boiler, the dosage ceiling, one to eight amines with a pump each, and the lines. A line's `upstream` is another line or the boiler, and `condensate_kg_per_h` is the steam that condenses in that line itself. A pump feeds `step_g_per_h` of pure amine for each step, from `min_steps` (0 if left out) to `max_steps`. An amine's `pka` is its conjugate acid's.
+  - A line's `returned_percent` has the `min` and `max` share of its own condensate that goes back to the boiler. Left out, none does.
+  - An amine's `deaerator_loss_percent` is the share of what returns that's lost before the boiler, or 0 if it's left out.
+  - Both are from 0 to 100, with up to two decimal places. Each amine needs a way out: some blowdown, a line whose `max` is under 100, or a deaerator loss.
 - **The pressures** are CSV, with a row for the boiler and for each line, in kPa absolute. The file has to end with a newline.
 - **The tables** are a folder with a file AMINE.ratios for each amine. Each row is a pressure in kPa absolute and the amine's concentration in steam divided by that in water. Pressures rise from row to row, and ratios between rows are interpolated linearly. Each file has to end with a newline.
 
 A file that's missing or damaged, or that hangs, costs only the readings that meet it. Each says "No advice:" and why. A reading waits up to 30 seconds for the layout, 30 for the pressures and 90 for the tables. But a table that's damaged at the start stops the start.
 
 ## What's proved
-Each line's pH target is turned into a whole-number rule about the pumps' steps, and the proofs about doses stop at those rules. Making the rules and wording the advice are only tested. The proofs hold whenever the search finishes.
-- A recommended setting has every pump at a whole step within its range, is within the dosage ceiling, and meets every line's rule.
+Each line's pH target is turned into a whole-number rule about the pumps' steps, and so is the ceiling in a plant with returns. The proofs about doses stop at those rules. Making the rules and wording the advice are only tested. The proofs hold whenever the search finishes.
+- A recommended setting has every pump at a whole step within its range, feeds no more than the dosage ceiling, and meets every line's rule. With returns, it also meets the ceiling's rule. That this rule counts what returns rightly is only tested.
 - If any such setting exists, one is recommended, and none of them costs less at the layout's prices.
 - If some lines' rules can't be met even alone, within the ranges and the ceiling, the refusal names exactly those lines. Any other refusal names lines whose rules can't be met together, and could be without any one of them.
+- The pumps' lowest settings are found to be over the ceiling just when no setting is within the ranges and the ceiling.
+- In an accepted layout, each amine has some blowdown, deaerator loss or unreturned condensate to leave by.
 - An accepted layout's lines have different names, each is fed by the line or boiler that it names, and they all lead to the boiler with no cycle.
 - Advice rests only on ratios that are positive and within the bounds that were found for their table, at pressures within those bounds. This relies on the check below. Finding the bounds is only tested.
 - Those bounds come from tables that the same reading read. Reading them, and that the module's ratios come from the same tables, are only tested.
@@ -57,9 +82,10 @@ At each reading the advisor reads the tables' files, has the C module load them,
 
 ## What's only tested
 - The chemistry, which is in floats: the predicted pH, and that a line's rule matches its target. It's compared with textbook solutions, with a separate model that tries every setting of one to eight amines, and with that model's pH at the ends of every range. It hasn't been compared with a real plant.
-- Reading the files, even ones that are cut short, the C module's interpolation, asking it about the right pressure, and printing the advice. A second model checks what the built program prints for 1,000 drawn sets of files, with one to eight amines.
+- What returns, which is in floats too. The model sends each amine round the loop, and checks doses at returns drawn from within their ranges. That nothing over the ceiling is allowed, and that all that's a millionth under it is, is checked against exact fractions for loops that are nearly closed.
+- Reading the files, even ones that are cut short, the C module's interpolation, asking it about the right pressure, and printing the advice. A second model checks what the built program prints for 1,600 drawn sets of files, with one to eight amines, with and without returns.
 - That a running advisor says what a fresh start would. The two are compared after each of 200 drawn changes to the tables, with and without crashes.
 - Giving up on a file that hangs, and advising again afterward. That's tested with named pipes and on a simulated share, but not on a real one. There each call that's given up keeps a thread until the share answers.
 - That every real tree is accepted, and that a rejected layout names the right line.
 - Carrying on when the module's real process is killed, even during its first load, when it's frozen, and when a call hangs in it. Replacing a frozen one needs Linux, and that the advisor's own two processes aren't frozen too.
-- Speed. A reading of 10,000 lines and eight amines usually takes under a second. So do nearly all plants with several pumps for one amine, but a few, with six or more pumps of 100,000 steps, take minutes or run out of time.
+- Speed. A reading of 10,000 lines and eight amines usually takes under a second. So do nearly all plants with several pumps for one amine, but a few, with six or more pumps of 10,000 steps or more, take minutes or run out of time.
