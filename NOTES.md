@@ -1,7 +1,7 @@
 # Notes
 
 ## Open questions
-None.
+- Should the operator be told to leave pumps whose present setting misses a target, is over the ceiling or is outside a pump's range? Such a setting often costs less than the recommended one, so by its saving alone it would be left. That would break rules 1 and 2, and the trip isn't just to save money, so the advisor says to move them (rule 13). It uses the same "Move" lines, and doesn't say why.
 
 ## Rules that must always hold
 1. A recommended setting brings every return line to its pH target, at any returns within the layout's ranges.
@@ -14,15 +14,22 @@ None.
 8. A running advisor's dose is the one that a fresh start would give on the same files.
 9. No missing, damaged or hanging file stops the later readings.
 10. No advice rests on pressures older than the limit.
+11. I'm never told to move a pump just to save less than my figure.
+12. The recommended setting is the same wherever the pumps are now.
+13. I'm never told to leave the pumps at a setting that breaks rule 1 or 2, however little moving them would save.
 
 ## Other rules
 - The advice is for a plant that has settled. What enters the boiler is each amine's feed plus what returns, and only the feed costs money.
 - Targets are judged with every line at its least return, and the ceiling with every line at its most. A refusal says so if any line's two ends differ.
 - Where some amine returns, a setting within a millionth of the ceiling may count as over it, even if it's exactly at the ceiling. That goes for refusals and for the pumps' lowest settings too.
 - If the pumps' lowest settings are over the ceiling only with the most return, that reading gives no advice and says so.
-- With no blowdown and every line's max at 100, an amine with no deaerator loss rejects the layout, even if its pump is off. That's checked last, and the first such amine is named.
+- With no blowdown and every line's max at 100, an amine with no deaerator loss rejects the layout, even if its pump is off. That's checked after all but a missing `now_steps`, and the first such amine is named.
 - What returns is printed if any line's max is above 0, even if the deaerator loses it all. Each range runs from the least return to the most, and is one number if both ends print alike. Like the dose, amounts are rounded to three places, with a tie going to the even digit.
-- `returned_percent` and `deaerator_loss_percent` may be left out, but can't be null, and their numbers can't be in quotes.
+- `returned_percent`, `deaerator_loss_percent`, `now_steps` and `min_saving_per_day` may be left out, but can't be null, and their numbers can't be in quotes. Like `max_steps`, `now_steps` is written with no point or exponent.
+- Giving `now_steps` for only some pumps rejects the layout. That's checked last, and the first pump without it is named.
+- A `now_steps` outside its pump's range doesn't reject the layout. The pump is to be moved.
+- The present setting is judged just as a recommended one is: at the least return for the targets and the most for the ceiling, and with the same millionth to spare.
+- The saving is compared exactly, and rounded only to print it, so "would save only 0.15" can be printed with a `min_saving_per_day` of 0.15. A saving of exactly that figure is worth the trip. So with a figure of 0, the pumps are moved to the recommended setting even from one that costs the same.
 - A line's only acid is its measured carbon dioxide, and its pH is that of a sample cooled to 25 °C.
 - The dosage ceiling limits all the amines that enter the boiler together, fed or returned, for each kilogram of steam.
 - Every line is a return line, with some condensate and a target of its own.
