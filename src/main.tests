@@ -732,3 +732,26 @@ test "whether the lowest settings are over with what returns follows each readin
     advisor.signal(:term)
   })
 }
+
+// Gives the example's first pumps a now_steps each.
+fn set_pumps(settings: [Int]) {
+  var layout = scenarios.read_file("layout.json") else panic("the file is there")
+  for steps in settings {
+    (before, some(after)) = layout.cut_text(`"max_steps": 100}`) else panic("there's a pump left")
+    layout = before + `"max_steps": 100, "now_steps": ` + "{steps}}" + after
+  }
+
+  write_file("layout.json", layout)
+}
+
+fn set_min_saving(figure: Str) {
+  edit_file("layout.json", `"amines"`, `"min_saving_per_day": ` + figure + `, "amines"`)
+}
+
+test "now_steps for only some pumps rejects the layout" with scenarios {
+  with_example(() => {
+    set_min_saving("0.25")
+    set_pumps([16])
+    expect_example(2, "No advice: layout.json: the pump for deae has no now_steps\n")
+  })
+}

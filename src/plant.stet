@@ -3,6 +3,7 @@
 import json { Json }
 import ./percent { Percent }
 import ./tree { Link, Tree }
+import ./two_places
 
 // A blend is a vector of a fixed size, and the search for the cheapest one is exponential in it.
 pub const max_amines = 8
@@ -17,6 +18,7 @@ pub type Price = Hundredths where 0 < it <= 10_000
 pub type Flow = Thousandths where 0 <= it <= 10_000_000
 pub type Concentration = Thousandths where 0 <= it <= 1000
 pub type Ph = Hundredths where 0 <= it <= 14
+pub type SavingCents = Int where 0 <= it <= 1_000_000
 
 // The pressures file's cells are trimmed, so it couldn't give a name with a space at either end.
 pub type Name = Text
@@ -49,8 +51,14 @@ pub data Line {
   returned_percent: Returns = Returns { min: percent.zero, max: percent.zero },
 } where condensate_kg_per_h > 0, "condensate_kg_per_h must be above 0"
 
-pub data Pump { step_g_per_h: StepSize, min_steps: Steps = 0, max_steps: Steps }
-  where min_steps <= max_steps, "min_steps is above max_steps"
+pub data Pump {
+  step_g_per_h: StepSize,
+  min_steps: Steps = 0,
+  max_steps: Steps,
+  now_steps: Steps? = none,  // Where it's set at present, which may be outside its range.
+} where min_steps <= max_steps, "min_steps is above max_steps"
+
+pub Pump is Json { null_is_none = false }
 
 pub data Amine {
   name: Name,
@@ -64,9 +72,23 @@ pub data Amine {
   where 1.0 <= g_per_mol <= 10_000.0, "g_per_mol must be 1 to 10000",
     0.0 <= pka <= 14.0, "pka must be 0 to 14"
 
+// The least saving that's worth a trip to the pumps, in hundredths of the currency.
+pub data MinSaving { cents: SavingCents }
+
+pub MinSaving is StandIn {
+  rejection = "must be a number from 0 to 10000, with up to two decimal places"
+
+  fn stand_in(self) -> json.RawJson { two_places.to_json(@cents) }
+
+  fn from_stand_in(take raw: json.RawJson) -> MinSaving? {
+    MinSaving { cents: try SavingCents.of(try two_places.from_json(raw)) }
+  }
+}
+
 pub data Layout is Json {
   boiler: Boiler,
   ceiling_mg_per_kg: Concentration,
+  min_saving_per_day: MinSaving = MinSaving { cents: 0 },
   amines: List<Amine>,
   lines: List<Line>,
 }
@@ -77,6 +99,7 @@ pub type Fault =
   | amine_twice(name: Text)
   | lowest_dose_over_ceiling
   | no_way_out(amine: Text)
+  | no_now_steps(amine: Text)
 
 pub Fault is Shown {
   fn text(self) -> Text {
@@ -87,6 +110,7 @@ pub Fault is Shown {
       :lowest_dose_over_ceiling => "the pumps' lowest settings are already over the dosage ceiling"
       :no_way_out(amine) =>
         "nothing removes {amine} from the loop, so it would build up without limit"
+      :no_now_steps(amine) => "the pump for {amine} has no now_steps"
     }
   }
 }
@@ -95,6 +119,7 @@ pub Fault is Shown {
 pub type Plant {
   pub readonly boiler: Boiler,
   pub readonly ceiling_mg_per_kg: Concentration,
+  pub readonly min_saving_per_day: MinSaving,
   pub readonly amines: List<Amine>,
   pub readonly lines: List<Line>,
   pub readonly tree: Tree,
@@ -120,6 +145,7 @@ pub fn Plant.of(take layout: Layout) -> Plant {
   claim if succeeds {
     result.boiler == (old layout).boiler
       and result.ceiling_mg_per_kg == (old layout).ceiling_mg_per_kg
+      and result.min_saving_per_day == (old layout).min_saving_per_day
       and identical(result.amines, (old layout).amines)
       and result.lines == (old layout).lines
   }
@@ -133,7 +159,13 @@ pub fn Plant.of(take layout: Layout) -> Plant {
     }
   }
 
-  Layout { boiler, ceiling_mg_per_kg, amines, lines } = take layout
+  // Either every pump says where it's set, or none does.
+  claim if succeeds {
+    (every amine in result.amines { amine.pump.now_steps is not none })
+      or every amine in result.amines { amine.pump.now_steps is none }
+  }
+
+  Layout { boiler, ceiling_mg_per_kg, min_saving_per_day, amines, lines } = take layout
   if lines.is_empty() { fail Fault.no_lines }
   if not (1 <= amines.size <= max_amines) { fail Fault.amine_count }
   for at, amine in amines {
@@ -142,13 +174,18 @@ pub fn Plant.of(take layout: Layout) -> Plant {
 
   links = lines.map(line => Link { name: line.name, upstream: line.upstream })
   tree = Tree.of(boiler.name, links)
-  plant = Plant { boiler, ceiling_mg_per_kg, amines, lines, tree }
+  plant = Plant { boiler, ceiling_mg_per_kg, min_saving_per_day, amines, lines, tree }
   lowest_feed = plant.amines.sum(amine => amine.pump.min_steps * amine.pump.step_mg_per_h())
   if lowest_feed > plant.ceiling_mg_per_h() { fail Fault.lowest_dose_over_ceiling }
   if plant.can_keep_all_water()
       and plant.amines.first_where(amine => amine.deaerator_loss_percent == percent.zero)
         is some(amine) {
     fail Fault.no_way_out(amine.name)
+  }
+
+  if plant.amines.any(amine => amine.pump.now_steps is not none)
+      and plant.amines.first_where(amine => amine.pump.now_steps is none) is some(amine) {
+    fail Fault.no_now_steps(amine.name)
   }
 
   plant

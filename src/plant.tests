@@ -121,3 +121,42 @@ test "an amine with no way out of the loop is named, after the layout's other fa
 
   _ = Plant.of(layout)
 }
+
+fn with_now_steps(value: Str) -> Text {
+  complaint(`"max_steps"`, `"now_steps": ` + value + `, "max_steps"`)
+}
+
+test "now_steps is a whole number from 0 to 100,000, whatever the pump's range" {
+  expect with_now_steps(each("0", "16", "100000")) == "accepted"
+
+  bad = each("-1", "100001", "16.5", `"16"`, "null", "true", "[16]")
+  expect with_now_steps(bad).contains("amines[0].pump.now_steps")
+}
+
+fn layout_with_min_saving(value: Str) -> Text {
+  layout_json.replace(`"amines"`, `"min_saving_per_day": ` + value + `, "amines"`)
+}
+
+test "min_saving_per_day is 0 to 10,000, with up to two decimal places, and 0 if left out" {
+  expect small_plant().min_saving_per_day.cents == 0
+  (good, cents) = each(("0", 0), ("0.01", 1), ("1.5", 150), ("10000", 1_000_000))
+  expect Plant.parse(layout_with_min_saving(good)).min_saving_per_day.cents == cents
+
+  bad = each("-0.01", "10000.01", "0.125", "1e30", `"0.25"`, "null", "true", "[1]")
+  expect Plant.parse(layout_with_min_saving(bad)) fails json.Error {
+    path: "min_saving_per_day",
+    ..,
+  }
+}
+
+test "the first pump without now_steps is named if another has it, after all other faults" {
+  var layout = json.decode<Layout>(layout_json)
+  layout.amines.push(Amine { ..layout.amines[0], name: "spare" })
+  (given, named) = each((0, "volatile"), (1, "mild"), (2, "mild"))
+  layout.amines[given].pump.now_steps = 0
+  expect Plant.of(layout) fails Fault.no_now_steps(named)
+
+  boiler = Boiler { ..layout.boiler, blowdown_kg_per_h: 0 }
+  lines = layout.lines.map(line => Line { ..line, returned_percent: returning(0, 10_000) })
+  expect Plant.of(Layout { ..layout, boiler, lines }) fails Fault.no_way_out("mild")
+}
