@@ -2,7 +2,7 @@
 
 import ./blend { Blend }
 import ./ceiling { Ceiling }
-import ./plant { Amine, Extreme, Line, Plant, max_amines }
+import ./plant { Amine, Extreme, Layout, Line, Plant, max_amines }
 import ./rules { Region, Rule, Setting, Weights, meets, meets_all, total, weigh }
 import ./steam { Distribution }
 import ./verdict { Problem, Verdict }
@@ -70,6 +70,18 @@ pub fn advise(plant: Plant, ratios: Distribution) -> Verdict {
   }
 
   verdict
+}
+
+// The verdict is the same wherever the pumps are now, and whatever saving is worth a trip.
+pub proof fn now_steps_are_ignored(a: Layout, b: Layout, ratios: Distribution) {
+  require a.boiler == b.boiler, a.ceiling_mg_per_kg == b.ceiling_mg_per_kg, a.lines == b.lines
+  require identical(
+    a.amines.map(amine => amine.without_now_steps()),
+    b.amines.map(amine => amine.without_now_steps()),
+  )
+
+  require Plant.of(a) succeeds, Plant.of(b) succeeds
+  claim advise(Plant.of(a), ratios) == advise(Plant.of(b), ratios)
 }
 
 // A layout's lowest settings are within the ceiling by their feed, but what returns of them depends

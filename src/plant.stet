@@ -2,6 +2,7 @@
 
 import json { Json }
 import ./percent { Percent }
+import ./rules { Setting }
 import ./tree { Link, Tree }
 import ./two_places
 
@@ -123,6 +124,8 @@ pub type Plant {
   pub readonly amines: List<Amine>,
   pub readonly lines: List<Line>,
   pub readonly tree: Tree,
+  // Where the pumps are set at present. It's taken out of `amines`, which the search reads.
+  pub readonly now: Setting?,
 } where amines.size <= max_amines
   claim @lines.size > 0
 
@@ -146,8 +149,9 @@ pub fn Plant.of(take layout: Layout) -> Plant {
     result.boiler == (old layout).boiler
       and result.ceiling_mg_per_kg == (old layout).ceiling_mg_per_kg
       and result.min_saving_per_day == (old layout).min_saving_per_day
-      and identical(result.amines, (old layout).amines)
+      and identical(result.amines, (old layout).amines.map(amine => amine.without_now_steps()))
       and result.lines == (old layout).lines
+      and result.tree == tree_of(result.boiler, result.lines)
   }
 
   // Every amine has a way out of the loop, even when the most returns.
@@ -161,8 +165,9 @@ pub fn Plant.of(take layout: Layout) -> Plant {
 
   // Either every pump says where it's set, or none does.
   claim if succeeds {
-    (every amine in result.amines { amine.pump.now_steps is not none })
-      or every amine in result.amines { amine.pump.now_steps is none }
+    every at, amine in (old layout).amines {
+      amine.pump.now_steps == result.now.map(now => now[at])
+    }
   }
 
   Layout { boiler, ceiling_mg_per_kg, min_saving_per_day, amines, lines } = take layout
@@ -172,9 +177,17 @@ pub fn Plant.of(take layout: Layout) -> Plant {
     if amines[..at].any(other => other.name == amine.name) { fail Fault.amine_twice(amine.name) }
   }
 
-  links = lines.map(line => Link { name: line.name, upstream: line.upstream })
-  tree = Tree.of(boiler.name, links)
-  plant = Plant { boiler, ceiling_mg_per_kg, min_saving_per_day, amines, lines, tree }
+  tree = tree_of(boiler, lines)
+  plant = Plant {
+    boiler,
+    ceiling_mg_per_kg,
+    min_saving_per_day,
+    amines: amines.map(amine => amine.without_now_steps()),
+    lines,
+    tree,
+    now: present_setting(amines),
+  }
+
   lowest_feed = plant.amines.sum(amine => amine.pump.min_steps * amine.pump.step_mg_per_h())
   if lowest_feed > plant.ceiling_mg_per_h() { fail Fault.lowest_dose_over_ceiling }
   if plant.can_keep_all_water()
@@ -183,12 +196,36 @@ pub fn Plant.of(take layout: Layout) -> Plant {
     fail Fault.no_way_out(amine.name)
   }
 
-  if plant.amines.any(amine => amine.pump.now_steps is not none)
-      and plant.amines.first_where(amine => amine.pump.now_steps is none) is some(amine) {
+  if amines.any(amine => amine.pump.now_steps is not none)
+      and amines.first_where(amine => amine.pump.now_steps is none) is some(amine) {
     fail Fault.no_now_steps(amine.name)
   }
 
   plant
+}
+
+fn tree_of(boiler: Boiler, lines: [Line]) -> Tree {
+  Tree.of(boiler.name, lines.map(line => Link { name: line.name, upstream: line.upstream }))
+}
+
+// This is none unless every pump has a now_steps.
+fn present_setting(amines: [Amine]) -> Setting? {
+  require amines.size <= max_amines
+
+  var now: Setting = [0; max_amines]
+  for at, amine in amines { now[at] = try amine.pump.now_steps }
+  now
+}
+
+pub fn Amine.without_now_steps(self) -> Amine {
+  // Nothing else is lost.
+  claim result.pump.now_steps is none
+    and identical(
+      Amine { ..result, pump: Pump { ..result.pump, now_steps: @pump.now_steps } },
+      self,
+    )
+
+  Amine { ..self, pump: Pump { ..@pump, now_steps: none } }
 }
 
 fn Plant.can_keep_all_water(self) -> Bool {

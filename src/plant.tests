@@ -160,3 +160,14 @@ test "the first pump without now_steps is named if another has it, after all oth
   lines = layout.lines.map(line => Line { ..line, returned_percent: returning(0, 10_000) })
   expect Plant.of(Layout { ..layout, boiler, lines }) fails Fault.no_way_out("mild")
 }
+
+test "the present setting is kept apart from the amines, in their order" {
+  expect small_plant().now is none
+
+  var layout = json.decode<Layout>(layout_json)
+  layout.amines[0].pump.now_steps = 41
+  layout.amines[1].pump.now_steps = 0
+  plant = Plant.of(layout)
+  expect plant.now == [41, 0, 0, 0, 0, 0, 0, 0]
+  expect plant.amines == small_plant().amines
+}
