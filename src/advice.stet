@@ -11,6 +11,9 @@ import ./water
 // What a line needs is counted in this many parts.
 const whole_need = 1_000_000_000_000
 
+// Costs are in hundred-millionths of the currency.
+const cost_units_per_cent = 1_000_000
+
 // These claims are in the layout's own terms, apart from the rules that stand for the pH targets
 // and for the ceiling on what returns.
 pub fn advise(plant: Plant, ratios: Distribution) -> Verdict {
@@ -82,6 +85,36 @@ pub proof fn now_steps_are_ignored(a: Layout, b: Layout, ratios: Distribution) {
 
   require Plant.of(a) succeeds, Plant.of(b) succeeds
   claim advise(Plant.of(a), ratios) == advise(Plant.of(b), ratios)
+}
+
+// Whether to send the operator to the pumps.
+pub type Trip =
+  | already_set
+  | not_worth_it(saving: Int)  // in the units of `step_cost`
+  | needed
+
+pub fn judge_trip(plant: Plant, ratios: Distribution, now: Setting, dose: Setting) -> Trip {
+  spec is_safe = is_allowed(plant, ceiling_rule(plant, ratios), now)
+    and meets_all(now, target_rules(plant, ratios))
+  spec saved = cost(plant, now) - cost(plant, dose)
+  spec is_too_little = saved * 24 < plant.min_saving_per_day.cents * 1_000_000
+
+  claim (result is :already_set) == (now == dose)
+
+  // Nobody is sent just to save too little, and everybody is sent to save enough.
+  claim (result is :needed) == (now != dose and not (is_safe and is_too_little))
+
+  // The pumps are never left out of range, over the ceiling, or with a line short.
+  claim if result is :not_worth_it(saving) { is_safe and saving == saved }
+
+  if now == dose { return :already_set }
+
+  problem = problem_for(plant, ratios)
+  if not problem.accepts(now) { return :needed }
+
+  saving = weigh(problem.costs, now) - weigh(problem.costs, dose)
+  is_worth_it = i128(saving) * 24 >= plant.min_saving_per_day.cents * cost_units_per_cent
+  if is_worth_it { :needed } else { :not_worth_it(saving) }
 }
 
 // A layout's lowest settings are within the ceiling by their feed, but what returns of them depends

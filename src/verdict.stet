@@ -1,5 +1,6 @@
 // Decides on a dose, or else on the lines that stand in the way of one.
 
+import ./plant { max_amines }
 import ./rules { Region, Rule, Setting, Weights, is_in, meets, meets_all, total, weigh }
 import ./search
 
@@ -77,6 +78,15 @@ pub fn Problem.decide(self) -> Verdict {
   }
 
   if out_of_reach.is_empty() { :in_conflict(@conflict()) } else { :out_of_reach(out_of_reach) }
+}
+
+// Whether this setting would do as a dose, whatever it costs.
+pub fn Problem.accepts(self, setting: Setting) -> Bool {
+  claim result == (@allows(setting) and meets_all(setting, @targets))
+
+  every pump in 0..max_amines { @range.low[pump] <= setting[pump] <= @range.high[pump] }
+    and weigh(@feeds, setting) <= @ceiling
+    and @targets.all(target => target.is_met_by(setting))
 }
 
 // Returns any setting within the ceiling that reaches these lines' targets. Steering toward the
