@@ -1,7 +1,9 @@
 // These tests run the real main on a simulated machine, with the real C module.
+import json
 import sim
 import tasks
 import server/scenarios { CommandResult, run_command, start_command, write_file }
+import ./plant { Amine, Layout }
 import ./ratios { Bounds, Ratios }
 import ./samples { layout_json, pressures_csv }
 
@@ -376,25 +378,25 @@ fn run_example(options: Str) -> CommandResult {
   run_command("--layout layout.json --pressures pressures.csv --tables ratios --once{options}")
 }
 
+const example_advice: Text = """
+  Pump             Steps  Range  Feed (g/h)
+  morpholine          16  0-100          32
+  deae                 0  0-100           0
+  cyclohexylamine     44  0-100          66
+  Dose: 4.9 mg per kg of steam, with a ceiling of 15
+  Cost: 11.25 a day
+
+  Return line  Target pH  Predicted pH
+  header            8.50          8.51
+  dryers            8.50          8.89
+  heating           8.50          8.58
+  tank farm         8.50          8.54
+
+  """
+
 test "the example gets a dose only while its pressures are within --max-age" with scenarios {
   with_example(() => {
-    expect run_example(" --max-age 1h") == CommandResult {
-      stdout: """
-        Pump             Steps  Range  Feed (g/h)
-        morpholine          16  0-100          32
-        deae                 0  0-100           0
-        cyclohexylamine     44  0-100          66
-        Dose: 4.9 mg per kg of steam, with a ceiling of 15
-        Cost: 11.25 a day
-
-        Return line  Target pH  Predicted pH
-        header            8.50          8.51
-        dryers            8.50          8.89
-        heating           8.50          8.58
-        tank farm         8.50          8.54
-
-        """,
-    }
+    expect run_example(" --max-age 1h") == CommandResult { stdout: example_advice }
 
     zero = run_example(" --max-age 0s")
     expect zero.exit_code == 2 and zero.stdout == "" and zero.stderr.contains("--max-age")
@@ -493,24 +495,26 @@ fn expect_example(exit_code: Int, text: Str) {
   expect run_example("") == CommandResult { exit_code, stdout: text }
 }
 
+const returning_advice: Text = """
+  Pump             Steps  Range  Feed (g/h)  Returned (g/h)
+  morpholine           0  0-100           0               0
+  deae                25  0-100          50   41.269-57.631
+  cyclohexylamine      8  0-100          12     6.245-7.963
+  Dose: 3.1 mg per kg of steam
+  With what returns: 5.476-6.38 mg per kg of steam, with a ceiling of 15
+  Cost: 6.71 a day
+
+  Return line  Target pH  Predicted pH
+  header            8.50     8.53-8.69
+  dryers            8.50     9.08-9.22
+  heating           8.50     8.99-9.12
+  tank farm         8.50     8.55-8.98
+
+  """
+
 test "with returns, a tighter ceiling changes the blend, and then leaves no dose" with scenarios {
   with_returning_example(() => {
-    expect_example(0, """
-      Pump             Steps  Range  Feed (g/h)  Returned (g/h)
-      morpholine           0  0-100           0               0
-      deae                25  0-100          50   41.269-57.631
-      cyclohexylamine      8  0-100          12     6.245-7.963
-      Dose: 3.1 mg per kg of steam
-      With what returns: 5.476-6.38 mg per kg of steam, with a ceiling of 15
-      Cost: 6.71 a day
-
-      Return line  Target pH  Predicted pH
-      header            8.50     8.53-8.69
-      dryers            8.50     9.08-9.22
-      heating           8.50     8.99-9.12
-      tank farm         8.50     8.55-8.98
-
-      """)
+    expect_example(0, returning_advice)
 
     edit_file("layout.json", `"ceiling_mg_per_kg": 15`, `"ceiling_mg_per_kg": 6.2`)
     expect_example(0, """
@@ -753,5 +757,134 @@ test "now_steps for only some pumps rejects the layout" with scenarios {
     set_min_saving("0.25")
     set_pumps([16])
     expect_example(2, "No advice: layout.json: the pump for deae has no now_steps\n")
+  })
+}
+
+fn leave(saving: Str) -> Text {
+  "Leave the pumps as they are: moving them would save only {saving} a day.\n"
+}
+
+fn expect_ending(figure: Str, now: [Int], ending: Str) {
+  set_min_saving(figure)
+  set_pumps(now)
+  expect_example(0, "{example_advice}\n{ending}")
+}
+
+test "pumps that are at the recommended setting are already set" with scenarios {
+  with_example(() => {
+    expect_ending(each("0", "0.25"), [16, 0, 44], "The pumps are already set this way.\n")
+  })
+}
+
+// A step of morpholine costs 0.1488 a day, and five of deae cost just 1.02.
+test "the saving is compared exactly, and only then rounded" with scenarios {
+  with_example(() => match each(0..4) {
+    0 => expect_ending("0.15", [17, 0, 44], leave("0.15"))
+    1 => expect_ending("0.14", [17, 0, 44], "Move morpholine from 17 to 16.\n")
+    2 => expect_ending("1.02", [16, 5, 44], "Move deae from 5 to 0.\n")
+    else => expect_ending("1.03", [16, 5, 44], leave("1.02"))
+  })
+}
+
+test "each pump that differs is moved, in the layout's order" with scenarios {
+  with_example(() => {
+    set_pumps([30, 10, 50])
+    expect_example(
+      0,
+      example_advice + """
+
+        Move morpholine from 30 to 16.
+        Move deae from 10 to 0.
+        Move cyclohexylamine from 50 to 44.
+
+        """,
+    )
+  })
+}
+
+test "with returns, another blend that costs a little more is left" with scenarios {
+  with_returning_example(() => {
+    set_min_saving("0.25")
+    set_pumps([2, 21, 11])
+    expect_example(0, "{returning_advice}\n{leave("0.09")}")
+  })
+}
+
+test "a figure alone adds no ending, and a refusal has none" with scenarios {
+  with_example(() => {
+    set_min_saving("0.25")
+    expect_example(0, example_advice)
+
+    set_pumps([16, 0, 43])
+    edit_file("layout.json", `"ceiling_mg_per_kg": 15`, `"ceiling_mg_per_kg": 4.899`)
+    expect_example(1, """
+      No dose is recommended.
+      No setting within the pumps' ranges and the dosage ceiling of 4.899 mg/kg reaches these targets together:
+        header (pH 8.50)
+        tank farm (pH 8.50)
+
+      """)
+  })
+}
+
+test "a setting that leaves a line short or is out of range is moved, whatever the figure"
+    with scenarios {
+  with_example(() => match each(0..4) {
+    0 => expect_ending("10000", [16, 0, 43], "Move cyclohexylamine from 43 to 44.\n")
+    1 => expect_ending(
+      "10000",
+      [18, 0, 43],
+      "Move morpholine from 18 to 16.\nMove cyclohexylamine from 43 to 44.\n",
+    )
+    2 => expect_ending("10000", [101, 0, 44], "Move morpholine from 101 to 16.\n")
+    else => expect_ending("10000", [100, 0, 44], leave("12.50"))
+  })
+}
+
+test "a setting that's over the ceiling only with the most return is moved" with scenarios {
+  with_one_line(() => {
+    set_min_saving("10000")
+    edit_file("layout.json", `"max_steps": 100`, `"max_steps": 100, "now_steps": 14`)
+    expect run_example("").stdout.ends_with("\n\n{leave("1.34")}")
+    edit_file("layout.json", `"now_steps": 14`, `"now_steps": 16`)
+    expect run_example("").stdout.ends_with("\n\nMove morpholine from 16 to 5.\n")
+  })
+}
+
+test "with a figure of 0, a setting that costs the same as the dose is moved" with scenarios {
+  with_one_line(() => {
+    var layout = json.decode<Layout>(one_line_layout)
+    layout.amines.push(Amine { ..layout.amines[0], name: "twin" })
+    layout.amines[0].pump.now_steps = 2
+    layout.amines[1].pump.now_steps = 3
+    table_text = scenarios.read_file("ratios/morpholine.ratios") else panic("the table is there")
+    write_file("ratios/twin.ratios", table_text)
+    write_file("layout.json", json.encode(layout))
+    expect run_example("").stdout.contains("\n\nMove morpholine from 2 to ")
+
+    layout.min_saving_per_day.cents = 1
+    write_file("layout.json", json.encode(layout))
+    expect run_example("").stdout.ends_with("\n\n{leave("0.00")}")
+  })
+}
+
+test "each reading takes now_steps and the figure from the layout as it then is" with scenarios {
+  with_example(() => {
+    set_min_saving("0.25")
+    set_pumps([17, 0, 44])
+    advisor = start_command("--layout layout.json --pressures pressures.csv --tables ratios")
+    _ = tasks.sleep(1m)
+    edit_file("layout.json", "0.25", "0.1")
+    _ = tasks.sleep(5m)
+    edit_file("layout.json", `"now_steps": 17`, `"now_steps": 16`)
+    _ = tasks.sleep(5m)
+
+    expect readings(advisor.stdout()) == [
+      "{example_advice}\n{leave("0.15").trim()}",
+      "{example_advice}\nMove morpholine from 17 to 16.",
+      "{example_advice}\nThe pumps are already set this way.",
+    ]
+
+    advisor.signal(:term)
   })
 }

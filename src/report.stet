@@ -14,6 +14,7 @@ pub fn describe(plant: Plant, ratios: Distribution, verdict: Verdict) -> Text {
     :dose(setting) => pump_table(plant, ratios, setting)
       + totals(plant, ratios, setting)
       + ph_table(plant, ratios, setting)
+      + ending(plant, ratios, setting)
     :out_of_reach(lines) => refusal(plant, lines, "No setting {limits} reaches the target of:")
     :in_conflict(lines) =>
       refusal(plant, lines, "No setting {limits} reaches these targets together:")
@@ -68,9 +69,11 @@ fn totals(plant: Plant, ratios: Distribution, setting: Setting) -> Text {
     text.add("\nWith what returns: {levels} mg per kg of steam")
   }
 
-  "{text}, with a ceiling of {plain(plant.ceiling_mg_per_kg)}\n"
-    + "Cost: {(F64(cost) * 24.0 / 1.0e8).to_fixed(2)} a day\n\n"
+  "{text}, with a ceiling of {plain(plant.ceiling_mg_per_kg)}\n" + "Cost: {a_day(cost)}\n\n"
 }
+
+// `cost` is in the units of `advice.step_cost`.
+fn a_day(cost: Int) -> Text { "{(F64(cost) * 24.0 / 1.0e8).to_fixed(2)} a day" }
 
 // All that enters the boiler, in mg for each kilogram of steam.
 fn level(plant: Plant, ratios: Distribution, setting: Setting, extreme: Extreme) -> Text {
@@ -92,6 +95,26 @@ fn ph_table(plant: Plant, ratios: Distribution, setting: Setting) -> Text {
   }
 
   unicode.format_table(rows, [:left, :right, :right])
+}
+
+// Says whether to move the pumps, if the layout says where they are.
+fn ending(plant: Plant, ratios: Distribution, dose: Setting) -> Text {
+  now = plant.now else return ""
+  match advice.judge_trip(plant, ratios, now, dose) {
+    :already_set => "\nThe pumps are already set this way.\n"
+    :not_worth_it(saving) =>
+      "\nLeave the pumps as they are: moving them would save only {a_day(saving)}.\n"
+    :needed => {
+      var text = "\n"
+      for at, amine in plant.amines {
+        if now[at] != dose[at] {
+          text.add("Move {amine.name} from {now[at]} to {dose[at]}.\n")
+        }
+      }
+
+      text
+    }
+  }
 }
 
 fn span(least: Str, most: Str) -> Text {
