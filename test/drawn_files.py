@@ -15,6 +15,7 @@ from decimal import Decimal
 CASE_COUNT = 800
 ALIKE_CASE_COUNT = 200
 RETURNS_CASE_COUNT = 600
+TRIP_CASE_COUNT = 200
 rng = random.Random(int(sys.argv[1]) if len(sys.argv) > 1 else 1)
 
 
@@ -68,6 +69,7 @@ class Plant:
         self.pumps = [amine["pump"] for amine in self.amines]
         self.lowest = [pump["min_steps"] for pump in self.pumps]
         self.ceiling = round(float(self.dose(self.lowest)) + rng.uniform(0.5, 9), 3)
+        self.min_saving = None
         self.tables = {amine["name"]: draw_table() for amine in self.amines}
 
         # Some pressures are exactly a row's, or a table's end.
@@ -104,6 +106,8 @@ class Plant:
         with open(f"{folder}/layout.json", "w") as file:
             boiler = {"name": "drum", "blowdown_kg_per_h": self.blowdown}
             layout = {"boiler": boiler, "ceiling_mg_per_kg": self.ceiling, "amines": self.amines, "lines": self.lines}
+            if self.min_saving is not None:
+                layout["min_saving_per_day"] = self.min_saving
             json.dump(layout, file)
         command = [os.environ["PROGRAM"], *"--layout layout.json --pressures pressures.csv --tables ratios".split()]
         return subprocess.run([*command, "--once"], cwd=folder, capture_output=True, text=True, timeout=60)
@@ -296,6 +300,55 @@ def check(folder, plant, judge):
         raise
 
 
+def checked_ending(plant, text, now, dose):
+    """Returns the reason for the ending, once it's the right one."""
+    saving = plant.daily_cost(now) - plant.daily_cost(dose)
+    if now == dose:
+        assert text == "The pumps are already set this way.\n"
+        return "already set"
+    if saving >= exact(plant.min_saving or 0):
+        reason = "worth it"
+    elif not all(pump["min_steps"] <= steps <= pump["max_steps"] for pump, steps in zip(plant.pumps, now)):
+        reason = "out of range"
+    elif not plant.is_within_ceiling(now):
+        reason = "overdosed"
+    elif not plant.reaches(plant.lines, now):
+        reason = "acidic"
+    else:
+        said = re.fullmatch(r"Leave the pumps as they are: moving them would save only (\d+\.\d\d) a day\.\n", text)
+        assert abs(exact(said[1]) - saving) <= exact(0.005)
+        return "left"
+    moves = [(amine["name"], old, new) for amine, old, new in zip(plant.amines, now, dose) if old != new]
+    assert text == "".join("Move {} from {} to {}.\n".format(*move) for move in moves)
+    return reason
+
+
+def check_trips(folder, plant):
+    """Sets the pumps near the dose a few times. That may add an ending, and nothing else."""
+    plain = plant.run(folder)
+    dose = checked_dose(plant, plain.stdout) if plain.returncode == 0 else plant.lowest
+    reasons = []
+    for trip in range(3):
+        now = [max(steps + rng.choice([-1, 0, 0, 0, 1, 3]), 0) for steps in dose]
+        for pump, steps in zip(plant.pumps, now):
+            pump["now_steps"] = steps
+        cents = max(int((plant.daily_cost(now) - plant.daily_cost(dose)) * 100), 0)
+        plant.min_saving = rng.choice([None, cents / 100, (cents + 1) / 100, 10_000])
+        result = plant.run(f"{folder}-{trip}")
+        try:
+            assert (result.returncode, result.stderr) == (plain.returncode, "")
+            if plain.returncode != 0:
+                assert result.stdout == plain.stdout
+                continue
+            advice, ending = result.stdout.rsplit("\n\n", 1)
+            assert advice + "\n" == plain.stdout
+            reasons.append(checked_ending(plant, ending, now, dose))
+        except Exception:
+            print(f"{folder}-{trip} exited with {result.returncode}:\n{result.stdout}{result.stderr}")
+            raise
+    return reasons
+
+
 def draw_case(case):
     amine_count = case % 8 + 1
     if case % 5 == 0:
@@ -322,3 +375,9 @@ for case in range(RETURNS_CASE_COUNT):
     plant, judge = (plant_with_alike_amines(case % 7 + 2), check_fine_pumps) if case % 3 == 0 else draw_case(case)
     returning[check(f"returns{case}", plant.with_returns(), judge)] += 1
 assert all(returning[kind] for kind in ["dose", "fine dose", "out of reach", "in conflict", "lowest over"]), returning
+
+trips = collections.Counter()
+for case in range(TRIP_CASE_COUNT):
+    plant = plant_with_alike_amines(case % 7 + 2) if case % 3 == 0 else draw_case(case)[0]
+    trips.update(check_trips(f"trip{case}", plant.with_returns() if rng.random() < 0.5 else plant))
+assert all(trips[kind] for kind in ["already set", "worth it", "left", "out of range", "overdosed", "acidic"]), trips

@@ -1,6 +1,6 @@
 #!/usr/bin/env python3
 """Runs the built program on 10,000 lines and eight amines, under a loose and a tight ceiling, with and
-without returns."""
+without returns, and with the pumps set near the dose."""
 import json
 import os
 import random
@@ -40,10 +40,11 @@ with open("pressures.csv", "w") as pressures:
     pressures.writelines(f"{line['name']},{rng.uniform(150, 1800):.1f}\n" for line in lines)
 
 
-def advise(ceiling):
+def advise(ceiling, **more):
     boiler = {"name": "boiler", "blowdown_kg_per_h": 1000}
     with open("layout.json", "w") as layout:
-        json.dump({"boiler": boiler, "ceiling_mg_per_kg": ceiling, "amines": amines, "lines": lines}, layout)
+        limits = {"ceiling_mg_per_kg": ceiling, **more}
+        json.dump({"boiler": boiler, **limits, "amines": amines, "lines": lines}, layout)
     arguments = "--layout layout.json --pressures pressures.csv --tables ratios --once".split()
     return subprocess.run([os.environ["PROGRAM"], *arguments], capture_output=True, text=True, timeout=60)
 
@@ -68,3 +69,17 @@ for line in lines:
 for amine in amines:
     amine["deaerator_loss_percent"] = round(rng.uniform(0, 20), 2)
 check_both_ceilings()
+
+plain = advise(100).stdout
+dose = [int(row.split()[1]) for row in plain.splitlines()[1:9]]
+for amine, steps in zip(amines, dose):
+    amine["pump"]["now_steps"] = steps
+used = next(at for at, steps in enumerate(dose) if 0 < steps < 100_000)
+for offset, ending in [
+    (0, "The pumps are already set this way."),
+    (1, "Leave the pumps as they are: moving them would save only 0.00 a day."),
+    (-1, f"Move amine{used} from {dose[used] - 1} to {dose[used]}."),
+]:
+    amines[used]["pump"]["now_steps"] = dose[used] + offset
+    said = advise(100, min_saving_per_day=10_000).stdout
+    assert said == f"{plain}\n{ending}\n", said[-500:]
