@@ -54,12 +54,35 @@ Leave out `--once` to keep it running, and set the time between readings as in `
 
 With `--once`, it exits with 0 for a dose, 1 if a target can't be reached, 2 if it can give no advice, and 3 if its output was lost. In either mode it doesn't start if the C module's process is killed in the first few milliseconds, before any table is read. It then exits with 2, or with 101 and a panic's trace. It also exits with 101 if its own second process, which starts the module, is killed, so run it under something that restarts it.
 
+## Whether the pumps are worth moving
+Noise on the gauges changes the advice often, and mostly for pennies. To be told when to bother, give each pump in the layout a `now_steps`, which is where it's set at present. Beside the ceiling, give `min_saving_per_day`, the least saving that's worth a trip to the pumps:
+
+    "ceiling_mg_per_kg": 15,
+    "min_saving_per_day": 0.25,
+    ...
+       "pump": {"step_g_per_h": 2, "max_steps": 100, "now_steps": 17}
+
+The recommended setting is the same as without them. It's followed by one of three endings:
+
+    The pumps are already set this way.
+
+    Leave the pumps as they are: moving them would save only 0.15 a day.
+
+    Move morpholine from 30 to 16.
+    Move deae from 10 to 0.
+
+You're told to leave the pumps only if their present setting reaches every target, is within the ceiling and the pumps' ranges, and costs less than `min_saving_per_day` more than the recommended one. **If it misses a target, or is over the ceiling or out of range, you're told to move them, whatever that saves or costs.** So don't skip a "Move" because it looks small. The figures above the ending are always for the recommended setting.
+
+**After you move a pump, update its `now_steps`.** The advisor can't see the pumps, and judges the setting that the layout gives. The next reading picks up the change, with no restart.
+
 ## Its files
 example/ has one of each, with made-up figures.
 - **The layout** is JSON. It has the boiler, the dosage ceiling, one to eight amines with a pump each, and the lines. A line's `upstream` is another line or the boiler, and `condensate_kg_per_h` is the steam that condenses in that line itself. A pump feeds `step_g_per_h` of pure amine for each step, from `min_steps` (0 if left out) to `max_steps`. An amine's `pka` is its conjugate acid's.
   - A line's `returned_percent` has the `min` and `max` share of its own condensate that goes back to the boiler. Left out, none does.
   - An amine's `deaerator_loss_percent` is the share of what returns that's lost before the boiler, or 0 if it's left out.
   - Both are from 0 to 100, with up to two decimal places. Each amine needs a way out: some blowdown, a line whose `max` is under 100, or a deaerator loss.
+  - A pump's `now_steps` is a whole number from 0 to 100,000. Give it for every pump or for none.
+  - `min_saving_per_day` is from 0 to 10,000, with up to two decimal places, and 0 if it's left out. Without `now_steps` it has no effect.
 - **The pressures** are CSV, with a row for the boiler and for each line, in kPa absolute. The file has to end with a newline.
 - **The tables** are a folder with a file AMINE.ratios for each amine. Each row is a pressure in kPa absolute and the amine's concentration in steam divided by that in water. Pressures rise from row to row, and ratios between rows are interpolated linearly. Each file has to end with a newline.
 
@@ -70,6 +93,8 @@ Each line's pH target is turned into a whole-number rule about the pumps' steps,
 - A recommended setting has every pump at a whole step within its range, feeds no more than the dosage ceiling, and meets every line's rule. With returns, it also meets the ceiling's rule. That this rule counts what returns rightly is only tested.
 - If any such setting exists, one is recommended, and none of them costs less at the layout's prices.
 - If some lines' rules can't be met even alone, within the ranges and the ceiling, the refusal names exactly those lines. Any other refusal names lines whose rules can't be met together, and could be without any one of them.
+- On the same ratios, layouts that differ only in `now_steps` and `min_saving_per_day` get the same setting, or the same refusal.
+- The decision is to leave the pumps just when their present setting isn't the recommended one, is within the ranges and the ceiling, meets every line's rule, and moving them would save less than `min_saving_per_day`, exactly. It's that they're already set just when every pump is at its recommended step, and otherwise it's to move them. Turning that decision into the ending is only tested.
 - The pumps' lowest settings are found to be over the ceiling just when no setting is within the ranges and the ceiling.
 - In an accepted layout, each amine has some blowdown, deaerator loss or unreturned condensate to leave by.
 - An accepted layout's lines have different names, each is fed by the line or boiler that it names, and they all lead to the boiler with no cycle.
@@ -83,7 +108,7 @@ At each reading the advisor reads the tables' files, has the C module load them,
 ## What's only tested
 - The chemistry, which is in floats: the predicted pH, and that a line's rule matches its target. It's compared with textbook solutions, with a separate model that tries every setting of one to eight amines, and with that model's pH at the ends of every range. It hasn't been compared with a real plant.
 - What returns, which is in floats too. The model sends each amine round the loop, and checks doses at returns drawn from within their ranges. That nothing over the ceiling is allowed, and that all that's a millionth under it is, is checked against exact fractions for loops that are nearly closed.
-- Reading the files, even ones that are cut short, the C module's interpolation, asking it about the right pressure, and printing the advice. A second model checks what the built program prints for 1,600 drawn sets of files, with one to eight amines, with and without returns.
+- Reading the files, even ones that are cut short, the C module's interpolation, asking it about the right pressure, and printing the advice. A second model checks what the built program prints for 1,600 drawn sets of files, with one to eight amines, with and without returns. It checks 600 more that have `now_steps`, which may add the right ending and change nothing else.
 - That a running advisor says what a fresh start would. The two are compared after each of 200 drawn changes to the tables, with and without crashes.
 - Giving up on a file that hangs, and advising again afterward. That's tested with named pipes and on a simulated share, but not on a real one. There each call that's given up keeps a thread until the share answers.
 - That every real tree is accepted, and that a rejected layout names the right line.
