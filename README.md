@@ -89,18 +89,25 @@ example/ has one of each, with made-up figures.
 A file that's missing or damaged, or that hangs, costs only the readings that meet it. Each says "No advice:" and why. A reading waits up to 30 seconds for the layout, 30 for the pressures and 90 for the tables. But a table that's damaged at the start stops the start.
 
 ## What's proved
-Each line's pH target is turned into a whole-number rule about the pumps' steps, and so is the ceiling in a plant with returns. The proofs about doses stop at those rules. Making the rules and wording the advice are only tested. The proofs hold whenever the search finishes.
-- A recommended setting has every pump at a whole step within its range, feeds no more than the dosage ceiling, and meets every line's rule. With returns, it also meets the ceiling's rule. That this rule counts what returns rightly is only tested.
+The advisor turns each line's pH target into a whole-number rule about the pumps' steps. In a plant with returns, it does the same for the ceiling. Below, "reaches a target" and "within the ceiling" mean meeting those rules. They err on the safe side by up to a millionth, so **where amine returns, a setting that's exactly at the ceiling can count as over it.** It can then be refused, or you can be told to move from it for less than your figure.
+
+The proofs are about what the advisor decides, once it has accepted the files and if its search finishes. Making the rules from the chemistry, accepting every good file and printing the decision are only tested.
+
+About the dose:
+- A recommended setting has every pump at a whole step within its range, is within the ceiling, and reaches every target. Its feed alone is never over the ceiling, however the rules were made.
 - If any such setting exists, one is recommended, and none of them costs less at the layout's prices.
-- If some lines' rules can't be met even alone, within the ranges and the ceiling, the refusal names exactly those lines. Any other refusal names lines whose rules can't be met together, and could be without any one of them.
-- On the same ratios, layouts that differ only in `now_steps` and `min_saving_per_day` get the same setting, or the same refusal.
-- The decision is to leave the pumps just when their present setting isn't the recommended one, is within the ranges and the ceiling, meets every line's rule, and moving them would save less than `min_saving_per_day`, exactly. It's that they're already set just when every pump is at its recommended step, and otherwise it's to move them. Turning that decision into the ending is only tested.
-- The pumps' lowest settings are found to be over the ceiling just when no setting is within the ranges and the ceiling.
-- In an accepted layout, each amine has some blowdown, deaerator loss or unreturned condensate to leave by.
+- If some lines can't be reached even alone, within the ranges and the ceiling, the refusal names exactly those lines. Any other refusal names lines that can't be reached together, but could be without any one of them.
+- A reading finds that returns put the pumps' lowest settings over the ceiling only when no setting is within the ranges and the ceiling, and it never misses that. The earlier check, which rejects a layout for its lowest settings' feed alone, is only tested.
+
+About moving the pumps:
+- Given the same ratios, `now_steps` and `min_saving_per_day` never change an accepted layout's recommended setting or refusal.
+- The pumps are "already set" if every one is at its recommended step. If not, they're to be left if their present setting is within the ranges and the ceiling, reaches every target, and moving them would save less than `min_saving_per_day`. In every other case they're to be moved. Passing the present setting to this decision, and listing the moves, are only tested.
+
+About the files:
 - An accepted layout's lines have different names, each is fed by the line or boiler that it names, and they all lead to the boiler with no cycle.
-- Advice rests only on ratios that are positive and within the bounds that were found for their table, at pressures within those bounds. This relies on the check below. Finding the bounds is only tested.
-- Those bounds come from tables that the same reading read. Reading them, and that the module's ratios come from the same tables, are only tested.
-- When a dose or a refusal has been worded, the time that was found for the pressures' file is within the age limit, by the clock. Finding that time, and that fresh pressures aren't refused, are only tested.
+- In an accepted layout, each amine has a way out: some blowdown, a deaerator loss or condensate that isn't returned.
+- Advice rests only on ratios that are positive and within their table's bounds, at pressures that the table covers. This relies on the check in the next section. The bounds come from the tables as that same reading read them. Reading the tables, finding their bounds, and that the C module uses the same tables are only tested.
+- No dose or refusal is given if the pressures are older than the limit by the time that it's ready. Finding out when their file was written is only tested.
 
 ## What's checked as it runs
 At each reading the advisor reads the tables' files, has the C module load them, and finds each table's lowest and highest pressure and ratio itself. The module has to report those same bounds, and every ratio from it has to be positive and within them. If not, the module is rebuilt and asked again. A wrong ratio that's within the bounds isn't noticed.
