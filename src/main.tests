@@ -888,3 +888,20 @@ test "each reading takes now_steps and the figure from the layout as it then is"
     advisor.signal(:term)
   })
 }
+
+test "a last line's rows may give any pressure, be doubled or be missing" with scenarios {
+  with_example(() => {
+    edit_file("pressures.csv", "dryers,620\n", each("dryers,620\n", ""))
+    edit_file("pressures.csv", "farm,170", each("farm,99", "farm,9000", "farm,99\ntank farm,BAD"))
+    expect_example(0, example_advice)
+  })
+}
+
+test "a last line's row still has to be well formed" with scenarios {
+  with_example(() => {
+    edit_file("pressures.csv", "farm,170", each("farm", "farm,170,5", `farm,"170`))
+    result = run_example("")
+    expect result.exit_code == 2 and result.stdout.starts_with("No advice: pressures.csv: ")
+    expect result.stdout.contains("line 6")
+  })
+}
