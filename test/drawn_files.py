@@ -93,6 +93,15 @@ class Plant:
     def has_returns(self):
         return any(returned(line, "max") > 0 for line in self.lines)
 
+    def is_last(self, place):
+        return all(line["upstream"] != place for line in self.lines)
+
+    def readings(self, place):
+        """A last line's gauge may say anything, any number of times, and something else at each run."""
+        if not self.is_last(place):
+            return [self.kpa[place]]
+        return rng.choices([self.kpa[place], 99, 1e6, 0, -5, "1e999", "NaN", "BAD", ""], k=rng.randint(0, 2))
+
     def run(self, folder):
         os.makedirs(f"{folder}/ratios")
         for name, table in self.tables.items():
@@ -101,7 +110,7 @@ class Plant:
                 for row in table:
                     file.write(rng.choice(["{} {}\n", " {:.4e}\t{}\r\n", "{}  +{} # 1 2\n\n"]).format(*row))
         with open(f"{folder}/pressures.csv", "w") as file:
-            rows = [f"{name},{kpa}\n" for name, kpa in self.kpa.items()] + ["yard,broken\n"]
+            rows = [f"{name},{kpa}\n" for name in self.kpa for kpa in self.readings(name)] + ["yard,broken\n"]
             file.writelines(["line,kpa_abs\n", *rng.sample(rows, len(rows))])
         with open(f"{folder}/layout.json", "w") as file:
             boiler = {"name": "drum", "blowdown_kg_per_h": self.blowdown}
