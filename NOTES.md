@@ -17,6 +17,7 @@
 11. I'm never told to move a pump just to save less than my figure.
 12. The recommended setting is the same wherever the pumps are now.
 13. I'm never told to leave the pumps at a setting that breaks rule 1 or 2, however little moving them would save.
+14. A last line's pressure never changes or stops the advice.
 
 ## Other rules
 - The advice is for a plant that has settled. What enters the boiler is each amine's feed plus what returns, and only the feed costs money.
@@ -51,8 +52,8 @@
 - A fault in the layout is reported first. The age comes before any fault in the pressures' rows or the tables, and before any verdict on the targets.
 - The age is checked again once the advice is ready, so pressures that pass the limit during a slow reading get none.
 - Without `--once`, each reading's heading says when their file was written, unless finding that out fails or takes over a second.
-- One malformed row of pressures stops the advice, even if it's about a gauge that isn't in the layout. The message gives its line number, unless the fault is that the file isn't UTF-8.
-- Well-formed rows that name nothing in the layout are ignored, whatever pressure they give.
+- One malformed row of pressures stops the advice, even if it's about a last line or a gauge that isn't in the layout. The message gives its line number, unless the fault is that the file isn't UTF-8.
+- Well-formed rows that name a last line, or nothing in the layout, are ignored, whatever pressure they give.
 - If every line can be reached alone but not all at once, the refusal names a set of lines that conflict, with none to spare.
 - Of settings that cost the same, any may be recommended, but the same files always give the same one.
 - Rounding favors the line: a setting that clears a target by less than a millionth of the amine needed may be passed over.

@@ -83,7 +83,8 @@ example/ has one of each, with made-up figures.
   - Both are from 0 to 100, with up to two decimal places. Each amine needs a way out: some blowdown, a line whose `max` is under 100, or a deaerator loss.
   - A pump's `now_steps` is a whole number from 0 to 100,000. Give it for every pump or for none.
   - `min_saving_per_day` is from 0 to 10,000, with up to two decimal places, and 0 if it's left out. Without `now_steps` it has no effect.
-- **The pressures** are CSV, with a row for the boiler and for each line, in kPa absolute. The file has to end with a newline.
+- **The pressures** are CSV, with one row for the boiler and one for each line that feeds another, in kPa absolute. The file has to end with a newline.
+  - A last line is one that feeds no other. Its rows are ignored, so they may give any pressure, be doubled or be missing.
 - **The tables** are a folder with a file AMINE.ratios for each amine. Each row is a pressure in kPa absolute and the amine's concentration in steam divided by that in water. Pressures rise from row to row, and ratios between rows are interpolated linearly. Each file has to end with a newline.
 
 A file that's missing or damaged, or that hangs, costs only the readings that meet it. Each says "No advice:" and why. A reading waits up to 30 seconds for the layout, 30 for the pressures and 90 for the tables. But a table that's damaged at the start stops the start.
@@ -106,6 +107,7 @@ About moving the pumps:
 About the files:
 - An accepted layout's lines have different names, each is fed by the line or boiler that it names, and they all lead to the boiler with no cycle.
 - In an accepted layout, each amine has a way out: some blowdown, a deaerator loss or condensate that isn't returned.
+- A last line's pressure is never passed on from the pressures file, and every other line's is. That a last line's rows can't stop the advice is only tested.
 - Advice rests only on ratios that are positive and within their table's bounds, at pressures that the table covers. This relies on the check in the next section. The bounds come from the tables as that same reading read them. Reading the tables, finding their bounds, and that the C module uses the same tables are only tested.
 - No dose or refusal is given if the pressures are older than the limit by the time that it's ready. Finding out when their file was written is only tested.
 

@@ -93,7 +93,10 @@ fn ask(
   claim if succeeds and result is some(ratios) { is_within(on_file, plant, pressures, ratios) }
 
   names = [plant.boiler.name] + plant.lines.map(line => line.name)
-  all_kpa = [pressures.boiler] + pressures.lines
+
+  // A last line passes on no steam, so its ratio changes nothing. It's given the boiler's, which
+  // every table has to cover anyway.
+  all_kpa = [pressures.boiler] + pressures.lines.map(kpa => kpa else pressures.boiler)
 
   // The places past the last amine keep a ratio of 1, so that a blend can always be divided by it.
   var blends = List.filled(all_kpa.size, Blend.uniform(1.0))
@@ -128,7 +131,7 @@ spec fn is_within(
   ratios.lines.size == pressures.lines.size and every place, amine in plant.amines {
     fits(on_file.get(amine.name), pressures.boiler, ratios.boiler.parts[place])
       and every line, kpa in pressures.lines {
-        fits(on_file.get(amine.name), kpa, ratios.lines[line].parts[place])
+        fits(on_file.get(amine.name), kpa else pressures.boiler, ratios.lines[line].parts[place])
       }
   }
 }

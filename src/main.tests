@@ -87,13 +87,13 @@ test "a layout that isn't a tree is rejected by its line's name" with scenarios 
 
 test "a ratio is never guessed" with scenarios {
   with_plant(() => {
-    write_file("now.csv", pressures_csv.replace("200", "99.5"))
+    write_file("now.csv", pressures_csv.replace("700", "99.5"))
     expect_reading(
       2,
-      "No advice: far is at 99.5 kPa, but the table for mild covers only 100 to 1100 kPa\n",
+      "No advice: main is at 99.5 kPa, but the table for mild covers only 100 to 1100 kPa\n",
     )
-    write_file("now.csv", pressures_csv.replace("far,200\n", ""))
-    expect_reading(2, "No advice: now.csv: there's no pressure for far\n")
+    write_file("now.csv", pressures_csv.replace("main,700\n", ""))
+    expect_reading(2, "No advice: now.csv: there's no pressure for main\n")
     write_file("now.csv", pressures_csv)
     change_layout("volatile", "new")
     expect_reading(2, "No advice: there was no new.ratios when the tables were loaded\n")

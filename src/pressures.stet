@@ -3,8 +3,9 @@
 import csv
 import ./plant { Plant }
 
-// Absolute pressures in kPa. `lines` is in the layout's order.
-pub data Pressures { boiler: F64, lines: List<F64> }
+// Absolute pressures in kPa. `lines` is in the layout's order. A last line has none, since all the
+// steam that reaches it condenses there, whatever its pressure.
+pub data Pressures { boiler: F64, lines: List<F64?> }
 
 pub type Fault = unfinished | missing(line: Text) | given_twice(line: Text) | invalid(line: Text)
 
@@ -23,6 +24,11 @@ pub Fault is Shown {
 data Row is csv.Csv { line: Text, kpa_abs: Text }
 
 pub fn Pressures.parse(text: Str, plant: Plant) -> Pressures {
+  claim if succeeds {
+    result.lines.size == plant.lines.size
+      and every line, kpa in result.lines { (kpa is none) == plant.tree.is_last(line) }
+  }
+
   // Otherwise 450 kPa could be read as 45 while another program writes the file.
   if not text.ends_with("\n") { fail Fault.unfinished }
 
@@ -31,10 +37,13 @@ pub fn Pressures.parse(text: Str, plant: Plant) -> Pressures {
     readings.get_or_insert(row.line, []).push(row.kpa_abs)
   }
 
-  Pressures {
-    boiler: pressure_of(plant.boiler.name, readings),
-    lines: plant.lines.map(line => pressure_of(line.name, readings)),
+  boiler = pressure_of(plant.boiler.name, readings)
+  var lines = List<F64?>()
+  for line, is_last in plant.tree.last_lines() {
+    lines.push(if is_last { none } else { pressure_of(plant.lines[line].name, readings) })
   }
+
+  Pressures { boiler, lines }
 }
 
 fn pressure_of(line: Str, readings: Map<Text, List<Text>>) -> F64 {

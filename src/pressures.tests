@@ -4,15 +4,16 @@ import ./samples { layout_json, pressures_csv, small_plant }
 fn parse(text: Str) -> Pressures { Pressures.parse(text, small_plant()) }
 
 test "pressures are put in the layout's order, and other gauges are ignored" {
-  expected = Pressures { boiler: 1100.0, lines: [200.0, 700.0] }
+  expected = Pressures { boiler: 1100.0, lines: [none, 700.0] }
   expect parse(pressures_csv) == expected
   expect parse(pressures_csv + "yard,broken\nyard,\n") == expected
   expect parse("kpa_abs,line\r\n200, far\r\n\r\n1100,boiler\r\n700,main\r\n") == expected
 }
 
-test "the boiler and each line need exactly one positive pressure" {
+test "the boiler and each line that feeds another need exactly one positive pressure" {
   expect parse(pressures_csv.replace("boiler", "other")) fails Fault.missing("boiler")
-  expect parse(pressures_csv + "far,200\n") fails Fault.given_twice("far")
+  expect parse(pressures_csv.replace("main", "other")) fails Fault.missing("main")
+  expect parse(pressures_csv + "main,700\n") fails Fault.given_twice("main")
   expect parse(
     pressures_csv.replace("700", each("0", "-5", "NaN", "inf", "1e999", "", "high"))
   ) fails Fault.invalid("main")
@@ -21,17 +22,17 @@ test "the boiler and each line need exactly one positive pressure" {
 test "any name that the layout accepts can be given a pressure" (middle: Text) {
   edge = each("", " ", "\t", "\u{a0}", "\u{feff}", "\"", ",", "#", "'")
   name = each(edge + middle, middle + edge)
-  plant = Plant.parse(layout_json.replace(`"far"`, json.encode(name))) catch _ { return }
+  plant = Plant.parse(layout_json.replace(`"main"`, json.encode(name))) catch _ { return }
 
   var file = csv.Writer.for_programs(',')
-  for (line, kpa) in [("line", "kpa_abs"), (name[..], "200"), ("main", "700"), ("boiler", "1100")] {
+  for (line, kpa) in [("line", "kpa_abs"), ("far", "200"), (name[..], "700"), ("boiler", "1100")] {
     file.write_row([line, kpa])
   }
 
-  expect Pressures.parse(file.take_text(), plant).lines == [200.0, 700.0]
+  expect Pressures.parse(file.take_text(), plant).lines == [none, 700.0]
 }
 
-test "no part of a half-written file is accepted" {
+test "a half-written file is accepted only if it lacks just a last line's row" {
   for size in 0..pressures_csv.size {
     is_accepted = {
       _ = parse(pressures_csv[..size])
@@ -40,6 +41,6 @@ test "no part of a half-written file is accepted" {
       false
     }
 
-    expect not is_accepted
+    expect is_accepted == (pressures_csv[size..] == "far,200\n")
   }
 }

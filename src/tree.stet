@@ -77,6 +77,24 @@ pub fn Tree.flow_order(self) -> List<Size> {
   order
 }
 
+// A last line is one that feeds no other.
+pub spec fn Tree.is_last(self, line: Int) -> Bool {
+  every above in @upstream { not (above is some(feeder) and feeder == line) }
+}
+
+// Says of each line whether it's a last one.
+pub fn Tree.last_lines(self) -> List<Bool> {
+  claim result.size == @upstream.size
+  claim every line, is_last in result { is_last == @is_last(line) }
+
+  var is_last = List.filled(@upstream.size, true)
+  for above in @upstream {
+    if above is some(feeder) { is_last[feeder] = false }
+  }
+
+  is_last
+}
+
 fn find_upstreams(boiler: Str, links: [Link]) -> List<Size?> {
   claim if succeeds { result.size == links.size and follows(result, boiler, links) }
   claim if succeeds { has_distinct_names(boiler, links) }

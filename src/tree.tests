@@ -11,6 +11,7 @@ test "lines may be listed in any order" {
   tree = Tree.of("boiler", layout([("far", "main"), ("main", "boiler"), ("near", "boiler")]))
   expect tree.upstream == [1, none, none]
   expect tree.flow_order() == [1, 2, 0]
+  expect tree.last_lines() == [true, false, true]
 }
 
 test "a cycle names its own lines, and not one that only hangs from it" {

@@ -23,8 +23,8 @@ await '^No advice: ratios: deae.ratios: line 4: expected a pressure and a ratio$
 change ratios/deae.ratios 's/^oops /450 /'
 await "^$first_cost"
 
-change pressures.csv 's/,170/,90/'
-await '^No advice: tank farm is at 90 kPa'
+change pressures.csv 's/,310/,90/'
+await '^No advice: heating is at 90 kPa'
 
 # Wider tables take effect, for the module and for the check of its bounds.
 for table in ratios/*; do change "$table" 's/^100 /80 /'; done
