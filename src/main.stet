@@ -84,6 +84,13 @@ fn advise(options: Options, tables: Tables) -> (Outcome, Text) {
       and verdict == advice.advise(plant, ratios)
   }
 
+  // Ratios are looked up only at pressures that have been checked against this layout.
+  claim before lookup.distribution(_, _, plant, pressures) {
+    any Pressures.parse(_, asked) returned parsed {
+      identical(asked, plant) and identical(parsed, pressures)
+    }
+  }
+
   // By the clock once the advice is worded, its pressures are within the limit.
   claim after report.describe(_, _, _) returned _ { fails or Clock.now called }
   claim if succeeds {

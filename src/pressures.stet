@@ -1,6 +1,7 @@
 // The pressures file: CSV with the columns `line` and `kpa_abs`.
 
 import csv
+import decimal { Unbounded }
 import ./plant { Plant }
 
 // Absolute pressures in kPa. `lines` is in the layout's order. A last line has none, since all the
@@ -29,6 +30,18 @@ pub fn Pressures.parse(text: Str, plant: Plant) -> Pressures {
       and every line, kpa in result.lines { (kpa is none) == plant.tree.is_last(line) }
   }
 
+  // No pressure is over 10% above that of the line or boiler that feeds it.
+  claim if succeeds {
+    every line, reading in result.lines {
+      if reading is some(kpa) {
+        match plant.tree.upstream[line] {
+          some(feeder) => result.lines[feeder] is some(upstream) and not is_too_high(kpa, upstream)
+          none => not is_too_high(kpa, result.boiler)
+        }
+      }
+    }
+  }
+
   // Otherwise 450 kPa could be read as 45 while another program writes the file.
   if not text.ends_with("\n") { fail Fault.unfinished }
 
@@ -52,4 +65,14 @@ fn pressure_of(line: Str, readings: Map<Text, List<Text>>) -> F64 {
   kpa = reading.to_float() else fail Fault.invalid(line)
   if not (0.0 < kpa < F64.infinity()) { fail Fault.invalid(line) }
   kpa
+}
+
+// Whether a pressure is over 10% above another. This compares the decimals that they print as,
+// since arithmetic in floats can put one that's exactly 10% above on either side.
+fn is_too_high(kpa: F64, upstream_kpa: F64) -> Bool {
+  written = "{upstream_kpa}"
+  (digits, power) = (decimal.split(written) else panic("a pressure is finite")).significant()
+  units = digits.to_int() else panic("a pressure is above 0, and prints with up to 17 digits")
+  limit = Unbounded.read("{units * 11}e{power - 1}") else panic("that's a number")
+  (Unbounded.of_float(kpa) else panic("a pressure is finite")).compare(limit) > 0
 }

@@ -19,6 +19,23 @@ test "the boiler and each line that feeds another need exactly one positive pres
   ) fails Fault.invalid("main")
 }
 
+type Digits = Int where 1 <= it <= 9_999_999_999_999
+type Power = Int where -290 <= it <= 290
+
+test "exactly 10% above isn't too high, and any more is" (digits: Digits, power: Power) {
+  extra = each(-1, 0, 1)
+  upstream = "{digits * 10}e{power}".to_float() else panic("it's a number")
+  kpa = "{digits * 11 + extra}e{power}".to_float() else panic("it's a number")
+  expect is_too_high(kpa, upstream) == (extra > 0)
+}
+
+test "the largest and smallest pressures can be compared" {
+  rising = [5.0e-324, 1.0e-300, 0.30000000000000004, 999.9999999999999, 1.0e21, F64.max_value()]
+  for at, kpa in rising {
+    for other, upstream in rising { expect is_too_high(kpa, upstream) == (at > other) }
+  }
+}
+
 test "any name that the layout accepts can be given a pressure" (middle: Text) {
   edge = each("", " ", "\t", "\u{a0}", "\u{feff}", "\"", ",", "#", "'")
   name = each(edge + middle, middle + edge)

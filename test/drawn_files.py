@@ -16,6 +16,7 @@ CASE_COUNT = 800
 ALIKE_CASE_COUNT = 200
 RETURNS_CASE_COUNT = 600
 TRIP_CASE_COUNT = 200
+GAUGE_CASE_COUNT = 200
 rng = random.Random(int(sys.argv[1]) if len(sys.argv) > 1 else 1)
 
 
@@ -72,11 +73,16 @@ class Plant:
         self.min_saving = None
         self.tables = {amine["name"]: draw_table() for amine in self.amines}
 
-        # Some pressures are exactly a row's, or a table's end.
+        # Some pressures are exactly a row's, a table's end, or 10% above their upstream's.
         rows = [kpa for table in self.tables.values() for kpa, _ in table]
-        self.kpa = {
-            name: rng.choice([rng.choice(rows), round(rng.uniform(100, 2000), 1)]) for name in ["drum", *self.named]
-        }
+        self.kpa = {}
+        for name in ["drum", *sorted(self.named)]:
+            most = 2000 if name == "drum" else float(min(self.most_kpa(name), 2000))
+            row = rng.choice([kpa for kpa in rows if kpa <= most])
+            self.kpa[name] = rng.choice([row, most, round(rng.uniform(100, int(most)), 1)])
+
+    def most_kpa(self, name):
+        return exact(self.kpa[self.named[name]["upstream"]]) * exact(1.1)
 
     def with_returns(self):
         for line in self.lines:
@@ -358,6 +364,21 @@ def check_trips(folder, plant):
     return reasons
 
 
+def check_wrong_gauges(folder, plant):
+    """Raises some pressures a little or far over their limits. Returns how many count as too high."""
+    for name in sorted(plant.named):
+        if rng.random() < 0.5:
+            plant.kpa[name] = float(plant.most_kpa(name) + exact(rng.choice([1e-8, 0.1, 5000])))
+    high = [name for name in plant.named if not plant.is_last(name) and exact(plant.kpa[name]) > plant.most_kpa(name)]
+    if high:
+        upstream = plant.named[high[0]]["upstream"]
+        kpa, upstream_kpa = (str(plant.kpa[name]).removesuffix(".0") for name in (high[0], upstream))
+        reason = f"{high[0]} is at {kpa} kPa, over 10% above the {upstream_kpa} kPa of {upstream}, which feeds it"
+        result = plant.run(folder)
+        assert (result.returncode, result.stdout) == (2, f"No advice: pressures.csv: {reason}\n"), (reason, result)
+    return len(high)
+
+
 def draw_case(case):
     amine_count = case % 8 + 1
     if case % 5 == 0:
@@ -390,3 +411,6 @@ for case in range(TRIP_CASE_COUNT):
     plant = plant_with_alike_amines(case % 7 + 2) if case % 3 == 0 else draw_case(case)[0]
     trips.update(check_trips(f"trip{case}", plant.with_returns() if rng.random() < 0.5 else plant))
 assert all(trips[kind] for kind in ["already set", "worth it", "left", "out of range", "overdosed", "acidic"]), trips
+
+too_high = collections.Counter(check_wrong_gauges(f"gauge{case}", Plant(2, 20)) for case in range(GAUGE_CASE_COUNT))
+assert too_high[1] and too_high[2], too_high

@@ -36,8 +36,10 @@ for amine in amines:
     with open(f"ratios/{amine['name']}.ratios", "w") as table:
         table.write(f"100 {ratio * 0.6}\n2000 {ratio * 1.4}\n")
 with open("pressures.csv", "w") as pressures:
-    pressures.write("line,kpa_abs\nboiler,1900\n")
-    pressures.writelines(f"{line['name']},{rng.uniform(150, 1800):.1f}\n" for line in lines)
+    kpa = {"boiler": 1900}
+    for line in lines:
+        kpa[line["name"]] = 150 + (kpa[line["upstream"]] - 150) * rng.uniform(0.7, 1)
+    pressures.writelines(["line,kpa_abs\n", *(f"{name},{value:.1f}\n" for name, value in kpa.items())])
 
 
 def advise(ceiling, **more):
