@@ -18,6 +18,7 @@
 12. The recommended setting is the same wherever the pumps are now.
 13. I'm never told to leave the pumps at a setting that breaks rule 1 or 2, however little moving them would save.
 14. A last line's pressure never changes or stops the advice.
+15. No advice rests on a pressure that's over 10% above that of its upstream.
 
 ## Other rules
 - The advice is for a plant that has settled. What enters the boiler is each amine's feed plus what returns, and only the feed costs money.
@@ -51,6 +52,8 @@
 - The pressures' age is the time since their file was last written, and one that's dated ahead of the clock counts as new. A pipe is as old as its last delivery.
 - A fault in the layout is reported first. The age comes before any fault in the pressures' rows or the tables, and before any verdict on the targets.
 - The age is checked again once the advice is ready, so pressures that pass the limit during a slow reading get none.
+- A line that's over 10% above its upstream is reported after the rows' other faults, and before any fault in that reading's tables. The first such line in the layout is named. A table that's damaged at the start still stops the start, before any pressure is read.
+- The 10% is judged exactly, on the pressures as a message would print them. One that's written with over 15 digits may be rounded first.
 - Without `--once`, each reading's heading says when their file was written, unless finding that out fails or takes over a second.
 - One malformed row of pressures stops the advice, even if it's about a last line or a gauge that isn't in the layout. The message gives its line number, unless the fault is that the file isn't UTF-8.
 - Well-formed rows that name a last line, or nothing in the layout, are ignored, whatever pressure they give.

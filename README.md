@@ -9,6 +9,7 @@ Read these before you dose by it.
 - The only acid is carbon dioxide, at the level that's measured in each line's condensate, and nothing but it and the amines is in the water. pH is that of a sample cooled to 25 °C.
 - The dosage ceiling limits all the amines that enter the boiler together, fed or returned, for each kilogram of steam that the boiler makes. To limit one amine, use its pump's range.
 - Every line is a return line, which condenses some steam and has a target of its own. Take one that's shut off out of the layout.
+- **The gauges and the tables are believed.** The advisor notices a pressure that's over 10% above that of its upstream, or outside a table. Other wrong pressures, and mistyped ratios, aren't noticed, and can give a dose that leaves a line short.
 - Nothing is vented. All the steam that reaches a last line condenses there, so that line's own pressure doesn't change its pH. The pressures upstream of it do.
 
 ## Running it
@@ -85,6 +86,7 @@ example/ has one of each, with made-up figures.
   - `min_saving_per_day` is from 0 to 10,000, with up to two decimal places, and 0 if it's left out. Without `now_steps` it has no effect.
 - **The pressures** are CSV, with one row for the boiler and one for each line that feeds another, in kPa absolute. The file has to end with a newline.
   - A last line is one that feeds no other. Its rows are ignored, so they may give any pressure, be doubled or be missing.
+  - Any other line that's more than 10% above the line or boiler that feeds it gets no advice, and the message names it. Exactly 10% passes.
 - **The tables** are a folder with a file AMINE.ratios for each amine. Each row is a pressure in kPa absolute and the amine's concentration in steam divided by that in water. Pressures rise from row to row, and ratios between rows are interpolated linearly. Each file has to end with a newline.
 
 A file that's missing or damaged, or that hangs, costs only the readings that meet it. Each says "No advice:" and why. A reading waits up to 30 seconds for the layout, 30 for the pressures and 90 for the tables. But a table that's damaged at the start stops the start.
@@ -108,6 +110,7 @@ About the files:
 - An accepted layout's lines have different names, each is fed by the line or boiler that it names, and they all lead to the boiler with no cycle.
 - In an accepted layout, each amine has a way out: some blowdown, a deaerator loss or condensate that isn't returned.
 - A last line's pressure is never passed on from the pressures file, and every other line's is. That a last line's rows can't stop the advice is only tested.
+- No advice rests on a pressure that the 10% check finds too high for the line or boiler that feeds it. That check's arithmetic, that it lets every other pressure pass, and which line it names are only tested.
 - Advice rests only on ratios that are positive and within their table's bounds, at pressures that the table covers. This relies on the check in the next section. The bounds come from the tables as that same reading read them. Reading the tables, finding their bounds, and that the C module uses the same tables are only tested.
 - No dose or refusal is given if the pressures are older than the limit by the time that it's ready. Finding out when their file was written is only tested.
 

@@ -8,7 +8,12 @@ import ./plant { Plant }
 // steam that reaches it condenses there, whatever its pressure.
 pub data Pressures { boiler: F64, lines: List<F64?> }
 
-pub type Fault = unfinished | missing(line: Text) | given_twice(line: Text) | invalid(line: Text)
+pub type Fault =
+  | unfinished
+  | missing(line: Text)
+  | given_twice(line: Text)
+  | invalid(line: Text)
+  | too_high(line: Text, kpa: F64, upstream: Text, upstream_kpa: F64)
 
 pub Fault is Shown {
   fn text(self) -> Text {
@@ -17,6 +22,7 @@ pub Fault is Shown {
       :missing(line) => "there's no pressure for {line}"
       :given_twice(line) => "there's more than one pressure for {line}"
       :invalid(line) => "the pressure for {line} isn't a positive number"
+      :too_high(line, kpa, upstream, upstream_kpa) => "{line} is at {kpa} kPa, over 10% above the {upstream_kpa} kPa of {upstream}, which feeds it"
     }
   }
 }
@@ -56,7 +62,27 @@ pub fn Pressures.parse(text: Str, plant: Plant) -> Pressures {
     lines.push(if is_last { none } else { pressure_of(plant.lines[line].name, readings) })
   }
 
-  Pressures { boiler, lines }
+  pressures = Pressures { boiler, lines }
+  for line, reading in pressures.lines {
+    invariant every done in 0..line {
+      if pressures.lines[done] is some(kpa) {
+        pressures.upstream_of(done, plant) is some(upstream) and not is_too_high(kpa, upstream)
+      }
+    }
+
+    kpa = reading else continue
+    upstream_kpa = pressures.upstream_of(line, plant) else panic("what feeds a line isn't last")
+    if is_too_high(kpa, upstream_kpa) {
+      upstream = plant.lines[line].upstream else panic("the layout is a tree")
+      fail Fault.too_high(plant.lines[line].name, kpa, upstream, upstream_kpa)
+    }
+  }
+
+  pressures
+}
+
+fn Pressures.upstream_of(self, line: Int, plant: Plant) -> F64? {
+  if plant.tree.upstream[line] is some(feeder) { @lines[feeder] } else { @boiler }
 }
 
 fn pressure_of(line: Str, readings: Map<Text, List<Text>>) -> F64 {
