@@ -830,13 +830,22 @@ test "a figure alone adds no ending, and a refusal has none" with scenarios {
 test "a setting that leaves a line short or is out of range is moved, whatever the figure"
     with scenarios {
   with_example(() => match each(0..4) {
-    0 => expect_ending("10000", [16, 0, 43], "Move cyclohexylamine from 43 to 44.\n")
-    1 => expect_ending(
-      "10000",
-      [18, 0, 43],
-      "Move morpholine from 18 to 16.\nMove cyclohexylamine from 43 to 44.\n",
-    )
-    2 => expect_ending("10000", [101, 0, 44], "Move morpholine from 101 to 16.\n")
+    0 => expect_ending(each("0.25", "10000"), [16, 0, 43], """
+      As set now, tank farm is at pH 8.43, under its target.
+      Move cyclohexylamine from 43 to 44.
+
+      """)
+    1 => expect_ending("10000", [18, 0, 43], """
+      As set now, tank farm is at pH 8.47, under its target.
+      Move morpholine from 18 to 16.
+      Move cyclohexylamine from 43 to 44.
+
+      """)
+    2 => expect_ending(each("0", "10000"), [101, 0, 44], """
+      As set now, morpholine is outside its pump's range.
+      Move morpholine from 101 to 16.
+
+      """)
     else => expect_ending("10000", [100, 0, 44], leave("12.50"))
   })
 }
@@ -847,7 +856,43 @@ test "a setting that's over the ceiling only with the most return is moved" with
     edit_file("layout.json", `"max_steps": 100`, `"max_steps": 100, "now_steps": 14`)
     expect run_example("").stdout.ends_with("\n\n{leave("1.34")}")
     edit_file("layout.json", `"now_steps": 14`, `"now_steps": 16`)
-    expect run_example("").stdout.ends_with("\n\nMove morpholine from 16 to 5.\n")
+    expect run_example("").stdout
+      .ends_with("\n\nAs set now, the dose is over the ceiling.\nMove morpholine from 16 to 5.\n")
+  })
+}
+
+test "a move gives every reason, with the ranges first and the targets last" with scenarios {
+  with_returning_example(() => {
+    var layout = json.decode<Layout>(scenarios.read_file("layout.json") else panic("it's there"))
+    layout.amines[0].pump.max_steps = 40
+    layout.amines[1].pump.min_steps = 2
+    for at, steps in [50, 0, 0] { layout.amines[at].pump.now_steps = steps }
+    layout.min_saving_per_day.cents = 25
+    write_file("layout.json", json.encode(layout))
+    expect_example(0, """
+      Pump             Steps  Range  Feed (g/h)  Returned (g/h)
+      morpholine           0   0-40           0               0
+      deae                25  2-100          50   41.269-57.631
+      cyclohexylamine      8  0-100          12     6.245-7.963
+      Dose: 3.1 mg per kg of steam
+      With what returns: 5.476-6.38 mg per kg of steam, with a ceiling of 15
+      Cost: 6.71 a day
+
+      Return line  Target pH  Predicted pH
+      header            8.50     8.53-8.69
+      dryers            8.50     9.08-9.22
+      heating           8.50     8.99-9.12
+      tank farm         8.50     8.55-8.98
+
+      As set now, morpholine is outside its pump's range.
+      As set now, deae is outside its pump's range.
+      As set now, the dose is over the ceiling.
+      As set now, tank farm is at pH 7.46, under its target.
+      Move morpholine from 50 to 0.
+      Move deae from 0 to 25.
+      Move cyclohexylamine from 0 to 8.
+
+      """)
   })
 }
 

@@ -4,6 +4,7 @@ without returns, and with the pumps set near the dose."""
 import json
 import os
 import random
+import re
 import subprocess
 
 LINE_COUNT = 10_000
@@ -80,8 +81,19 @@ used = next(at for at, steps in enumerate(dose) if 0 < steps < 100_000)
 for offset, ending in [
     (0, "The pumps are already set this way."),
     (1, "Leave the pumps as they are: moving them would save only 0.00 a day."),
-    (-1, f"Move amine{used} from {dose[used] - 1} to {dose[used]}."),
 ]:
     amines[used]["pump"]["now_steps"] = dose[used] + offset
     said = advise(100, min_saving_per_day=10_000).stdout
     assert said == f"{plain}\n{ending}\n", said[-500:]
+
+# A step less leaves some line short, by too little to show.
+amines[used]["pump"]["now_steps"] = dose[used] - 1
+said = advise(100, min_saving_per_day=10_000).stdout
+short = r"(As set now, line\d+ is at pH 8\.50, under its target\.\n)+"
+move = f"Move amine{used} from {dose[used] - 1} to {dose[used]}.\n"
+assert re.fullmatch(short + re.escape(move), said.removeprefix(f"{plain}\n")), said[-500:]
+
+for amine in amines:
+    amine["pump"]["now_steps"] = 0
+short = re.findall(r"As set now, (\w+) is at pH", advise(100).stdout)
+assert short == [line["name"] for line in lines], len(short)
