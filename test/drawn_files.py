@@ -315,8 +315,26 @@ def check(folder, plant, judge):
         raise
 
 
+def checked_warnings(plant, text, now):
+    """Returns the rest of an ending, once it begins with all that's wrong with the present setting."""
+    warnings = [
+        f"{amine['name']} is outside its pump's range"
+        for amine, pump, steps in zip(plant.amines, plant.pumps, now)
+        if not pump["min_steps"] <= steps <= pump["max_steps"]
+    ]
+    if not plant.is_within_ceiling(now):
+        warnings.append("the dose is over the ceiling")
+    for line in plant.lines:
+        if not plant.reaches([line], now):
+            warnings.append(f"{line['name']} is at pH {plant.ph(line, now, 'min'):.2f}, under its target")
+    expected = "".join(f"As set now, {warning}.\n" for warning in warnings)
+    assert text.startswith(expected), expected
+    return text.removeprefix(expected)
+
+
 def checked_ending(plant, text, now, dose):
     """Returns the reason for the ending, once it's the right one."""
+    text = checked_warnings(plant, text, now)
     saving = plant.daily_cost(now) - plant.daily_cost(dose)
     if now == dose:
         assert text == "The pumps are already set this way.\n"
@@ -339,15 +357,15 @@ def checked_ending(plant, text, now, dose):
 
 
 def check_trips(folder, plant):
-    """Sets the pumps near the dose a few times. That may add an ending, and nothing else."""
+    """Sets the pumps near the dose a few times, and then far from it. That may add an ending, and nothing else."""
     plain = plant.run(folder)
     dose = checked_dose(plant, plain.stdout) if plain.returncode == 0 else plant.lowest
     reasons = []
-    for trip in range(3):
-        now = [max(steps + rng.choice([-1, 0, 0, 0, 1, 3]), 0) for steps in dose]
+    for trip, offsets in enumerate([[-1, 0, 0, 0, 1, 3]] * 3 + [[-100_000, -100_000, 0, 100_000]]):
+        now = [min(max(steps + rng.choice(offsets), 0), 100_000) for steps in dose]
         for pump, steps in zip(plant.pumps, now):
             pump["now_steps"] = steps
-        cents = max(int((plant.daily_cost(now) - plant.daily_cost(dose)) * 100), 0)
+        cents = min(max(int((plant.daily_cost(now) - plant.daily_cost(dose)) * 100), 0), 999_999)
         plant.min_saving = rng.choice([None, cents / 100, (cents + 1) / 100, 10_000])
         result = plant.run(f"{folder}-{trip}")
         try:
