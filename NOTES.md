@@ -1,7 +1,7 @@
 # Notes
 
 ## Open questions
-- Should the operator be told to leave pumps whose present setting misses a target, is over the ceiling or is outside a pump's range? Such a setting often costs less than the recommended one, so by its saving alone it would be left. That would break rules 1 and 2, and the trip isn't just to save money, so the advisor says to move them (rule 13). It uses the same "Move" lines, and doesn't say why.
+- Where some amine returns, may a setting that's exactly at the ceiling be called "over the ceiling"? The present setting is judged just as a recommended one is, with a millionth to spare, so the operator can be told that of one that's at the ceiling or within a millionth under it. Rule 16 holds only to within that millionth.
 
 ## Rules that must always hold
 1. A recommended setting brings every return line to its pH target, at any returns within the layout's ranges.
@@ -19,6 +19,7 @@
 13. I'm never told to leave the pumps at a setting that breaks rule 1 or 2, however little moving them would save.
 14. A last line's pressure never changes or stops the advice.
 15. No advice rests on a pressure that's over 10% above that of its upstream.
+16. A "Move" gives every reason why the present setting can't be left, and none that's untrue.
 
 ## Other rules
 - The advice is for a plant that has settled. What enters the boiler is each amine's feed plus what returns, and only the feed costs money.
@@ -31,6 +32,7 @@
 - Giving `now_steps` for only some pumps rejects the layout. That's checked last, and the first pump without it is named.
 - A `now_steps` outside its pump's range doesn't reject the layout. The pump is to be moved.
 - The present setting is judged just as a recommended one is: at the least return for the targets and the most for the ceiling, and with the same millionth to spare.
+- A line is judged before its pH is rounded, so one that's just short can be "at pH 8.50, under its target" of 8.50.
 - The saving is compared exactly, and rounded only to print it, so "would save only 0.15" can be printed with a `min_saving_per_day` of 0.15. A saving of exactly that figure is worth the trip. So with a figure of 0, the pumps are moved to the recommended setting even from one that costs the same.
 - A line's only acid is its measured carbon dioxide, and its pH is that of a sample cooled to 25 °C.
 - The dosage ceiling limits all the amines that enter the boiler together, fed or returned, for each kilogram of steam.

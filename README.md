@@ -72,7 +72,14 @@ The recommended setting is the same as without them. It's followed by one of thr
     Move morpholine from 30 to 16.
     Move deae from 10 to 0.
 
-You're told to leave the pumps only if their present setting reaches every target, is within the ceiling and the pumps' ranges, and costs less than `min_saving_per_day` more than the recommended one. **If it misses a target, or is over the ceiling or out of range, you're told to move them, whatever that saves or costs.** So don't skip a "Move" because it looks small. The figures above the ending are always for the recommended setting.
+You're told to leave the pumps only if their present setting reaches every target, is within the ceiling and the pumps' ranges, and costs less than `min_saving_per_day` more than the recommended one. **If it misses a target, or is over the ceiling or out of range, you're told to move them, whatever that saves or costs.** Such a move is urgent, and every reason for it comes just before the "Move" lines:
+
+    As set now, morpholine is outside its pump's range.
+    As set now, the dose is over the ceiling.
+    As set now, tank farm is at pH 7.46, under its target.
+    Move morpholine from 50 to 0.
+
+There's a line for each such pump and each such return line, in the layout's order, and the pH is at the least return. A move with no such line is only about cost. The figures above the ending are always for the recommended setting.
 
 **After you move a pump, update its `now_steps`.** The advisor can't see the pumps, and judges the setting that the layout gives. The next reading picks up the change, with no restart.
 
@@ -92,7 +99,7 @@ example/ has one of each, with made-up figures.
 A file that's missing or damaged, or that hangs, costs only the readings that meet it. Each says "No advice:" and why. A reading waits up to 30 seconds for the layout, 30 for the pressures and 90 for the tables. But a table that's damaged at the start stops the start.
 
 ## What's proved
-The advisor turns each line's pH target into a whole-number rule about the pumps' steps. In a plant with returns, it does the same for the ceiling. Below, "reaches a target" and "within the ceiling" mean meeting those rules. They err on the safe side by up to a millionth, so **where amine returns, a setting that's exactly at the ceiling can count as over it.** It can then be refused, or you can be told to move from it for less than your figure.
+The advisor turns each line's pH target into a whole-number rule about the pumps' steps. In a plant with returns, it does the same for the ceiling. Below, "reaches a target" and "within the ceiling" mean meeting those rules. They err on the safe side by up to a millionth, so **where amine returns, a setting that's exactly at the ceiling can count as over it.** It can then be refused, or you can be told that it's over the ceiling and to move from it.
 
 The proofs are about what the advisor decides, once it has accepted the files and if its search finishes. Making the rules from the chemistry, accepting every good file and printing the decision are only tested.
 
@@ -104,7 +111,9 @@ About the dose:
 
 About moving the pumps:
 - Given the same ratios, `now_steps` and `min_saving_per_day` never change an accepted layout's recommended setting or refusal.
-- The pumps are "already set" if every one is at its recommended step. If not, they're to be left if their present setting is within the ranges and the ceiling, reaches every target, and moving them would save less than `min_saving_per_day`. In every other case they're to be moved. Passing the present setting to this decision, and listing the moves, are only tested.
+- The pumps are "already set" if every one is at its recommended step. If not, they're to be left if their present setting is within the ranges and the ceiling, reaches every target, and moving them would save less than `min_saving_per_day`. In every other case they're to be moved.
+- A move's reasons include a pump just if it's outside its range, the ceiling just if the present setting isn't within it, and a line just if that setting doesn't reach its target.
+- Passing the present setting to these decisions, the reasons' order and pH, and listing the moves are only tested.
 
 About the files:
 - An accepted layout's lines have different names, each is fed by the line or boiler that it names, and they all lead to the boiler with no cycle.
@@ -120,7 +129,7 @@ At each reading the advisor reads the tables' files, has the C module load them,
 ## What's only tested
 - The chemistry, which is in floats: the predicted pH, and that a line's rule matches its target. It's compared with textbook solutions, with a separate model that tries every setting of one to eight amines, and with that model's pH at the ends of every range. It hasn't been compared with a real plant.
 - What returns, which is in floats too. The model sends each amine round the loop, and checks doses at returns drawn from within their ranges. That nothing over the ceiling is allowed, and that all that's a millionth under it is, is checked against exact fractions for loops that are nearly closed.
-- Reading the files, even ones that are cut short, the C module's interpolation, asking it about the right pressure, and printing the advice. A second model checks what the built program prints for 1,600 drawn sets of files, with one to eight amines, with and without returns. It checks 600 more that have `now_steps`, which may add the right ending and change nothing else.
+- Reading the files, even ones that are cut short, the C module's interpolation, asking it about the right pressure, and printing the advice. A second model checks what the built program prints for 1,600 drawn sets of files, with one to eight amines, with and without returns. It checks 800 more that have `now_steps`, which may add the right ending and change nothing else.
 - That a running advisor says what a fresh start would. The two are compared after each of 200 drawn changes to the tables, with and without crashes.
 - Giving up on a file that hangs, and advising again afterward. That's tested with named pipes and on a simulated share, but not on a real one. There each call that's given up keeps a thread until the share answers.
 - That every real tree is accepted, and that a rejected layout names the right line.

@@ -5,7 +5,7 @@ import ./ceiling { Ceiling }
 import ./plant { Amine, Extreme, Layout, Line, Plant, max_amines }
 import ./rules { Region, Rule, Setting, Weights, meets, meets_all, total, weigh }
 import ./steam { Distribution }
-import ./verdict { Problem, Verdict }
+import ./verdict { Harms, Problem, Verdict }
 import ./water
 
 // What a line needs is counted in this many parts.
@@ -91,7 +91,7 @@ pub proof fn now_steps_are_ignored(a: Layout, b: Layout, ratios: Distribution) {
 pub type Trip =
   | already_set
   | not_worth_it(saving: Int)  // in the units of `step_cost`
-  | needed
+  | needed(Harms)              // There are none if the trip is only to save money.
 
 pub fn judge_trip(plant: Plant, ratios: Distribution, now: Setting, dose: Setting) -> Trip {
   spec is_safe = is_allowed(plant, ceiling_rule(plant, ratios), now)
@@ -102,19 +102,37 @@ pub fn judge_trip(plant: Plant, ratios: Distribution, now: Setting, dose: Settin
   claim (result is :already_set) == (now == dose)
 
   // Nobody is sent just to save too little, and everybody is sent to save enough.
-  claim (result is :needed) == (now != dose and not (is_safe and is_too_little))
+  claim (result is :needed(_)) == (now != dose and not (is_safe and is_too_little))
 
   // The pumps are never left out of range, over the ceiling, or with a line short.
   claim if result is :not_worth_it(saving) { is_safe and saving == saved }
 
+  // A trip comes with every reason why the pumps can't be left, and with no other.
+  claim if result is :needed(harms) {
+    every at, amine in plant.amines {
+      harms.out_of_range.has(at) != (amine.pump.min_steps <= now[at] <= amine.pump.max_steps)
+    }
+  }
+
+  claim if result is :needed(harms) {
+    harms.is_over_ceiling != is_under(plant, ceiling_rule(plant, ratios), now)
+  }
+
+  claim if result is :needed(harms) {
+    every line, target in target_rules(plant, ratios) {
+      harms.under_target.has(line) != meets(now, target)
+    }
+  }
+
   if now == dose { return :already_set }
 
   problem = problem_for(plant, ratios)
-  if not problem.accepts(now) { return :needed }
+  harms = problem.harms_of(now)
+  if not harms.is_empty() { return :needed(harms) }
 
   saving = weigh(problem.costs, now) - weigh(problem.costs, dose)
   is_worth_it = i128(saving) * 24 >= plant.min_saving_per_day.cents * cost_units_per_cent
-  if is_worth_it { :needed } else { :not_worth_it(saving) }
+  if is_worth_it { :needed(harms) } else { :not_worth_it(saving) }
 }
 
 // A layout's lowest settings are within the ceiling by their feed, but what returns of them depends
@@ -227,6 +245,9 @@ fn problem_for(plant: Plant, ratios: Distribution) -> Problem {
 
   claim every setting: Setting { total(result.costs, setting) == cost(plant, setting) }
   claim result.targets == target_rules(plant, ratios)
+  claim every at, amine in plant.amines {
+    result.range.low[at] == amine.pump.min_steps and result.range.high[at] == amine.pump.max_steps
+  }
 
   var costs: Weights = [0; max_amines]
   var range = Region { low: [0; max_amines], high: [0; max_amines] }

@@ -396,20 +396,32 @@ fn with_pumps_at(plant: Plant, now: Setting, cents: Int) -> Plant {
 }
 
 // What the model finds wrong with leaving the pumps at this setting.
-fn model_harms(plant: Plant, ratios: Distribution, now: Setting) -> List<Text> {
-  var harms = List<Text>()
+fn model_harms(plant: Plant, ratios: Distribution, now: Setting) -> Harms {
+  var out_of_range = List<Size>(), under_target = List<Size>()
   for at, amine in plant.amines {
-    if now[at] < amine.pump.min_steps { harms.push_unique("below range") }
-    if now[at] > amine.pump.max_steps { harms.push_unique("above range") }
+    if now[at] < amine.pump.min_steps or now[at] > amine.pump.max_steps { out_of_range.push(at) }
   }
 
-  if not model_is_within_ceiling(plant, most_gains(plant, ratios), now) { harms.push("overdosed") }
   least = least_gains(plant, ratios)
-  if not plant.lines.all(line => model_reaches(plant, ratios, least, line, now)) {
-    harms.push("acidic")
+  for at, line in plant.lines {
+    if not model_reaches(plant, ratios, least, line, now) { under_target.push(at) }
   }
 
-  harms
+  is_over_ceiling = not model_is_within_ceiling(plant, most_gains(plant, ratios), now)
+  Harms { out_of_range, is_over_ceiling, under_target }
+}
+
+fn kinds_of(harms: Harms, plant: Plant, now: Setting) -> List<Text> {
+  var kinds = List<Text>()
+  for at in harms.out_of_range {
+    kinds.push_unique(
+      if now[at] < plant.amines[at].pump.min_steps { "below range" } else { "above range" }
+    )
+  }
+
+  if harms.is_over_ceiling { kinds.push("overdosed") }
+  if not harms.under_target.is_empty() { kinds.push("acidic") }
+  kinds
 }
 
 test "the pumps are left just if they do no harm and moving them saves too little" {
@@ -436,14 +448,15 @@ test "the pumps are left just if they do no harm and moving them saves too littl
       expect advise(set, ratios) == :dose(dose)
 
       harms = model_harms(plant, ratios, now)
+      kinds = kinds_of(harms, plant, now)
       (expected, reason) = if now == dose {
         (Trip.already_set, "already set")
       } else if cents_saved >= F64(cents) {
-        (Trip.needed, "worth it")
-      } else if harms.is_empty() {
+        (Trip.needed(harms), "worth it")
+      } else if kinds.is_empty() {
         (Trip.not_worth_it(saving), "left")
       } else {
-        (Trip.needed, harms.join(" and "))
+        (Trip.needed(harms), kinds.join(" and "))
       }
 
       expect judge_trip(set, ratios, now, dose) == expected
@@ -475,5 +488,9 @@ test "the dearest setting that a layout can give is weighed without overflow" {
   even = Blend.uniform(1.0)
   ratios = Distribution { boiler: even, lines: plant.lines.map(_ => even) }
   expect advise(plant, ratios) == :dose([0; 8])
-  expect judge_trip(plant, ratios, [100_000; 8], [0; 8]) == :needed
+  expect judge_trip(plant, ratios, [100_000; 8], [0; 8]) == :needed(Harms {
+    out_of_range: [],
+    is_over_ceiling: plant.ceiling_mg_per_kg == 0,
+    under_target: [],
+  })
 }

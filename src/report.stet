@@ -5,7 +5,7 @@ import ./advice
 import ./plant { Extreme, Plant, Thousandths }
 import ./rules { Setting }
 import ./steam { Distribution }
-import ./verdict { Verdict }
+import ./verdict { Harms, Verdict }
 
 pub fn describe(plant: Plant, ratios: Distribution, verdict: Verdict) -> Text {
   limits =
@@ -104,8 +104,8 @@ fn ending(plant: Plant, ratios: Distribution, dose: Setting) -> Text {
     :already_set => "\nThe pumps are already set this way.\n"
     :not_worth_it(saving) =>
       "\nLeave the pumps as they are: moving them would save only {a_day(saving)}.\n"
-    :needed => {
-      var text = "\n"
+    :needed(harms) => {
+      var text = "\n" + warnings(plant, ratios, now, harms)
       for at, amine in plant.amines {
         if now[at] != dose[at] {
           text.add("Move {amine.name} from {now[at]} to {dose[at]}.\n")
@@ -115,6 +115,24 @@ fn ending(plant: Plant, ratios: Distribution, dose: Setting) -> Text {
       text
     }
   }
+}
+
+fn warnings(plant: Plant, ratios: Distribution, now: Setting, harms: Harms) -> Text {
+  var text = ""
+  for pump in harms.out_of_range {
+    text.add("As set now, {plant.amines[pump].name} is outside its pump's range.\n")
+  }
+
+  if harms.is_over_ceiling { text.add("As set now, the dose is over the ceiling.\n") }
+  if harms.under_target.is_empty() { return text }
+
+  ph = advice.predict_ph(plant, ratios, now, :least)
+  for line in harms.under_target {
+    name = plant.lines[line].name
+    text.add("As set now, {name} is at pH {ph[line].to_fixed(2)}, under its target.\n")
+  }
+
+  text
 }
 
 fn span(least: Str, most: Str) -> Text {

@@ -17,6 +17,13 @@ pub type Verdict =
   | out_of_reach(lines: List<Size>)  // No setting reaches any one of these lines' targets.
   | in_conflict(lines: List<Size>)   // Each of these can be reached, but not all of them at once.
 
+// Why the pumps can't be left at a setting. The pumps and the lines are in the layout's order.
+pub data Harms { out_of_range: List<Size>, is_over_ceiling: Bool, under_target: List<Size> }
+
+pub fn Harms.is_empty(self) -> Bool {
+  @out_of_range.is_empty() and not @is_over_ceiling and @under_target.is_empty()
+}
+
 pub spec fn Problem.allows(self, setting: Setting) -> Bool {
   is_in(setting, @range) and total(@feeds, setting) <= @ceiling
 }
@@ -80,13 +87,30 @@ pub fn Problem.decide(self) -> Verdict {
   if out_of_reach.is_empty() { :in_conflict(@conflict()) } else { :out_of_reach(out_of_reach) }
 }
 
-// Whether this setting would do as a dose, whatever it costs.
-pub fn Problem.accepts(self, setting: Setting) -> Bool {
-  claim result == (@allows(setting) and meets_all(setting, @targets))
+// All that keeps this setting from doing as a dose, whatever it costs.
+pub fn Problem.harms_of(self, setting: Setting) -> Harms {
+  claim every pump: Size {
+    result.out_of_range.has(pump)
+      == (pump < max_amines and not (@range.low[pump] <= setting[pump] <= @range.high[pump]))
+  }
 
-  every pump in 0..max_amines { @range.low[pump] <= setting[pump] <= @range.high[pump] }
-    and weigh(@feeds, setting) <= @ceiling
-    and @targets.all(target => target.is_met_by(setting))
+  claim result.is_over_ceiling == (total(@feeds, setting) > @ceiling)
+  claim every line: Size {
+    result.under_target.has(line) == (line < @targets.size and not meets(setting, @targets[line]))
+  }
+
+  claim result.is_empty() == (@allows(setting) and meets_all(setting, @targets))
+
+  var out_of_range = List<Size>(), under_target = List<Size>()
+  for pump, steps in setting {
+    if not (@range.low[pump] <= steps <= @range.high[pump]) { out_of_range.push(pump) }
+  }
+
+  for line, target in @targets {
+    if not target.is_met_by(setting) { under_target.push(line) }
+  }
+
+  Harms { out_of_range, is_over_ceiling: weigh(@feeds, setting) > @ceiling, under_target }
 }
 
 // Returns any setting within the ceiling that reaches these lines' targets. Steering toward the
