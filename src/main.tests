@@ -3,7 +3,7 @@ import json
 import sim
 import tasks
 import server/scenarios { CommandResult, run_command, start_command, write_file }
-import ./plant { Amine, Layout }
+import ./plant { Amine, Layout, Price, Pump, StepSize }
 import ./ratios { Bounds, Ratios }
 import ./samples { layout_json, pressures_csv }
 
@@ -1014,5 +1014,110 @@ test "a line that's too high comes after the rows' other faults, and before the 
     ]
 
     advisor.signal(:term)
+  })
+}
+
+test "four pumps for one amine get the cheapest dose" with scenarios {
+  with_example(() => {
+    var layout = json.decode<Layout>(scenarios.read_file("layout.json") else panic("it's there"))
+    deae = copy layout.amines[1]
+    table_text = scenarios.read_file("ratios/deae.ratios") else panic("the table is there")
+    layout.amines.clear()
+    for (name, cents, mg) in [("a", 420, 33), ("b", 420, 15), ("c", 430, 70), ("d", 421, 62)] {
+      pump = Pump { step_g_per_h: StepSize.units(mg), max_steps: 5000 }
+      layout.amines.push(Amine { ..deae, name, price_per_kg: Price.units(cents), pump })
+      write_file("ratios/{name}.ratios", table_text)
+    }
+
+    write_file("layout.json", json.encode(layout))
+    expect run_example("").stdout.contains("Cost: 12.28 a day")
+
+    // This leaves just one setting at that cost.
+    layout.amines[0].pump.max_steps = 1420
+    write_file("layout.json", json.encode(layout))
+    expect_example(0, """
+      Pump  Steps   Range  Feed (g/h)
+      a      1417  0-1420      46.761
+      b      4995  0-5000      74.925
+      c         0  0-5000           0
+      d         2  0-5000       0.124
+      Dose: 6.09 mg per kg of steam, with a ceiling of 15
+      Cost: 12.28 a day
+
+      Return line  Target pH  Predicted pH
+      header            8.50          8.74
+      dryers            8.50          9.13
+      heating           8.50          9.12
+      tank farm         8.50          8.50
+
+      """)
+  })
+}
+
+const six_amines_layout: Text = """
+  \{"boiler": \{"name": "boiler", "blowdown_kg_per_h": 0}, "ceiling_mg_per_kg": 5, "amines": [
+   \{"name": "a", "g_per_mol": 89.14, "pka": 9.69, "price_per_kg": 4,
+    "pump": \{"step_g_per_h": 0.025, "max_steps": 1000}},
+   \{"name": "b", "g_per_mol": 89.14, "pka": 10.1, "price_per_kg": 4,
+    "pump": \{"step_g_per_h": 0.009, "max_steps": 10}},
+   \{"name": "c", "g_per_mol": 61.08, "pka": 9.5, "price_per_kg": 4,
+    "pump": \{"step_g_per_h": 0.002, "max_steps": 100000}},
+   \{"name": "d", "g_per_mol": 17.03, "pka": 9.25, "price_per_kg": 5,
+    "pump": \{"step_g_per_h": 0.531, "max_steps": 1000}},
+   \{"name": "e", "g_per_mol": 87.12, "pka": 8.49, "price_per_kg": 0.81,
+    "pump": \{"step_g_per_h": 0.001, "max_steps": 100000}},
+   \{"name": "f", "g_per_mol": 99.17, "pka": 10.63, "price_per_kg": 4,
+    "pump": \{"step_g_per_h": 83.233, "max_steps": 10}}
+  ], "lines": [
+   \{"name": "p", "upstream": "boiler", "condensate_kg_per_h": 2800,
+    "co2_mg_per_kg": 3, "target_ph": 8.8},
+   \{"name": "q", "upstream": "p", "condensate_kg_per_h": 3059.467,
+    "co2_mg_per_kg": 2.39, "target_ph": 8.8},
+   \{"name": "r", "upstream": "q", "condensate_kg_per_h": 2311.773,
+    "co2_mg_per_kg": 1, "target_ph": 8.8},
+   \{"name": "s", "upstream": "p", "condensate_kg_per_h": 6532.697,
+    "co2_mg_per_kg": 0, "target_ph": 8.8},
+   \{"name": "t", "upstream": "boiler", "condensate_kg_per_h": 14300,
+    "co2_mg_per_kg": 3, "target_ph": 8.8}
+  ]}
+  """
+
+test "six different amines on five lines get the cheapest dose" with scenarios {
+  with_example(() => {
+    write_file("layout.json", six_amines_layout)
+    write_file(
+      "pressures.csv",
+      "line,kpa_abs\nboiler,2300\np,2069\nq,1736\nr,1100\ns,2000\nt,1800\n",
+    )
+    for (name, low, middle, high) in [
+      ("a", 0.3, 0.5, 0.5),
+      ("b", 1.5, 2.0, 2.5),
+      ("c", 0.12, 0.2, 0.3),
+      ("d", 7.1, 5.0, 4.3),
+      ("e", 0.7, 1.2, 1.3),
+      ("f", 9.0, 16.0, 10.0),
+    ] {
+      write_file("ratios/{name}.ratios", "450 {low}\n1500 {middle}\n4200 {high}\n")
+    }
+
+    expect_example(0, """
+      Pump  Steps     Range  Feed (g/h)
+      a         0    0-1000           0
+      b         0      0-10           0
+      c     19300  0-100000        38.6
+      d       115    0-1000      61.065
+      e     45351  0-100000      45.351
+      f         0      0-10           0
+      Dose: 5 mg per kg of steam, with a ceiling of 5
+      Cost: 11.92 a day
+
+      Return line  Target pH  Predicted pH
+      p                 8.80          8.80
+      q                 8.80          8.80
+      r                 8.80          9.68
+      s                 8.80          9.67
+      t                 8.80          9.16
+
+      """)
   })
 }
