@@ -2,6 +2,7 @@
 // uses the dual simplex method, in floats. The search checks each hint exactly, so a rounding error
 // here can only make it slower.
 
+import big { Integer }
 import ./blend { Blend, dot }
 import ./plant { max_amines }
 import ./rules { Multiple, Region, Rule, Weights }
@@ -16,7 +17,7 @@ const least_gain = 1.0e-9
 // A hint's steps count as whole if they're this close.
 pub const slack = 1.0e-6
 
-// The largest multiple in a mixture. It leaves room in an i128 for the sums of `rules_out`.
+// The largest multiple in a mixture.
 const max_multiple = 1 << 56
 
 pub data Hint {
@@ -131,7 +132,8 @@ fn Corner.hint(self, weights: Blend, opposite: Row) -> Hint {
 
   largest = shares.map(((_, share)) => share).max_by(share => share) else 1.0
   mixture = shares.map(((rule, share)) => {
-    Multiple { rule, times: (share / largest * F64(max_multiple)).to_int_clamped(0, max_multiple) }
+    times = (share / largest * F64(max_multiple)).to_int_clamped(0, max_multiple)
+    Multiple { rule, times: Integer.from_int(times) }
   })
 
   Hint { steps: @steps, mixture }

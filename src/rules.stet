@@ -1,5 +1,6 @@
 // Exact linear rules about the pumps' settings. Nothing here is a float.
 
+import big { Integer }
 import ./plant { Steps, max_amines }
 
 // Each pump's steps, in the layout's order. The places past the last pump stay at zero.
@@ -16,7 +17,7 @@ pub data Rule { weights: Weights, least: Int }
 pub data Region { low: Setting, high: Setting }
 
 // One part of a mixture of rules. `rule` is a position in their list.
-pub data Multiple { rule: Size, times: Size }
+pub data Multiple { rule: Size, times: Integer } where not times.negative
 
 pub spec fn total(weights: Weights, setting: Setting) -> Int {
   range_list(0, max_amines).sum(pump => weights[pump] * setting[pump])
@@ -132,37 +133,49 @@ pub fn rules_out(rules: [Rule], mixture: [Multiple], region: Region) -> Bool {
     every setting: Setting { not (is_in(setting, region) and meets_all(setting, rules)) }
   }
 
-  var mixed = Mixed { weights: [0; max_amines], least: 0 }
+  var mixed = Mixed {
+    weights: List.filled(max_amines, Integer.from_int(0)),
+    least: Integer.from_int(0),
+  }
+
   for multiple in mixture {
     invariant every setting: Setting {
-      if meets_all(setting, rules) { mixed.total(setting) >= mixed.least }
+      if meets_all(setting, rules) { mixed.total(setting) >= mixed.least.value() }
     }
 
     mixed = mixed.plus(rules[multiple.rule], multiple.times)
   }
 
-  mixed.most_in(region) < mixed.least
+  mixed.most_in(region).compare(mixed.least) < 0
 }
 
 // A sum of multiples of rules, which needs wider numbers than they do.
-type Mixed { weights: [i128; max_amines], least: i128 }
+type Mixed { weights: List<Integer>, least: Integer } where weights.size == max_amines
 
 spec fn Mixed.total(self, setting: Setting) -> Int {
-  range_list(0, max_amines).sum(pump => @weights[pump] * setting[pump])
+  range_list(0, max_amines).sum(pump => @weights[pump].value() * setting[pump])
 }
 
-fn Mixed.plus(self, rule: Rule, times: Size) -> Mixed {
+fn Mixed.plus(self, rule: Rule, times: Integer) -> Mixed {
+  require not times.negative
   claim every setting: Setting {
-    if meets(setting, rule) and @total(setting) >= @least { result.total(setting) >= result.least }
+    if meets(setting, rule) and @total(setting) >= @least.value() {
+      result.total(setting) >= result.least.value()
+    }
   }
 
-  var sum = self
-  for pump in 0..max_amines { sum.weights[pump] += i128(times) * rule.weights[pump] }
-  sum.least += i128(times) * rule.least
+  sum = Mixed {
+    weights: List.filled_by(
+      max_amines,
+      pump => @weights[pump].add(times.mul_int(rule.weights[pump])),
+    ),
+    least: @least.add(times.mul_int(rule.least)),
+  }
+
   prove every setting: Setting {
-    sum.total(setting) == @total(setting) + times * total(rule.weights, setting)
+    sum.total(setting) == @total(setting) + times.value() * total(rule.weights, setting)
   } by {
-    totals_add(self, rule, times, sum, setting, max_amines)
+    totals_add(self, rule, times.value(), sum, setting, max_amines)
   }
 
   sum
@@ -171,45 +184,47 @@ fn Mixed.plus(self, rule: Rule, times: Size) -> Mixed {
 proof fn totals_add(
   mixed: Mixed,
   rule: Rule,
-  times: Size,
+  times: Int,
   sum: Mixed,
   setting: Setting,
   count: Int,
 ) {
   require 0 <= count <= max_amines
   require every pump in 0..max_amines {
-    sum.weights[pump] == mixed.weights[pump] + times * rule.weights[pump]
+    sum.weights[pump].value() == mixed.weights[pump].value() + times * rule.weights[pump]
   }
 
-  claim range_list(0, count).sum(pump => sum.weights[pump] * setting[pump])
-    == range_list(0, count).sum(pump => mixed.weights[pump] * setting[pump])
+  claim range_list(0, count).sum(pump => sum.weights[pump].value() * setting[pump])
+    == range_list(0, count).sum(pump => mixed.weights[pump].value() * setting[pump])
       + times * range_list(0, count).sum(pump => rule.weights[pump] * setting[pump])
 
   if count > 0 {
     last = count - 1
     totals_add(mixed, rule, times, sum, setting, last)
     multiply_both_sides(
-      sum.weights[last],
-      mixed.weights[last] + times * rule.weights[last],
+      sum.weights[last].value(),
+      mixed.weights[last].value() + times * rule.weights[last],
       setting[last],
     )
   }
 }
 
-fn Mixed.most_in(self, region: Region) -> i128 {
+fn Mixed.most_in(self, region: Region) -> Integer {
   claim every setting: Setting {
-    if is_in(setting, region) { @total(setting) <= result }
+    if is_in(setting, region) { @total(setting) <= result.value() }
   }
 
-  var most: i128 = 0
+  var most = Integer.from_int(0)
   for pump in 0..max_amines {
     invariant every setting: Setting {
       if is_in(setting, region) {
-        range_list(0, pump).sum(done => @weights[done] * setting[done]) <= most
+        range_list(0, pump).sum(done => @weights[done].value() * setting[done]) <= most.value()
       }
     }
 
-    most += @weights[pump] * if @weights[pump] > 0 { region.high[pump] } else { region.low[pump] }
+    weight = @weights[pump]
+    most =
+      most.add(weight.mul_int(if weight.negative { region.low[pump] } else { region.high[pump] }))
   }
 
   most
