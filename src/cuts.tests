@@ -6,7 +6,8 @@ const region = Region { low: setting_of(0, 0), high: setting_of(1000, 1000) }
 
 fn cuts_for(least: Int) -> (Rule, Rule)? {
   need = Rule { weights: weights_of(10, 10), least }
-  around(Relaxation.new(costs, [need]).hint(region), region, costs, 20_039)
+  hint = Relaxation.new(costs, [need]).hint(region, [], Corner.lowest(region))
+  around(try hint.corner, region, costs, 20_039)
 }
 
 test "two pumps for one amine are cut by their total" {

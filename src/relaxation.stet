@@ -1,140 +1,182 @@
 // Guides the search by solving an easier problem, in which a pump can run at part of a step. It
-// uses the dual simplex method, in floats. The search checks each hint exactly, so a rounding error
-// here can only make it slower.
+// uses the dual simplex method, in exact fractions. Floats won't do: the rules for amines that are
+// alike differ only in their last digits, and a hint that's slightly wrong rules nothing out, which
+// leaves the search to try every setting.
 
 import big { Integer }
 import ./blend { Blend, dot }
 import ./plant { max_amines }
 import ./rules { Multiple, Region, Rule, Weights }
+import ./wide { Wide }
 
-// Rounding can make the method go round in circles. It usually takes under 20 pivots.
-const max_pivots = 200
-const tolerance = 1.0e-11
-
-// A smaller gain than this may be only the rounding in the weights of two amines that are alike.
-const least_gain = 1.0e-9
-
-// A hint's steps count as whole if they're this close.
-pub const slack = 1.0e-6
-
-// The largest multiple in a mixture.
-const max_multiple = 1 << 56
+// In floats, a row's shortfall is wrong by far less than this share of the largest pump's steps.
+const tolerance = 1.0e-13
 
 pub data Hint {
-  steps: Blend,  // the cheapest setting, if steps could be fractions
+  // The cheapest setting if steps could be fractions, or none if no steps meet all the rules.
+  corner: Corner?,
 
-  // The ways out from `steps` that keep to the rules that it just meets. This is none if no steps
-  // meet all the rules.
-  edges: List<Blend>? = none,
-
-  // The rules that stand in the way of a cheaper setting. The position after the last rule stands
-  // for a limit on cost, and the cuts come after that.
+  // The rules that stand in the way of a cheaper setting, or of any. The position after the last
+  // rule stands for a limit on cost, and the cuts come after that.
   mixture: List<Multiple>,
 }
 
-// A rule divided by `scale`, or one side of a region, which has no `rule`.
-type Row { weights: Blend, least: F64, rule: Size? = none, scale: F64 = 1.0 }
+// A rule, or one side of a region, which has no `position`. `weights` and `least` are the same
+// rule in floats, scaled so that no weight is above 1.
+type Row { rule: Rule, position: Size?, weights: Blend, least: F64 }
 
 // A point where as many rows as there are pumps are just met. Moving along `edges[i]` leaves
-// `rows[i]` behind at a rate of 1, and keeps to the others.
-type Corner { steps: Blend, rows: List<Row>, edges: List<Blend> }
+// `rows[i]` behind at a rate of 1, keeps to the others, and never saves money. The steps and the
+// edges are fractions over `divisor`, which is above 0.
+pub type Corner { steps: Wide, rows: List<Row>, edges: List<Wide>, divisor: Integer }
 
-pub type Relaxation { costs: Blend, rows: List<Row> }
+pub type Relaxation { costs: Weights, rows: List<Row> }
 
 // No cost may be negative.
 pub fn Relaxation.new(costs: Weights, rules: [Rule]) -> Relaxation {
-  Relaxation { costs: Blend.of_ints(costs), rows: rows_of(rules, 0) }
+  Relaxation { costs, rows: rows_of(rules, 0) }
+}
+
+fn Row.new(rule: Rule, position: Size?) -> Row {
+  weights = Blend.of_ints(rule.weights)
+  scale = max(weights.largest_part(), 1.0)
+  Row { rule, position, weights: weights / scale, least: F64(rule.least) / scale }
 }
 
 fn rows_of(rules: [Rule], first: Size) -> List<Row> {
-  List.filled_by(rules.size, at => {
-    weights = Blend.of_ints(rules[at].weights)
-    scale = max(weights.largest_part(), 1.0)
-    Row { weights: weights / scale, least: F64(rules[at].least) / scale, rule: first + at, scale }
-  })
+  List.filled_by(rules.size, at => Row(rules[at], first + at))
 }
 
-// `cuts` are further rules, for this hint alone.
-pub fn Relaxation.hint(self, region: Region, cuts: [Rule] = []) -> Hint {
-  cut_rows = rows_of(cuts, @rows.size + 1)
-  floors = List.filled_by(max_amines, pump => Row {
-    weights: Blend.axis(pump),
-    least: F64(region.low[pump]),
-  })
+// A `sign` of 1 keeps the pump at these steps or more, and -1 at these or fewer.
+fn side(pump: Int, sign: Int, steps: Int) -> Row {
+  var weights: Weights = [0; max_amines]
+  weights[pump] = sign
+  Row {
+    rule: Rule { weights, least: sign * steps },
+    position: none,
+    weights: Blend.axis(pump) * F64(sign),
+    least: F64(sign * steps),
+  }
+}
 
-  ceilings = List.filled_by(max_amines, pump => Row {
-    weights: -Blend.axis(pump),
-    least: -F64(region.high[pump]),
-  })
+pub fn Corner.lowest(region: Region) -> Corner {
+  rows = List.filled_by(max_amines, pump => side(pump, 1, region.low[pump]))
+  edges = rows.map(row => Wide.of(row.rule.weights))
+  Corner {
+    steps: Wide.of(region.low.map(steps => Int(steps))),
+    rows,
+    edges,
+    divisor: Integer.from_int(1),
+  }
+}
 
-  // Start at the cheapest corner, and take in one missed row at a time, at the least extra cost.
-  lowest = Blend.of(floors.map(floor => floor.least))
-  var corner = Corner { steps: lowest, rows: floors, edges: floors.map(floor => floor.weights) }
-  for _ in 0..max_pivots {
-    missed = most_missed(floors, corner.steps)
-      else most_missed(ceilings, corner.steps)
-      else most_missed(cut_rows, corner.steps)
-      else most_missed(@rows, corner.steps)
-      else break
-    edge =
-      corner.cheapest_edge_toward(missed, @costs) else return corner.hint(-missed.weights, missed)
-    corner.pivot(edge, missed)
-    corner.polish()
+// `cuts` are further rules, for this hint alone. `start` is the region's lowest corner or, to save
+// time, an earlier hint's, for a region that holds this one and for cuts that these begin with.
+pub fn Relaxation.hint(self, region: Region, cuts: [Rule], take start: Corner) -> Hint {
+  var limits = rows_of(cuts, @rows.size + 1)
+  for pump in 0..max_amines {
+    limits.push(side(pump, 1, region.low[pump]))
+    limits.push(side(pump, -1, region.high[pump]))
   }
 
-  cost_limit = Row { weights: -@costs, least: 0.0, rule: @rows.size }
-  Hint { ..corner.hint(@costs, cost_limit), edges: corner.edges }
+  // Take in one missed row at a time, at the least extra cost.
+  var corner = start
+  while (corner.missed(limits) else corner.missed(@rows)) is some(missed) {
+    gains = corner.edges.map(edge => edge.weighed(missed.rule.weights))
+    edge = corner.cheapest_edge(gains, @costs) else return Hint {
+      corner: none,
+      mixture: corner.mixture(gains.map(gain => gain.neg()), missed.position),
+    }
+
+    corner.pivot(edge, missed, gains)
+  }
+
+  mixture = corner.mixture(corner.edges.map(edge => edge.weighed(@costs)), @rows.size)
+  Hint { corner, mixture }
+}
+
+pub fn Corner.rough_steps(self) -> Blend { @steps.over(@divisor) }
+
+pub fn Corner.rough_edges(self) -> List<Blend> { @edges.map(edge => edge.over(@divisor)) }
+
+// Returns the weighted total of the steps, rounded down, or none if it's whole.
+pub fn Corner.whole_below(self, weights: Weights) -> Int? {
+  total = @steps.weighed(weights).div_rem_floor(@divisor) else panic("the divisor is above 0")
+  if total.remainder.is_zero() { return none }
+  total.quotient.to_int() else panic("the steps are within the pumps' ranges")
+}
+
+// Returns a row that the steps don't meet. Floats settle all but the close calls.
+fn Corner.missed(self, rows: [Row]) -> Row? {
+  steps = @rough_steps()
+  doubt = tolerance * (1.0 + steps.largest_part())
+  worst = try rows.max_by(row => row.shortfall(steps))
+  if worst.shortfall(steps) > doubt { return worst }
+  rows.first_where(row => {
+    row.shortfall(steps) > -doubt
+      and not @rows.any(own => own.rule == row.rule)
+      and @excess(row.rule).negative
+  })
 }
 
 fn Row.shortfall(self, steps: Blend) -> F64 { @least - dot(@weights, steps) }
 
-fn most_missed(rows: [Row], steps: Blend) -> Row? {
-  row = try rows.max_by(row => row.shortfall(steps))
-  if row.shortfall(steps) > tolerance * (1.0 + row.least.abs()) { row } else { none }
+// How far the steps go beyond what the rule asks, times the divisor.
+fn Corner.excess(self, rule: Rule) -> Integer {
+  @steps.weighed(rule.weights).sub(@divisor.mul_int(rule.least))
 }
 
-// Returns none if no edge leads toward the row, which then can't be met along with the corner's.
-fn Corner.cheapest_edge_toward(self, row: Row, costs: Blend) -> Size? {
-  var cheapest: Size? = none, least_cost = F64.infinity()
-  for at, edge in @edges {
-    gain = dot(row.weights, edge)
-    if gain > least_gain * edge.largest_part() and dot(costs, edge) / gain < least_cost {
-      cheapest = at
-      least_cost = dot(costs, edge) / gain
+// `gains` is how fast each edge leads toward a row. Returns none if no edge does, since the row
+// then can't be met along with the corner's.
+fn Corner.cheapest_edge(self, gains: [Integer], costs: Weights) -> Size? {
+  var cheapest: Size? = none
+  for at, gain in gains {
+    if gain.sign() <= 0 { continue }
+    if cheapest is some(other)
+        and not is_cheaper(@edges[at], gain, @edges[other], gains[other], costs) {
+      continue
     }
+
+    cheapest = at
   }
 
   cheapest
 }
 
-fn Corner.pivot(edit self, at: Size, row: Row) {
-  direction = @edges[at] / dot(row.weights, @edges[at])
-  @steps += direction * row.shortfall(@steps)
-  for edit edge in @edges { edge -= direction * dot(row.weights, edge) }
-  @edges[at] = direction
+// Compares two edges for the same gain. Of two that cost the same, the one that uses less of the
+// later pumps counts as cheaper. So there are no ties, and the method can't go round in circles.
+fn is_cheaper(edge: Wide, gain: Integer, other: Wide, other_gain: Integer, costs: Weights) -> Bool {
+  var order = edge.weighed(costs).mul(other_gain).compare(other.weighed(costs).mul(gain))
+  for pump in reverse 0..max_amines {
+    if order == 0 {
+      order = edge.parts[pump].mul(other_gain).compare(other.parts[pump].mul(gain))
+    }
+  }
+
+  order < 0
+}
+
+// Follows one edge until it meets the row. This is Bareiss's elimination, in which the old divisor
+// always goes in evenly, so the numbers stay as small as the rows' determinants.
+fn Corner.pivot(edit self, at: Size, row: Row, gains: [Integer]) {
+  direction = copy @edges[at]
+  @steps.combine(gains[at], direction, @excess(row.rule), @divisor)
+  for other, edit edge in @edges {
+    if other != at { edge.combine(gains[at], direction, gains[other], @divisor) }
+  }
+
+  @divisor = gains[at]
   @rows[at] = row
 }
 
-// A pivot between amines that are alike loses many digits. Taking in each row again wins them back.
-fn Corner.polish(edit self) {
-  for at in 0..max_amines { @pivot(at, @rows[at]) }
-}
-
-// Mixes the corner's rows so that they add up to `weights`, which `opposite` then cancels. The
-// region's sides are left out, since `rules_out` allows for those itself.
-fn Corner.hint(self, weights: Blend, opposite: Row) -> Hint {
-  var shares = List<(Size, F64)>()
-  if opposite.rule is some(rule) { shares.push((rule, 1.0 / opposite.scale)) }
+// Mixes the corner's rows in these shares, which the rule at `opposite` then cancels. The region's
+// sides are left out, since `rules_out` allows for those itself.
+fn Corner.mixture(self, shares: [Integer], opposite: Size?) -> List<Multiple> {
+  var mixture = List<Multiple>()
+  if opposite is some(rule) { mixture.push(Multiple { rule, times: @divisor }) }
   for at, row in @rows {
-    share = dot(weights, @edges[at]) / row.scale
-    if row.rule is some(rule) and share > 0.0 { shares.push((rule, share)) }
+    if row.position is some(rule) { mixture.push(Multiple { rule, times: shares[at] }) }
   }
 
-  largest = shares.map(((_, share)) => share).max_by(share => share) else 1.0
-  mixture = shares.map(((rule, share)) => {
-    times = (share / largest * F64(max_multiple)).to_int_clamped(0, max_multiple)
-    Multiple { rule, times: Integer.from_int(times) }
-  })
-
-  Hint { steps: @steps, mixture }
+  mixture
 }

@@ -1,4 +1,5 @@
-import ./rules { rules_out }
+import random
+import ./rules { rules_out, weigh }
 import ./small_problems { setting_of, weights_of }
 
 const costs = weights_of(30, 20)
@@ -13,19 +14,63 @@ const needs: List<Rule> = [
 // `Rule.at_most` would round this down to a cost that whole steps can have.
 fn budget(most: Int) -> Rule { Rule { weights: weights_of(-30, -20), least: -most } }
 
-test "the hint is the cheapest fractional setting, and shows that nothing costs less" {
-  hint = Relaxation.new(costs, needs).hint(region)
-  expect (hint.steps - Blend.of([3.5, 1.5])).largest_part() < 1.0e-9
-  expect rules_out(needs + [budget(134)], hint.mixture, region)
-  expect not rules_out(needs + [budget(136)], hint.mixture, region)
+fn hint_for(rules: [Rule], part: Region) -> Hint {
+  Relaxation.new(costs, rules).hint(part, [], Corner.lowest(part))
 }
 
-test "the hint keeps to the region" {
-  hint = Relaxation.new(costs, needs).hint(region.split(0, 3).0)
-  expect (hint.steps - Blend.of([3.0, 3.0])).largest_part() < 1.0e-9
+test "the hint is the cheapest fractional setting, and shows that nothing costs less" {
+  hint = hint_for(needs, region)
+  expect hint.corner?.rough_steps() == Blend.of([3.5, 1.5])
+  expect rules_out(needs + [budget(134)], hint.mixture, region)
+  expect not rules_out(needs + [budget(135)], hint.mixture, region)
+}
+
+test "the hint keeps to the region, wherever it starts" {
+  start = each(Corner.lowest(region), hint_for(needs, region).corner else panic("there's one"))
+  hint = Relaxation.new(costs, needs).hint(region.split(0, 3).0, [], start)
+  expect hint.corner?.rough_steps() == Blend.of([3.0, 3.0])
 }
 
 test "the hint shows when rules can't be met together" {
   all_rules = needs + [Rule.at_most(weights_of(1, 1), 4)]
-  expect rules_out(all_rules, Relaxation.new(costs, all_rules).hint(region).mixture, region)
+  hint = hint_for(all_rules, region)
+  expect hint.corner is none and rules_out(all_rules, hint.mixture, region)
+}
+
+// These rules all but lie on top of each other, as those for alike amines do, and pass through or
+// just by one setting. Some pumps cost nothing, or the same for what they give.
+test "however alike the rules are, a hint meets them at the least cost, or shows that none can" {
+  var rng = random.new(1), corners = 0
+  range = Region { low: [0; 8], high: [100_000; 8] }
+  for _ in 0..300 {
+    var sizes: Weights = [0; 8], prices: Weights = [0; 8], near = copy range.low
+    for pump in 0..max_amines {
+      sizes[pump] = 1 + rng.below(70)
+      prices[pump] = sizes[pump] * (rng.choice([0, 420, 420, 421]) else 0)
+      near[pump] = rng.below(100_001)
+    }
+
+    drawn = List.filled_by(1 + rng.below(12), _ => {
+      var weights = sizes
+      scale = (rng.choice([-1, 1]) else 0) * (100_000_000 + rng.below(100_000_000))
+      for edit weight in weights { weight = weight * scale + rng.below(2) }
+      Rule { weights, least: weigh(weights, near) + rng.below(3) * rng.below(100_000) - 20_000 }
+    })
+
+    hint = Relaxation.new(prices, drawn).hint(range, [], Corner.lowest(range))
+    corner = hint.corner else {
+      expect rules_out(drawn, hint.mixture, range)
+      continue
+    }
+
+    corners += 1
+    expect drawn.all(rule => not corner.excess(rule).negative)
+    expect corner.rough_steps().parts.all(steps => 0.0 <= steps <= 100_000.001)
+    cost = corner.steps.weighed(prices)
+    just_under =
+      cost.sub_int(1).div_rem_floor(corner.divisor)?.quotient.to_int() else panic("it fits")
+    expect rules_out(drawn + [Rule.at_most(prices, just_under)], hint.mixture, range)
+  }
+
+  expect 50 < corners < 250
 }

@@ -3,17 +3,21 @@
 import ./blend { Blend }
 import ./cuts
 import ./plant { Steps, max_amines }
-import ./relaxation { Relaxation, slack }
+import ./relaxation { Corner, Relaxation }
 import ./rules { Region, Rule, Setting, Weights, is_in, meets, meets_all, rules_out, total, weigh }
 
-// Rounding can make cuts go on without getting anywhere. Splitting a region always gets somewhere.
+// Cuts can go on without getting anywhere. Splitting a region always gets somewhere.
 const max_cuts = 200
+
+// A hint's steps count as whole if they're this close.
+const slack = 1.0e-6
 
 // If any setting will do, the costs only steer the search.
 pub type Goal = cheapest | any_setting
 
-// A part of the search: the settings in a region that also meet some cuts.
-type Branch { region: Region, cuts: List<Rule> = [] }
+// A part of the search: the settings in a region that also meet some cuts. Its hint starts from
+// the corner of the part that it came from.
+type Branch { region: Region, cuts: List<Rule> = [], start: Corner }
 
 // Returns none if no setting in the range meets all the rules.
 pub fn find(goal: Goal, costs: Weights, rules: [Rule], range: Region) -> Setting? {
@@ -29,7 +33,8 @@ pub fn find(goal: Goal, costs: Weights, rules: [Rule], range: Region) -> Setting
 
   // The last of these is the budget, which drops to just below each setting that's found.
   var wanted = rules + [Rule.at_most(costs, weigh(costs, range.high))]
-  var best: Setting? = none, pending: List<Branch> = [Branch { region: range }]
+  var best: Setting? = none
+  var pending: List<Branch> = [Branch { region: range, start: Corner.lowest(range) }]
   while pending.pop() is some(branch) {
     invariant wanted.size == rules.size + 1 and wanted[..rules.size] == rules
     invariant if best is some(found) { is_in(found, range) and meets_all(found, rules) }
@@ -48,24 +53,25 @@ pub fn find(goal: Goal, costs: Weights, rules: [Rule], range: Region) -> Setting
     }
 
     region = branch.region
-    hint = relaxation.hint(region, branch.cuts)
+    hint = relaxation.hint(region, branch.cuts, branch.start)
     if rules_out(copy wanted + branch.cuts, hint.mixture, region) { continue }
 
-    candidate = rounded_up(hint.steps, region)
+    start = hint.corner else panic("a branch with no corner is ruled out")
+    candidate = rounded_up(start.rough_steps(), region)
     if wanted.all(rule => rule.is_met_by(candidate)) {
       if goal is :any_setting { return candidate }
       best = candidate
       wanted[rules.size] = Rule.at_most(costs, weigh(costs, candidate) - 1)
-      pending.push(branch)
+      pending.push(Branch { ..branch, start })
     } else if branch.cuts.size < max_cuts
-        and cuts.around(hint, region, costs, -wanted[rules.size].least) is some((below, above)) {
-      pending.push(Branch { region, cuts: branch.cuts + [above] })
-      pending.push(Branch { region, cuts: branch.cuts + [below] })
+        and cuts.around(start, region, costs, -wanted[rules.size].least) is some((below, above)) {
+      pending.push(Branch { region, cuts: branch.cuts + [above], start })
+      pending.push(Branch { region, cuts: branch.cuts + [below], start })
     } else if region.low != region.high {
-      (pump, steps) = where_to_split(region, hint.steps, costs)
+      (pump, steps) = where_to_split(region, start.rough_steps(), costs)
       (lower, upper) = region.split(pump, steps)
-      pending.push(Branch { region: upper, cuts: branch.cuts })
-      pending.push(Branch { region: lower, cuts: branch.cuts })
+      pending.push(Branch { region: upper, cuts: branch.cuts, start })
+      pending.push(Branch { region: lower, cuts: branch.cuts, start })
     } else {
       // The region holds only the candidate.
       prove every other: Setting {
