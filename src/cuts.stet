@@ -11,17 +11,24 @@ import ./rules { Region, Rule, Setting, Weights, meets }
 // With larger weights, a cut's total might not fit in an Int.
 const max_weight = 1_000_000_000_000
 
+// No width is taken as zero, since a shape that's flat has no thinnest direction.
+const least_width = 0.01
+
 // Returns two rules that both miss the corner's fractional steps. They cut where the settings that
-// are within the budget lie thinnest, so that few cuts are needed.
-pub fn around(corner: Corner, region: Region, costs: Weights, budget: Int) -> (Rule, Rule)? {
+// are within the budget and meet `rules` lie thinnest, so that few cuts are needed.
+pub fn around(
+  corner: Corner,
+  region: Region,
+  costs: Weights,
+  budget: Int,
+  rules: [Rule],
+) -> (Rule, Rule)? {
   // No whole setting falls between them.
   claim if result is some((below, above)) {
     every setting: Setting { meets(setting, below) or meets(setting, above) }
   }
 
-  for direction in lattice.thin_directions(
-    spans(corner, region, Blend.of_ints(costs), F64(budget))
-  ) {
+  for direction in lattice.thin_directions(spans(corner, region, costs, budget, rules)) {
     weights = whole_weights(direction) else continue
     most = corner.whole_below(weights) else continue
     return (Rule.at_most(weights, most), Rule.more_than(weights, most))
@@ -30,16 +37,39 @@ pub fn around(corner: Corner, region: Region, costs: Weights, budget: Int) -> (R
   none
 }
 
-// Each edge is followed until it's over the budget or wider than the region. Neither is taken as
-// zero, since a shape that's flat has no thinnest direction.
-fn spans(corner: Corner, region: Region, costs: Blend, budget: F64) -> List<Blend> {
-  spare = max(budget - dot(costs, corner.rough_steps()), 1.0)
+// How far the settings reach from the corner along each edge.
+fn spans(
+  corner: Corner,
+  region: Region,
+  costs: Weights,
+  budget: Int,
+  rules: [Rule],
+) -> List<Blend> {
+  // Each edge is followed until it's over the budget or wider than the region.
+  steps = corner.rough_steps()
+  prices = Blend.of_ints(costs)
+  spare = max(F64(budget) - dot(prices, steps), 1.0)
   widths = Blend.of(List.filled_by(max_amines, pump => {
-    F64(region.high[pump] - region.low[pump]) + 0.01
+    F64(region.high[pump] - region.low[pump]) + least_width
   }))
 
-  corner.rough_edges()
-    .map(edge => edge / max(dot(costs, edge) / spare, (edge / widths).largest_part()))
+  var spans = corner.rough_edges().map(edge => {
+    edge / max(dot(prices, edge) / spare, (edge / widths).largest_part())
+  })
+
+  // A rule that the corner doesn't touch can still leave only a sliver, as a tight ceiling does. So
+  // a span also ends where it would break a rule, even with the help of all the other spans.
+  for rule in rules {
+    weights = Blend.of_ints(rule.weights)
+    excess = max(dot(weights, steps) - F64(rule.least), least_width)
+    room = excess + spans.sum(span => max(dot(weights, span), 0.0))
+    for edit span in spans {
+      loss = -dot(weights, span)
+      if loss > room { span *= room / loss }
+    }
+  }
+
+  spans
 }
 
 fn whole_weights(direction: Blend) -> Weights? {

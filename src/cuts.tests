@@ -7,7 +7,7 @@ const region = Region { low: setting_of(0, 0), high: setting_of(1000, 1000) }
 fn cuts_for(least: Int) -> (Rule, Rule)? {
   need = Rule { weights: weights_of(10, 10), least }
   hint = Relaxation.new(costs, [need]).hint(region, [], Corner.lowest(region))
-  around(try hint.corner, region, costs, 20_039)
+  around(try hint.corner, region, costs, 20_039, [need])
 }
 
 test "two pumps for one amine are cut by their total" {
@@ -22,4 +22,14 @@ test "two pumps for one amine are cut by their total" {
 
 test "there's no cut around whole steps, or if no steps meet the rules" {
   expect cuts_for(each(5000, 20_005)) is none
+}
+
+test "a ceiling that leaves only a sliver is cut along, though the corner doesn't touch it" {
+  feeds = weights_of(3, 5)
+  rules = [Rule { weights: weights_of(30, 50), least: 25_005 }, Rule.at_most(feeds, 2501)]
+  corner = Relaxation.new(costs, rules).hint(region, [], Corner.lowest(region)).corner
+    else panic("the rules can be met")
+  (one, other) = around(corner, region, costs, 80_000, rules) else panic("500.1 isn't whole")
+  expect [one, other].has(Rule.at_most(feeds, 2500))
+  expect around(corner, region, costs, 80_000, rules[..1]) != (one, other)
 }

@@ -54,7 +54,8 @@ pub fn find(goal: Goal, costs: Weights, rules: [Rule], range: Region) -> Setting
 
     region = branch.region
     hint = relaxation.hint(region, branch.cuts, branch.start)
-    if rules_out(copy wanted + branch.cuts, hint.mixture, region) { continue }
+    limits = copy wanted + branch.cuts
+    if rules_out(limits, hint.mixture, region) { continue }
 
     start = hint.corner else panic("a branch with no corner is ruled out")
     candidate = rounded_up(start.rough_steps(), region)
@@ -64,7 +65,8 @@ pub fn find(goal: Goal, costs: Weights, rules: [Rule], range: Region) -> Setting
       wanted[rules.size] = Rule.at_most(costs, weigh(costs, candidate) - 1)
       pending.push(Branch { ..branch, start })
     } else if branch.cuts.size < max_cuts
-        and cuts.around(start, region, costs, -wanted[rules.size].least) is some((below, above)) {
+        and cuts.around(start, region, costs, -wanted[rules.size].least, limits)
+          is some((below, above)) {
       pending.push(Branch { region, cuts: branch.cuts + [above], start })
       pending.push(Branch { region, cuts: branch.cuts + [below], start })
     } else if region.low != region.high {
