@@ -96,6 +96,8 @@ fn pressure_of(line: Str, readings: Map<Text, List<Text>>) -> F64 {
 // Whether a pressure is over 10% above another. This compares the decimals that they print as,
 // since arithmetic in floats can put one that's exactly 10% above on either side.
 fn is_too_high(kpa: F64, upstream_kpa: F64) -> Bool {
+  if kpa <= upstream_kpa { return false }
+
   written = "{upstream_kpa}"
   (digits, power) = (decimal.split(written) else panic("a pressure is finite")).significant()
   units = digits.to_int() else panic("a pressure is above 0, and prints with up to 17 digits")

@@ -30,11 +30,14 @@ type Row { rule: Rule, position: Size?, weights: Blend, least: F64 }
 // edges are fractions over `divisor`, which is above 0.
 pub type Corner { steps: Wide, rows: List<Row>, edges: List<Wide>, divisor: Integer }
 
-pub type Relaxation { costs: Weights, rows: List<Row> }
+// Of thousands of lines, only a few ever stand in the way. `obstacles` has the upper limits, and
+// then each other row that some hint has had to take in.
+pub type Relaxation { costs: Weights, rows: List<Row>, obstacles: List<Row> }
 
 // No cost may be negative.
 pub fn Relaxation.new(costs: Weights, rules: [Rule]) -> Relaxation {
-  Relaxation { costs, rows: rows_of(rules, 0) }
+  rows = rows_of(rules, 0)
+  Relaxation { costs, obstacles: rows.filter(row => row.rule.least < 0), rows }
 }
 
 fn Row.new(rule: Rule, position: Size?) -> Row {
@@ -72,8 +75,8 @@ pub fn Corner.lowest(region: Region) -> Corner {
 
 // `cuts` are further rules, for this hint alone. `start` is the region's lowest corner or, to save
 // time, an earlier hint's, for a region that holds this one and for cuts that these begin with.
-pub fn Relaxation.hint(self, region: Region, cuts: [Rule], take start: Corner) -> Hint {
-  var limits = rows_of(cuts, @rows.size + 1)
+pub fn Relaxation.hint(edit self, region: Region, cuts: [Rule], take start: Corner) -> Hint {
+  var limits = rows_of(cuts, @rows.size + 1) + @obstacles
   for pump in 0..max_amines {
     limits.push(side(pump, 1, region.low[pump]))
     limits.push(side(pump, -1, region.high[pump]))
@@ -81,7 +84,14 @@ pub fn Relaxation.hint(self, region: Region, cuts: [Rule], take start: Corner) -
 
   // Take in one missed row at a time, at the least extra cost.
   var corner = start
-  while (corner.missed(limits) else corner.missed(@rows)) is some(missed) {
+  loop {
+    missed = corner.missed(limits) else {
+      obstacle = corner.missed(@rows) else break
+      @obstacles.push(obstacle)
+      limits.push(obstacle)
+      continue
+    }
+
     gains = corner.edges.map(edge => edge.weighed(missed.rule.weights))
     edge = corner.cheapest_edge(gains, @costs) else return Hint {
       corner: none,
@@ -94,6 +104,8 @@ pub fn Relaxation.hint(self, region: Region, cuts: [Rule], take start: Corner) -
   mixture = corner.mixture(corner.edges.map(edge => edge.weighed(@costs)), @rows.size)
   Hint { corner, mixture }
 }
+
+pub fn Relaxation.obstacle_rules(self) -> List<Rule> { @obstacles.map(row => row.rule) }
 
 pub fn Corner.rough_steps(self) -> Blend { @steps.over(@divisor) }
 

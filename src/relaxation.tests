@@ -15,7 +15,8 @@ const needs: List<Rule> = [
 fn budget(most: Int) -> Rule { Rule { weights: weights_of(-30, -20), least: -most } }
 
 fn hint_for(rules: [Rule], part: Region) -> Hint {
-  Relaxation.new(costs, rules).hint(part, [], Corner.lowest(part))
+  var relaxation = Relaxation.new(costs, rules)
+  relaxation.hint(part, [], Corner.lowest(part))
 }
 
 test "the hint is the cheapest fractional setting, and shows that nothing costs less" {
@@ -27,7 +28,8 @@ test "the hint is the cheapest fractional setting, and shows that nothing costs 
 
 test "the hint keeps to the region, wherever it starts" {
   start = each(Corner.lowest(region), hint_for(needs, region).corner else panic("there's one"))
-  hint = Relaxation.new(costs, needs).hint(region.split(0, 3).0, [], start)
+  var relaxation = Relaxation.new(costs, needs)
+  hint = relaxation.hint(region.split(0, 3).0, [], start)
   expect hint.corner?.rough_steps() == Blend.of([3.0, 3.0])
 }
 
@@ -35,6 +37,15 @@ test "the hint shows when rules can't be met together" {
   all_rules = needs + [Rule.at_most(weights_of(1, 1), 4)]
   hint = hint_for(all_rules, region)
   expect hint.corner is none and rules_out(all_rules, hint.mixture, region)
+}
+
+test "the obstacles are the upper limits, and the rules that have stood in the way" {
+  ceiling = Rule.at_most(weights_of(1, 1), 9)
+  var relaxation =
+    Relaxation.new(costs, needs + [Rule { weights: weights_of(1, 1), least: 1 }, ceiling])
+  expect relaxation.obstacle_rules() == [ceiling]
+  _ = relaxation.hint(region, [], Corner.lowest(region))
+  expect relaxation.obstacle_rules() == [ceiling] + needs
 }
 
 // These rules all but lie on top of each other, as those for alike amines do, and pass through or
@@ -57,7 +68,8 @@ test "however alike the rules are, a hint meets them at the least cost, or shows
       Rule { weights, least: weigh(weights, near) + rng.below(3) * rng.below(100_000) - 20_000 }
     })
 
-    hint = Relaxation.new(prices, drawn).hint(range, [], Corner.lowest(range))
+    var relaxation = Relaxation.new(prices, drawn)
+    hint = relaxation.hint(range, [], Corner.lowest(range))
     corner = hint.corner else {
       expect rules_out(drawn, hint.mixture, range)
       continue

@@ -29,7 +29,7 @@ pub fn find(goal: Goal, costs: Weights, rules: [Rule], range: Region) -> Setting
     }
   }
 
-  relaxation = Relaxation.new(costs, rules)
+  var relaxation = Relaxation.new(costs, rules)
 
   // The last of these is the budget, which drops to just below each setting that's found.
   var wanted = rules + [Rule.at_most(costs, weigh(costs, range.high))]
@@ -54,24 +54,25 @@ pub fn find(goal: Goal, costs: Weights, rules: [Rule], range: Region) -> Setting
 
     region = branch.region
     hint = relaxation.hint(region, branch.cuts, branch.start)
-    limits = copy wanted + branch.cuts
-    if rules_out(limits, hint.mixture, region) { continue }
+    if rules_out(copy wanted + branch.cuts, hint.mixture, region) { continue }
 
     start = hint.corner else panic("a branch with no corner is ruled out")
     candidate = rounded_up(start.rough_steps(), region)
+    budget = -wanted[rules.size].least
+    obstacles = relaxation.obstacle_rules() + branch.cuts
     if wanted.all(rule => rule.is_met_by(candidate)) {
       if goal is :any_setting { return candidate }
       best = candidate
       wanted[rules.size] = Rule.at_most(costs, weigh(costs, candidate) - 1)
-      pending.push(Branch { ..branch, start })
+      pending.push(Branch { region, cuts: branch.cuts, start })
     } else if branch.cuts.size < max_cuts
-        and cuts.around(start, region, costs, -wanted[rules.size].least, limits)
-          is some((below, above)) {
+        and cuts.around(start, region, costs, budget, obstacles) is some((below, above)) {
       pending.push(Branch { region, cuts: branch.cuts + [above], start })
       pending.push(Branch { region, cuts: branch.cuts + [below], start })
     } else if region.low != region.high {
       (pump, steps) = where_to_split(region, start.rough_steps(), costs)
       (lower, upper) = region.split(pump, steps)
+      prove is_part(lower, range) and is_part(upper, range)
       pending.push(Branch { region: upper, cuts: branch.cuts, start })
       pending.push(Branch { region: lower, cuts: branch.cuts, start })
     } else {

@@ -79,9 +79,13 @@ pub fn Problem.decide(self) -> Verdict {
     return :dose(setting)
   }
 
-  var out_of_reach = List<Size>()
+  // The setting that reached one line often reaches the next, which saves a search.
+  var out_of_reach = List<Size>(), latest: Setting? = none
   for line in 0..@targets.size {
-    if @setting_for([line]) is none { out_of_reach.push(line) }
+    invariant if latest is some(setting) { @allows(setting) }
+
+    if latest is some(setting) and @targets[line].is_met_by(setting) { continue }
+    if @setting_for([line]) is some(setting) { latest = setting } else { out_of_reach.push(line) }
   }
 
   if out_of_reach.is_empty() { :in_conflict(@conflict()) } else { :out_of_reach(out_of_reach) }
