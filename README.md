@@ -118,8 +118,8 @@ About moving the pumps:
 About the files:
 - An accepted layout's lines have different names, each is fed by the line or boiler that it names, and they all lead to the boiler with no cycle.
 - In an accepted layout, each amine has a way out: some blowdown, a deaerator loss or condensate that isn't returned.
-- A last line's pressure is never passed on from the pressures file, and every other line's is. That a last line's rows can't stop the advice is only tested.
-- No advice rests on a pressure that the 10% check finds too high for the line or boiler that feeds it. That check's arithmetic, that it lets every other pressure pass, and which line it names are only tested.
+- Reading the pressures gives a last line none, and every other line one. That a last line's rows can't change or stop the advice in any other way is only tested.
+- Every reading checks each pressure against that of the line or boiler that feeds it, and no advice rests on one that the check finds over 10% above. The check's arithmetic, that it lets every other pressure pass, and which line it names are only tested.
 - Advice rests only on ratios that are positive and within their table's bounds, at pressures that the table covers. This relies on the check in the next section. The bounds come from the tables as that same reading read them. Reading the tables, finding their bounds, and that the C module uses the same tables are only tested.
 - No dose or refusal is given if the pressures are older than the limit by the time that it's ready. Finding out when their file was written is only tested.
 
@@ -134,4 +134,9 @@ At each reading the advisor reads the tables' files, has the C module load them,
 - Giving up on a file that hangs, and advising again afterward. That's tested with named pipes and on a simulated share, but not on a real one. There each call that's given up keeps a thread until the share answers.
 - That every real tree is accepted, and that a rejected layout names the right line.
 - Carrying on when the module's real process is killed, even during its first load, when it's frozen, and when a call hangs in it. Replacing a frozen one needs Linux, and that the advisor's own two processes aren't frozen too.
-- Speed. A reading of 10,000 lines and eight amines usually takes under a second. So do nearly all plants with several pumps for one amine, but a few, with six or more pumps of 10,000 steps or more, take minutes or run out of time.
+- Speed. A reading of 10,000 lines and eight amines usually takes under a second. So do plants with several pumps for one amine, amines that are nearly alike, or coarse pumps beside fine ones, even with the ceiling just where the dose is lost. Of a million such drawn readings, the slowest search took about a tenth of a second, and the tests give about 3,000 readings five seconds each.
+
+## Which plants may run out of time
+A reading is given up after as much processor time as the interval between readings, or a minute if that's longer. It then says "No advice: the search took more than…", and never gives a dose that may not be the cheapest.
+- **Tens of thousands of lines that each only just miss their targets** can run out of time, since a refusal needs a search for each. slow/time_limit.sh has such a plant, with 60,000 lines and eight pumps for one amine.
+- **No other plant is known to, but none is promised not to.** The search is exponential in the number of pumps at worst, and isn't proved to be quick. The slowest small plants that a hunt could find took about a third of a second. They had eight pumps shared among a few amines, and a tight ceiling. Each try in a search looks at every line, so a plant that's as hard and has thousands of lines takes longer.
