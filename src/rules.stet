@@ -35,6 +35,12 @@ pub spec fn is_in(setting: Setting, region: Region) -> Bool {
   every pump in 0..max_amines { region.low[pump] <= setting[pump] <= region.high[pump] }
 }
 
+pub spec fn is_part(region: Region, range: Region) -> Bool {
+  every pump in 0..max_amines {
+    range.low[pump] <= region.low[pump] <= region.high[pump] <= range.high[pump]
+  }
+}
+
 pub fn weigh(weights: Weights, setting: Setting) -> Int {
   claim result == total(weights, setting)
 
@@ -118,6 +124,10 @@ pub fn Region.split(self, pump: Size, steps: Steps) -> (Region, Region) {
   require pump < max_amines, @low[pump] <= steps < @high[pump]
   claim every setting: Setting {
     is_in(setting, self) == (is_in(setting, result.0) or is_in(setting, result.1))
+  }
+
+  claim every range: Region {
+    if is_part(self, range) { is_part(result.0, range) and is_part(result.1, range) }
   }
 
   var lower = self, upper = self

@@ -4,7 +4,9 @@ import ./blend { Blend }
 import ./cuts
 import ./plant { Steps, max_amines }
 import ./relaxation { Corner, Relaxation }
-import ./rules { Region, Rule, Setting, Weights, is_in, meets, meets_all, rules_out, total, weigh }
+import ./rules {
+  Region, Rule, Setting, Weights, is_in, is_part, meets, meets_all, rules_out, total, weigh,
+}
 
 // Cuts can go on without getting anywhere. Splitting a region always gets somewhere.
 const max_cuts = 200
@@ -72,7 +74,6 @@ pub fn find(goal: Goal, costs: Weights, rules: [Rule], range: Region) -> Setting
     } else if region.low != region.high {
       (pump, steps) = where_to_split(region, start.rough_steps(), costs)
       (lower, upper) = region.split(pump, steps)
-      prove is_part(lower, range) and is_part(upper, range)
       pending.push(Branch { region: upper, cuts: branch.cuts, start })
       pending.push(Branch { region: lower, cuts: branch.cuts, start })
     } else {
@@ -97,12 +98,6 @@ spec fn beats(setting: Setting, best: Setting?, costs: Weights) -> Bool {
 
 spec fn holds(branch: Branch, setting: Setting) -> Bool {
   is_in(setting, branch.region) and meets_all(setting, branch.cuts)
-}
-
-spec fn is_part(region: Region, range: Region) -> Bool {
-  every pump in 0..max_amines {
-    range.low[pump] <= region.low[pump] <= region.high[pump] <= range.high[pump]
-  }
 }
 
 fn rounded_up(steps: Blend, region: Region) -> Setting {
