@@ -1,7 +1,7 @@
 # Notes
 
 ## Open questions
-- Where some amine returns, may a setting that's exactly at the ceiling be called "over the ceiling"? The present setting is judged just as a recommended one is, with a millionth to spare, so the operator can be told that of one that's at the ceiling or within a millionth under it. Rule 16 holds only to within that millionth.
+- Where some amine returns, may a setting that's exactly at the ceiling be called "over the ceiling"? The present setting is judged just as a recommended one is, with a millionth to spare, so the operator can be told that of one that's at the ceiling or within a millionth under it. Likewise, a line that clears its target by under a millionth of the amine needed can be called "under its target". Rule 16 holds only to within those millionths.
 
 ## Rules that must always hold
 1. A recommended setting brings every return line to its pH target, at any returns within the layout's ranges.
