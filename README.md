@@ -138,5 +138,5 @@ At each reading the advisor reads the tables' files, has the C module load them,
 
 ## Which plants may run out of time
 A reading is given up after as much processor time as the interval between readings, or a minute if that's longer. It then says "No advice: the search took more than…", and never gives a dose that may not be the cheapest.
-- **Tens of thousands of lines that each only just miss their targets** can run out of time, since a refusal needs a search for each. slow/time_limit.sh has such a plant, with 60,000 lines and eight pumps for one amine.
+- **Hundreds of thousands of lines that each only just miss their targets** can run out of time, since a refusal needs a search for each. slow/time_limit.sh has such a plant, with 400,000 lines and seven pumps for three amines, which takes about two minutes.
 - **No other plant is known to, but none is promised not to.** The search is exponential in the number of pumps at worst, and isn't proved to be quick. The slowest small plants that a hunt could find took about half a second. They had eight pumps shared between two amines, and a tight ceiling. Each try in a search looks at every line, so a plant that's as hard and has thousands of lines takes longer.
