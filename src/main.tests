@@ -2,29 +2,78 @@
 import json
 import sim
 import tasks
-import server/scenarios { CommandResult, run_command, start_command, write_file }
+import server/scenarios { CommandResult, HostProcess, run_command, start_command, write_file }
 import ./plant { Amine, Layout, Price, Pump, StepSize }
 import ./ratios { Bounds, Ratios }
 import ./samples { layout_json, pressures_csv }
 
-const files = "--layout layout.json --pressures now.csv --tables testdata/ratios"
+const small_tables = embed "../testdata/ratios/"
+const example_files = embed "../example/"
+const one_line_files = embed "../testdata/one_line/"
+const six_amines_files = embed "../testdata/six_amines/"
 
-const table_texts = embed "../testdata/ratios/"
+type Sample =
+  | small              // the plant in samples.tests
+  | example            // the one in example/, with deae a little dearer
+  | returning_example  // the same, with the layout that has returns
+  | one_line           // a loop of one line and one amine, in testdata/one_line
+  | six_amines         // a plant that's hard to search, in testdata/six_amines
 
-fn with_plant(scene: fn()) {
-  scenarios.run(
-    main,
-    autostart: false,
-    files: [("layout.json", layout_json), ("now.csv", pressures_csv)],
-    () => {
-      for (name, text) in table_texts { write_file("testdata/ratios/{name}", text) }
-      scene()
-    },
-  )
+// Runs the scene on a machine that has the plant's layout.json, pressures.csv and ratios/.
+fn with_plant(sample: Sample, scene: fn()) {
+  scenarios.run(main, autostart: false, () => {
+    match sample {
+      :small => {
+        write_file("layout.json", layout_json)
+        write_file("pressures.csv", pressures_csv)
+        for (name, text) in small_tables { write_file("ratios/{name}", text) }
+      }
+      :example => write_example("layout.json")
+      :returning_example => write_example("layout_with_returns.json")
+      :one_line => for (path, text) in one_line_files { write_file(path, text) }
+      :six_amines => for (path, text) in six_amines_files { write_file(path, text) }
+    }
+
+    scene()
+  })
 }
 
+fn write_example(layout_name: Str) {
+  for (path, text) in example_files { write_file(path, text) }
+  write_file("layout.json", contents(layout_name).replace("4.20", "4.25"))
+}
+
+fn contents(path: Str) -> Text { scenarios.read_file(path) else panic("the file is there") }
+
+fn edit_file(path: Str, from: Str, to: Str) {
+  text = contents(path)
+  expect text.contains(from)
+  write_file(path, text.replace(from, to))
+}
+
+fn command_line(options: Str) -> Text {
+  "--layout layout.json --pressures pressures.csv --tables ratios {options}"
+}
+
+fn run_advisor(options: Str = "") -> CommandResult { run_command(command_line(options)) }
+
+fn run_once(options: Str = "") -> CommandResult { run_advisor("--once {options}") }
+
+fn expect_reading(exit_code: Int, text: Str) {
+  expect run_once() == CommandResult { exit_code, stdout: text }
+}
+
+fn start_advisor(options: Str = "") -> HostProcess { start_command(command_line(options)) }
+
+// The text below each heading that a running advisor has printed.
+fn readings(advisor: HostProcess) -> List<Text> {
+  advisor.stdout().split_text(" ==\n").list()[1..].map(part => copy part.cut_text("\n== ").0.trim())
+}
+
+fn last_reading(advisor: HostProcess) -> Text? { readings(advisor).last() }
+
 // These figures were checked by hand.
-const first_advice: Text = """
+const small_advice: Text = """
   Pump      Steps  Range  Feed (g/h)
   mild         10   0-40          50
   volatile      1   1-60         2.5
@@ -37,19 +86,13 @@ const first_advice: Text = """
 
   """
 
-fn expect_reading(exit_code: Int, text: Str) {
-  expect run_command("{files} --once") == CommandResult { exit_code, stdout: text }
-}
-
-fn change_layout(from: Str, to: Str) { write_file("layout.json", layout_json.replace(from, to)) }
-
 test "the advice gives each pump's steps and each line's pH" with scenarios {
-  with_plant(() => expect_reading(0, first_advice))
+  with_plant(:small, () => expect_reading(0, small_advice))
 }
 
 test "a line that's out of reach is named, and no pump is given a setting" with scenarios {
-  with_plant(() => {
-    change_layout(`"ceiling_mg_per_kg": 20`, `"ceiling_mg_per_kg": 3`)
+  with_plant(:small, () => {
+    edit_file("layout.json", `"ceiling_mg_per_kg": 20`, `"ceiling_mg_per_kg": 3`)
     expect_reading(1, """
       No dose is recommended.
       No setting within the pumps' ranges and the dosage ceiling of 3 mg/kg reaches the target of:
@@ -60,7 +103,7 @@ test "a line that's out of reach is named, and no pump is given a setting" with 
 }
 
 test "lines that can't be reached together are all named" with scenarios {
-  with_plant(() => {
+  with_plant(:small, () => {
     tight = layout_json.replace(`"ceiling_mg_per_kg": 20`, `"ceiling_mg_per_kg": 4.75`)
     write_file("layout.json", tight.replace(`1, "target_ph": 8.5`, `1, "target_ph": 9.2`))
     expect_reading(1, """
@@ -74,10 +117,10 @@ test "lines that can't be reached together are all named" with scenarios {
 }
 
 test "a layout that isn't a tree is rejected by its line's name" with scenarios {
-  with_plant(() => {
-    change_layout(`"upstream": "boiler"`, `"upstream": "far"`)
+  with_plant(:small, () => {
+    edit_file("layout.json", `"upstream": "boiler"`, `"upstream": "far"`)
     expect_reading(2, "No advice: layout.json: line far is in a cycle: far <- main <- far\n")
-    change_layout(`"upstream": "boiler"`, `"upstream": "yard"`)
+    edit_file("layout.json", `"upstream": "far"`, `"upstream": "yard"`)
     expect_reading(
       2,
       "No advice: layout.json: line main is stranded: its upstream line yard isn't in the layout\n",
@@ -86,48 +129,43 @@ test "a layout that isn't a tree is rejected by its line's name" with scenarios 
 }
 
 test "a ratio is never guessed" with scenarios {
-  with_plant(() => {
-    write_file("now.csv", pressures_csv.replace("700", "99.5"))
+  with_plant(:small, () => {
+    write_file("pressures.csv", pressures_csv.replace("700", "99.5"))
     expect_reading(
       2,
       "No advice: main is at 99.5 kPa, but the table for mild covers only 100 to 1100 kPa\n",
     )
-    write_file("now.csv", pressures_csv.replace("main,700\n", ""))
-    expect_reading(2, "No advice: now.csv: there's no pressure for main\n")
-    write_file("now.csv", pressures_csv)
-    change_layout("volatile", "new")
+    write_file("pressures.csv", pressures_csv.replace("main,700\n", ""))
+    expect_reading(2, "No advice: pressures.csv: there's no pressure for main\n")
+    write_file("pressures.csv", pressures_csv)
+    edit_file("layout.json", "volatile", "new")
     expect_reading(2, "No advice: there was no new.ratios when the tables were loaded\n")
   })
 }
 
 test "the advisor doesn't start on a damaged table" with scenarios {
-  with_plant(() => {
-    write_file("testdata/ratios/a.ratios", "100 1\n")
-    expect run_command(files) == CommandResult {
+  with_plant(:small, () => {
+    write_file("ratios/a.ratios", "100 1\n")
+    expect run_advisor() == CommandResult {
       exit_code: 2,
-      stderr: "amine-advisor: testdata/ratios: a.ratios: a table needs at least two rows\n",
+      stderr: "amine-advisor: ratios: a.ratios: a table needs at least two rows\n",
     }
   })
 }
 
-// The text below each heading.
-fn readings(output: Str) -> List<Text> {
-  output.split_text(" ==\n").list()[1..].map(part => copy part.cut_text("\n== ").0.trim())
-}
-
 test "each reading sees the files as they are then, and a bad one doesn't end the run"
     with scenarios {
-  with_plant(() => {
-    advisor = start_command(files)
+  with_plant(:small, () => {
+    advisor = start_advisor()
     _ = tasks.sleep(1m)
-    change_layout(`"upstream": "boiler"`, `"upstream": "main"`)
+    edit_file("layout.json", `"upstream": "boiler"`, `"upstream": "main"`)
     _ = tasks.sleep(5m)
     write_file("layout.json", layout_json)
-    write_file("now.csv", pressures_csv.replace("700", "100"))
+    write_file("pressures.csv", pressures_csv.replace("700", "100"))
     _ = tasks.sleep(5m)
 
-    [first, second, third] = readings(advisor.stdout()) else panic("there are three readings")
-    expect first == first_advice.trim()
+    [first, second, third] = readings(advisor) else panic("there are three readings")
+    expect first == small_advice.trim()
     expect second == "No advice: layout.json: line main is in a cycle: main <- main"
     expect third.contains("mild         18")  // At 100 kPa, less of it gets past main.
     expect advisor.stdout().lines().filter(line => line.starts_with("==")) == [
@@ -141,11 +179,11 @@ test "each reading sees the files as they are then, and a bad one doesn't end th
 }
 
 test "the time between readings can be set, but not to nothing" with scenarios {
-  with_plant(() => {
-    expect run_command("{files} --every 0s").exit_code == 2
-    advisor = start_command("{files} --every 12h --max-age 1000h")
+  with_plant(:small, () => {
+    expect run_advisor("--every 0s").exit_code == 2
+    advisor = start_advisor("--every 12h --max-age 1000h")
     _ = tasks.sleep(24h * 21 - 1m)
-    expect readings(advisor.stdout()) == List.filled(42, copy first_advice.trim())
+    expect readings(advisor) == List.filled(42, copy small_advice.trim())
     advisor.close_output()
     expect advisor.wait_for_exit(1h) == 3
   })
@@ -156,9 +194,9 @@ test "a wrong or late answer is dropped, and the module is ended and asked again
   sim.allow_panics(1)
   Ratios.ratios.answer_next(each(:ok([1.0, 1.0, -1.0]), :ok([1.0, 1.6, 1.0]), :ok([]), :timed_out))
   Ratios.end_process.answer_next(:timed_out)
-  with_plant(() => {
-    outcome = run_command("{files} --once")
-    expect outcome.exit_code == 0 and outcome.stdout == first_advice
+  with_plant(:small, () => {
+    outcome = run_once()
+    expect outcome.exit_code == 0 and outcome.stdout == small_advice
   })
 
   expect Ratios.end_process.calls.size == 1
@@ -171,12 +209,12 @@ test "a module that keeps failing costs one reading, and the next one recovers" 
     Ratios.end_process.answer_next(:timed_out)
   }
 
-  with_plant(() => {
-    advisor = start_command(files)
+  with_plant(:small, () => {
+    advisor = start_advisor()
     _ = tasks.sleep(6m)
-    expect readings(advisor.stdout()) == [
+    expect readings(advisor) == [
       "No advice: the ratio module keeps failing, and standard error may say why",
-      copy first_advice.trim(),
+      copy small_advice.trim(),
     ]
 
     advisor.signal(:term)
@@ -189,7 +227,7 @@ test "a first load that keeps failing is left to the first reading" with scenari
     Ratios.end_process.answer_next(:timed_out)
   }
 
-  with_plant(() => expect_reading(0, first_advice))
+  with_plant(:small, () => expect_reading(0, small_advice))
   expect Ratios.end_process.calls.size == 3
 }
 
@@ -207,10 +245,10 @@ test "a module that's wrong about a table's bounds is ended and asked again" wit
 
   Ratios.bounds.answer_next(:ok(wrong))
   Ratios.end_process.answer_next(:timed_out)
-  with_plant(() => {
-    expect run_command("{files} --once") == CommandResult {
+  with_plant(:small, () => {
+    expect run_once() == CommandResult {
       exit_code: 0,
-      stdout: first_advice,
+      stdout: small_advice,
       stderr: "the ratio module and the files disagree about the table for mild\n",
     }
   })
@@ -225,9 +263,9 @@ test "a module that always misreads a table gives no advice" with scenarios {
     Ratios.end_process.answer_next(:timed_out)
   }
 
-  with_plant(() => {
-    write_file("testdata/ratios/mild.ratios", "100 0.5\n1100 1\n")
-    outcome = run_command("{files} --once")
+  with_plant(:small, () => {
+    write_file("ratios/mild.ratios", "100 0.5\n1100 1\n")
+    outcome = run_once()
     expect outcome.exit_code == 2
     expect outcome.stdout
       == "No advice: the ratio module keeps failing, and standard error may say why\n"
@@ -236,19 +274,19 @@ test "a module that always misreads a table gives no advice" with scenarios {
 
 test "a damaged table is named at each reading until it's mended" with scenarios {
   for _ in 0..2 { Ratios.end_process.answer_next(:timed_out) }
-  with_plant(() => {
-    path = "testdata/ratios/mild.ratios"
-    whole = scenarios.read_file(path) else panic("the table is there")
-    advisor = start_command(files)
+  with_plant(:small, () => {
+    path = "ratios/mild.ratios"
+    whole = contents(path)
+    advisor = start_advisor()
     _ = tasks.sleep(1m)
     write_file(path, "100 1\nhalf written\n")
     _ = tasks.sleep(10m)
     write_file(path, whole)
     _ = tasks.sleep(5m)
 
-    advice = first_advice.trim()
-    damage = "No advice: testdata/ratios: mild.ratios: line 2: expected a pressure and a ratio"
-    expect readings(advisor.stdout()) == [advice, damage, damage, advice]
+    advice = small_advice.trim()
+    damage = "No advice: ratios: mild.ratios: line 2: expected a pressure and a ratio"
+    expect readings(advisor) == [advice, damage, damage, advice]
     advisor.signal(:term)
   })
 
@@ -256,11 +294,11 @@ test "a damaged table is named at each reading until it's mended" with scenarios
 }
 
 // What can hang, and how long a reading may take to give up on it.
-table Share | path: Str                     | limit: Duration | subject: Str {
-  layout    | "layout.json"                 | 32s             | "layout.json"
-  pressures | "now.csv"                     | 32s             | "now.csv"
-  folder    | "testdata/ratios"             | 3m              | "testdata/ratios"
-  one_table | "testdata/ratios/mild.ratios" | 3m              | "testdata/ratios: mild.ratios"
+table Share | path: Str            | limit: Duration | subject: Str {
+  layout    | "layout.json"        | 32s             | "layout.json"
+  pressures | "pressures.csv"      | 32s             | "pressures.csv"
+  folder    | "ratios"             | 3m              | "ratios"
+  one_table | "ratios/mild.ratios" | 3m              | "ratios: mild.ratios"
 }
 
 fn Share.complaint(self) -> Text {
@@ -270,12 +308,10 @@ fn Share.complaint(self) -> Text {
 type Outage { share: Share, readings: Int } where 1 <= readings <= 4
 type Outages = List<Outage> where it.size <= 5
 
-fn last_reading(advisor: scenarios.HostProcess) -> Text? { readings(advisor.stdout()).last() }
-
 test "whatever hangs, each reading ends in time, and the advice comes back" (outages: Outages)
     with scenarios {
-  with_plant(() => {
-    advisor = start_command(files)
+  with_plant(:small, () => {
+    advisor = start_advisor()
     _ = tasks.sleep(4m)
     for outage in outages {
       scenarios.set_disk_fault(:stalled(outage.share.path))
@@ -286,21 +322,21 @@ test "whatever hangs, each reading ends in time, and the advice comes back" (out
       }
 
       scenarios.set_disk_fault(:ok)
-      write_file("now.csv", pressures_csv)
+      write_file("pressures.csv", pressures_csv)
       _ = tasks.sleep(5m)
-      expect last_reading(advisor) == first_advice.trim()
+      expect last_reading(advisor) == small_advice.trim()
     }
 
-    expect readings(advisor.stdout()).size == 1 + outages.sum(outage => outage.readings + 1)
+    expect readings(advisor).size == 1 + outages.sum(outage => outage.readings + 1)
     advisor.signal(:term)
   })
 }
 
 test "with --once, whatever hangs ends in no advice" with scenarios {
   share = each(Share.all)
-  with_plant(() => {
+  with_plant(:small, () => {
     scenarios.set_disk_fault(:stalled(share.path))
-    advisor = start_command("{files} --once")
+    advisor = start_advisor("--once")
     expect advisor.wait_for_exit(share.limit) == 2
     expect advisor.stdout() == "{share.complaint()}\n"
   })
@@ -309,73 +345,54 @@ test "with --once, whatever hangs ends in no advice" with scenarios {
 test "an advisor that starts on a share that hangs for a day advises once it's back"
     with scenarios {
   share = each(Share.all)
-  with_plant(() => {
+  with_plant(:small, () => {
     scenarios.set_disk_fault(:stalled(share.path))
-    advisor = start_command("{files} --max-age 25h")
+    advisor = start_advisor("--max-age 25h")
     _ = tasks.sleep(24h - 1m)
-    expect readings(advisor.stdout()) == List.filled(288, share.complaint())
+    expect readings(advisor) == List.filled(288, share.complaint())
 
     scenarios.set_disk_fault(:ok)
-    write_file("now.csv", pressures_csv)
+    write_file("pressures.csv", pressures_csv)
     _ = tasks.sleep(5m)
-    expect last_reading(advisor) == first_advice.trim()
+    expect last_reading(advisor) == small_advice.trim()
     advisor.signal(:term)
   })
 }
 
 const too_old: Text =
-  "No advice: now.csv: it's older than --max-age allows, so the recorder may have stopped"
+  "No advice: pressures.csv: it's older than --max-age allows, so the recorder may have stopped"
 
 test "a running advisor stops advising an hour after the pressures were written" with scenarios {
-  with_plant(() => {
+  with_plant(:small, () => {
     _ = tasks.sleep(1m)
-    advisor = start_command(files)
+    advisor = start_advisor()
     _ = tasks.sleep(69m)
-    write_file("now.csv", pressures_csv)
+    write_file("pressures.csv", pressures_csv)
     _ = tasks.sleep(5m)
 
-    advice: Text = first_advice.trim()
-    expect readings(advisor.stdout()) == List.filled(12, advice) + [too_old, too_old, advice]
+    advice: Text = small_advice.trim()
+    expect readings(advisor) == List.filled(12, advice) + [too_old, too_old, advice]
     advisor.signal(:term)
   })
 }
 
 test "the age comes after the layout's faults, and before all others" with scenarios {
-  with_plant(() => {
-    command = "{files} --once --max-age 1us"
+  with_plant(:small, () => {
     write_file(
-      "now.csv",
+      "pressures.csv",
       each("line,kpa_abs\nboiler,x\n", "boiler,11", "").bytes + each([], [0xff]),
     )
-    change_layout(
+    edit_file(
+      "layout.json",
       `"ceiling_mg_per_kg": 20`,
       each(`"ceiling_mg_per_kg": 20`, `"ceiling_mg_per_kg": 3`),
     )
-    expect run_command(command) == CommandResult { exit_code: 2, stdout: "{too_old}\n" }
+    expect run_once("--max-age 1us") == CommandResult { exit_code: 2, stdout: "{too_old}\n" }
 
-    change_layout(`"upstream": "boiler"`, `"upstream": "main"`)
-    expect run_command(command).stdout
+    edit_file("layout.json", `"upstream": "boiler"`, `"upstream": "main"`)
+    expect run_once("--max-age 1us").stdout
       == "No advice: layout.json: line main is in a cycle: main <- main\n"
   })
-}
-
-// The files in example/, with deae a little dearer.
-const example_texts = embed "../example/"
-
-fn with_example(scene: fn()) {
-  scenarios.run(main, autostart: false, () => {
-    for (name, text) in example_texts { write_file(name, text.replace("4.20", "4.25")) }
-    scene()
-  })
-}
-
-fn edit_file(path: Str, from: Str, to: Str) {
-  text = scenarios.read_file(path) else panic("the file is there")
-  write_file(path, text.replace(from, to))
-}
-
-fn run_example(options: Str) -> CommandResult {
-  run_command("--layout layout.json --pressures pressures.csv --tables ratios --once{options}")
 }
 
 const example_advice: Text = """
@@ -395,19 +412,19 @@ const example_advice: Text = """
   """
 
 test "the example gets a dose only while its pressures are within --max-age" with scenarios {
-  with_example(() => {
-    expect run_example(" --max-age 1h") == CommandResult { stdout: example_advice }
+  with_plant(:example, () => {
+    expect run_once("--max-age 1h") == CommandResult { stdout: example_advice }
 
-    zero = run_example(" --max-age 0s")
+    zero = run_once("--max-age 0s")
     expect zero.exit_code == 2 and zero.stdout == "" and zero.stderr.contains("--max-age")
 
-    refused = CommandResult { exit_code: 2, stdout: too_old.replace("now", "pressures") + "\n" }
-    expect run_example(" --max-age 1us") == refused
+    refused = CommandResult { exit_code: 2, stdout: "{too_old}\n" }
+    expect run_once("--max-age 1us") == refused
     edit_file("layout.json", `"ceiling_mg_per_kg": 15`, `"ceiling_mg_per_kg": 0`)
-    expect run_example(" --max-age 1us") == refused
+    expect run_once("--max-age 1us") == refused
 
     edit_file("layout.json", `"dryers", "upstream": "header",`, `"dryers",`)
-    expect run_example(" --max-age 1us") == CommandResult {
+    expect run_once("--max-age 1us") == CommandResult {
       exit_code: 2,
       stdout: "No advice: layout.json: line dryers is stranded: it has no upstream line\n",
     }
@@ -415,9 +432,9 @@ test "the example gets a dose only while its pressures are within --max-age" wit
 }
 
 test "the example's advice follows a table that's corrected or cut off" with scenarios {
-  with_example(() => {
+  with_plant(:example, () => {
     edit_file("ratios/cyclohexylamine.ratios", "450    9.0", "450    5.0")
-    expect run_example("") == CommandResult {
+    expect run_once() == CommandResult {
       stdout: """
         Pump             Steps  Range  Feed (g/h)
         morpholine           1  0-100           2
@@ -436,7 +453,7 @@ test "the example's advice follows a table that's corrected or cut off" with sce
     }
 
     edit_file("ratios/cyclohexylamine.ratios", "5.0\n1500   16.0\n4200   10.0\n", "9.0\n")
-    expect run_example("") == CommandResult {
+    expect run_once() == CommandResult {
       exit_code: 2,
       stdout: "No advice: boiler is at 1480 kPa, but the table for cyclohexylamine covers only 100 to 450 kPa\n",
     }
@@ -454,45 +471,31 @@ test "there's a dose just if the pressures are within the limit when it's given"
   is_once: Bool,
   is_clock_behind: Bool,
 ) with scenarios {
-  with_plant(() => {
-    command = "{files} --max-age {limit * 10 + 5}s"
-    advisor = if is_once { none } else { start_command(command) }
+  with_plant(:small, () => {
+    max_age = "--max-age {limit * 10 + 5}s"
+    advisor = if is_once { none } else { start_advisor(max_age) }
 
     // The reading that counts is at five minutes.
     _ = tasks.sleep(5m - 10s * age - 1s)
-    write_file("now.csv", pressures_csv)
+    write_file("pressures.csv", pressures_csv)
     if is_clock_behind { scenarios.move_clock(-1h) }
     _ = tasks.sleep(10s * age)
-    if delay > 0 {
-      scenarios.set_disk_fault(:stalled("testdata/ratios"), optional: true)
-    }
+    if delay > 0 { scenarios.set_disk_fault(:stalled("ratios"), optional: true) }
 
-    process = advisor else start_command("{command} --once")
+    process = advisor else start_advisor("{max_age} --once")
     _ = tasks.sleep(10s * delay + 1s)
     scenarios.set_disk_fault(:ok)
     _ = tasks.sleep(1m)
 
     said = if is_once { process.stdout() } else { last_reading(process) else "" }
     is_fresh = is_clock_behind or age + delay <= limit
-    expect said.trim() == if is_fresh { first_advice.trim() } else { too_old }
+    expect said.trim() == if is_fresh { small_advice.trim() } else { too_old }
     if is_once {
       expect process.exit_code() == if is_fresh { 0 } else { 2 }
     } else {
       process.signal(:term)
     }
   })
-}
-
-fn with_returning_example(scene: fn()) {
-  with_example(() => {
-    layout = scenarios.read_file("layout_with_returns.json") else panic("the file is there")
-    write_file("layout.json", layout)
-    scene()
-  })
-}
-
-fn expect_example(exit_code: Int, text: Str) {
-  expect run_example("") == CommandResult { exit_code, stdout: text }
 }
 
 const returning_advice: Text = """
@@ -513,11 +516,11 @@ const returning_advice: Text = """
   """
 
 test "with returns, a tighter ceiling changes the blend, and then leaves no dose" with scenarios {
-  with_returning_example(() => {
-    expect_example(0, returning_advice)
+  with_plant(:returning_example, () => {
+    expect_reading(0, returning_advice)
 
     edit_file("layout.json", `"ceiling_mg_per_kg": 15`, `"ceiling_mg_per_kg": 6.2`)
-    expect_example(0, """
+    expect_reading(0, """
       Pump             Steps  Range  Feed (g/h)  Returned (g/h)
       morpholine           3  0-100           6    8.543-14.173
       deae                13  0-100          26    21.46-29.968
@@ -535,7 +538,7 @@ test "with returns, a tighter ceiling changes the blend, and then leaves no dose
       """)
 
     edit_file("layout.json", `"ceiling_mg_per_kg": 6.2`, `"ceiling_mg_per_kg": 5.9`)
-    expect_example(1, """
+    expect_reading(1, """
       No dose is recommended.
       No setting within the pumps' ranges and the dosage ceiling of 5.9 mg/kg reaches these targets together:
         header (pH 8.50)
@@ -556,10 +559,10 @@ fn return_everywhere(range: Str) {
 }
 
 test "returns of zero give the plain advice, which may use all of the ceiling" with scenarios {
-  with_returning_example(() => {
+  with_plant(:returning_example, () => {
     return_everywhere(`{"min": 0, "max": 0}`)
     edit_file("layout.json", `"ceiling_mg_per_kg": 15`, `"ceiling_mg_per_kg": 4.9`)
-    expect_example(0, """
+    expect_reading(0, """
       Pump             Steps  Range  Feed (g/h)
       morpholine          16  0-100          32
       deae                 0  0-100           0
@@ -578,44 +581,21 @@ test "returns of zero give the plain advice, which may use all of the ceiling" w
 }
 
 test "a closed loop is rejected by the first amine that nothing removes" with scenarios {
-  with_returning_example(() => {
+  with_plant(:returning_example, () => {
     return_everywhere(`{"min": 90, "max": 100}`)
     edit_file("layout.json", `"blowdown_kg_per_h": 800`, `"blowdown_kg_per_h": 0`)
     edit_file("layout.json", `, "deaerator_loss_percent": 10`, "")
     edit_file("layout.json", `"deaerator_loss_percent": 20`, `"deaerator_loss_percent": 0`)
-    expect_example(2, """
+    expect_reading(2, """
       No advice: layout.json: nothing removes deae from the loop, so it would build up without limit
 
       """)
   })
 }
 
-const one_line_layout: Text = """
-  \{
-    "boiler": \{"name": "boiler", "blowdown_kg_per_h": 0},
-    "ceiling_mg_per_kg": 15,
-    "amines": [
-      \{"name": "morpholine", "g_per_mol": 87.12, "pka": 8.49, "price_per_kg": 3.1,
-       "pump": \{"step_g_per_h": 2, "max_steps": 100}, "deaerator_loss_percent": 20}
-    ],
-    "lines": [
-      \{"name": "main", "upstream": "boiler", "condensate_kg_per_h": 10000,
-       "co2_mg_per_kg": 0.45, "target_ph": 8.5, "returned_percent": \{"min": 75, "max": 100}}
-    ]
-  }
-  """
-
-fn with_one_line(scene: fn()) {
-  with_example(() => {
-    write_file("layout.json", one_line_layout)
-    write_file("pressures.csv", "line,kpa_abs\nboiler,1480\nmain,620\n")
-    scene()
-  })
-}
-
 test "a range runs from the least return to the most, unless its ends are alike" with scenarios {
-  with_one_line(() => {
-    expect_example(0, """
+  with_plant(:one_line, () => {
+    expect_reading(0, """
       Pump        Steps  Range  Feed (g/h)  Returned (g/h)
       morpholine      5  0-100          10           15-40
       Dose: 1 mg per kg of steam
@@ -630,7 +610,7 @@ test "a range runs from the least return to the most, unless its ends are alike"
     edit_file("layout.json", `"blowdown_kg_per_h": 0`, `"blowdown_kg_per_h": 800`)
     edit_file("layout.json", `, "deaerator_loss_percent": 20`, "")
     edit_file("layout.json", `"min": 75`, `"min": 100`)
-    expect_example(0, """
+    expect_reading(0, """
       Pump        Steps  Range  Feed (g/h)  Returned (g/h)
       morpholine      1  0-100           2          29.762
       Dose: 0.2 mg per kg of steam
@@ -645,7 +625,7 @@ test "a range runs from the least return to the most, unless its ends are alike"
 }
 
 test "a refusal mentions the returns only if they vary" with scenarios {
-  with_one_line(() => {
+  with_plant(:one_line, () => {
     refusal = """
       No dose is recommended.
       No setting within the pumps' ranges and the dosage ceiling of 2 mg/kg reaches the target of:
@@ -653,20 +633,20 @@ test "a refusal mentions the returns only if they vary" with scenarios {
 
       """
     edit_file("layout.json", `"ceiling_mg_per_kg": 15`, `"ceiling_mg_per_kg": 2`)
-    expect_example(
+    expect_reading(
       1,
       refusal + "Targets are judged at the least return, and the ceiling at the most.\n",
     )
     edit_file("layout.json", `"min": 75`, `"min": 100`)
-    expect_example(1, refusal)
+    expect_reading(1, refusal)
   })
 }
 
 test "if the deaerator loses it all, the feed may use all of the ceiling" with scenarios {
-  with_one_line(() => {
+  with_plant(:one_line, () => {
     edit_file("layout.json", `"deaerator_loss_percent": 20`, `"deaerator_loss_percent": 100`)
     edit_file("layout.json", `"ceiling_mg_per_kg": 15`, `"ceiling_mg_per_kg": 2.4`)
-    expect_example(0, """
+    expect_reading(0, """
       Pump        Steps  Range  Feed (g/h)  Returned (g/h)
       morpholine     12  0-100          24               0
       Dose: 2.4 mg per kg of steam
@@ -689,11 +669,11 @@ test "a tie in what returns is rounded to the even digit, as the dose is" with s
     ("2.007", "3.01", "5.018"),
   )
 
-  with_one_line(() => {
+  with_plant(:one_line, () => {
     edit_file("layout.json", `"step_g_per_h": 2`, `"step_g_per_h": ` + feed)
     edit_file("layout.json", "10000", "1000")
     edit_file("layout.json", `"max": 100`, `"max": 75`)
-    lines = run_example("").stdout.lines().map(line => line.words().list().join(" "))
+    lines = run_once().stdout.lines().map(line => line.words().list().join(" "))
     expect lines[1] == "morpholine 1 0-100 {feed} {returned}"
     expect lines[3] == "With what returns: {level} mg per kg of steam, with a ceiling of 15"
   })
@@ -704,15 +684,15 @@ const over_with_returns: Text =
 
 test "lowest settings that are over the ceiling reject the layout only by their feed"
     with scenarios {
-  with_one_line(() => {
+  with_plant(:one_line, () => {
     edit_file("layout.json", `"max_steps": 100`, `"max_steps": 100, "min_steps": 14`)
-    expect run_example("").stdout.contains("With what returns: 7-14 mg")
+    expect run_once().stdout.contains("With what returns: 7-14 mg")
     edit_file("layout.json", `"min_steps": 14`, `"min_steps": 16`)
-    expect_example(2, "{over_with_returns}\n")
+    expect_reading(2, "{over_with_returns}\n")
     edit_file("layout.json", `"min_steps": 16`, `"min_steps": 75`)
-    expect_example(2, "{over_with_returns}\n")
+    expect_reading(2, "{over_with_returns}\n")
     edit_file("layout.json", `"min_steps": 75`, `"min_steps": 76`)
-    expect_example(
+    expect_reading(
       2,
       "No advice: layout.json: the pumps' lowest settings are already over the dosage ceiling\n",
     )
@@ -721,16 +701,16 @@ test "lowest settings that are over the ceiling reject the layout only by their 
 
 test "whether the lowest settings are over with what returns follows each reading's pressures"
     with scenarios {
-  with_one_line(() => {
+  with_plant(:one_line, () => {
     edit_file("layout.json", `"blowdown_kg_per_h": 0`, `"blowdown_kg_per_h": 800`)
     edit_file("layout.json", `"max_steps": 100`, `"max_steps": 100, "min_steps": 20`)
-    advisor = start_command("--layout layout.json --pressures pressures.csv --tables ratios")
+    advisor = start_advisor()
     _ = tasks.sleep(1m)
 
     // At a lower pressure, more of the amine stays in the boiler's water and is blown down.
     edit_file("pressures.csv", "1480", "700")
     _ = tasks.sleep(5m)
-    [first, second] = readings(advisor.stdout()) else panic("there are two readings")
+    [first, second] = readings(advisor) else panic("there are two readings")
     expect first == over_with_returns
     expect second.contains("morpholine     20")
     advisor.signal(:term)
@@ -739,7 +719,7 @@ test "whether the lowest settings are over with what returns follows each readin
 
 // Gives the example's first pumps a now_steps each.
 fn set_pumps(settings: [Int]) {
-  var layout = scenarios.read_file("layout.json") else panic("the file is there")
+  var layout = contents("layout.json")
   for steps in settings {
     (before, some(after)) = layout.cut_text(`"max_steps": 100}`) else panic("there's a pump left")
     layout = before + `"max_steps": 100, "now_steps": ` + "{steps}}" + after
@@ -753,10 +733,10 @@ fn set_min_saving(figure: Str) {
 }
 
 test "now_steps for only some pumps rejects the layout" with scenarios {
-  with_example(() => {
+  with_plant(:example, () => {
     set_min_saving("0.25")
     set_pumps([16])
-    expect_example(2, "No advice: layout.json: the pump for deae has no now_steps\n")
+    expect_reading(2, "No advice: layout.json: the pump for deae has no now_steps\n")
   })
 }
 
@@ -767,18 +747,18 @@ fn leave(saving: Str) -> Text {
 fn expect_ending(figure: Str, now: [Int], ending: Str) {
   set_min_saving(figure)
   set_pumps(now)
-  expect_example(0, "{example_advice}\n{ending}")
+  expect_reading(0, "{example_advice}\n{ending}")
 }
 
 test "pumps that are at the recommended setting are already set" with scenarios {
-  with_example(() => {
+  with_plant(:example, () => {
     expect_ending(each("0", "0.25"), [16, 0, 44], "The pumps are already set this way.\n")
   })
 }
 
 // A step of morpholine costs 0.1488 a day, and five of deae cost just 1.02.
 test "the saving is compared exactly, and only then rounded" with scenarios {
-  with_example(() => match each(0..4) {
+  with_plant(:example, () => match each(0..4) {
     0 => expect_ending("0.15", [17, 0, 44], leave("0.15"))
     1 => expect_ending("0.14", [17, 0, 44], "Move morpholine from 17 to 16.\n")
     2 => expect_ending("1.02", [16, 5, 44], "Move deae from 5 to 0.\n")
@@ -787,9 +767,9 @@ test "the saving is compared exactly, and only then rounded" with scenarios {
 }
 
 test "each pump that differs is moved, in the layout's order" with scenarios {
-  with_example(() => {
+  with_plant(:example, () => {
     set_pumps([30, 10, 50])
-    expect_example(
+    expect_reading(
       0,
       example_advice + """
 
@@ -803,21 +783,21 @@ test "each pump that differs is moved, in the layout's order" with scenarios {
 }
 
 test "with returns, another blend that costs a little more is left" with scenarios {
-  with_returning_example(() => {
+  with_plant(:returning_example, () => {
     set_min_saving("0.25")
     set_pumps([2, 21, 11])
-    expect_example(0, "{returning_advice}\n{leave("0.09")}")
+    expect_reading(0, "{returning_advice}\n{leave("0.09")}")
   })
 }
 
 test "a figure alone adds no ending, and a refusal has none" with scenarios {
-  with_example(() => {
+  with_plant(:example, () => {
     set_min_saving("0.25")
-    expect_example(0, example_advice)
+    expect_reading(0, example_advice)
 
     set_pumps([16, 0, 43])
     edit_file("layout.json", `"ceiling_mg_per_kg": 15`, `"ceiling_mg_per_kg": 4.899`)
-    expect_example(1, """
+    expect_reading(1, """
       No dose is recommended.
       No setting within the pumps' ranges and the dosage ceiling of 4.899 mg/kg reaches these targets together:
         header (pH 8.50)
@@ -829,7 +809,7 @@ test "a figure alone adds no ending, and a refusal has none" with scenarios {
 
 test "a setting that leaves a line short or is out of range is moved, whatever the figure"
     with scenarios {
-  with_example(() => match each(0..4) {
+  with_plant(:example, () => match each(0..4) {
     0 => expect_ending(each("0.25", "10000"), [16, 0, 43], """
       As set now, tank farm is at pH 8.43, under its target.
       Move cyclohexylamine from 43 to 44.
@@ -851,25 +831,25 @@ test "a setting that leaves a line short or is out of range is moved, whatever t
 }
 
 test "a setting that's over the ceiling only with the most return is moved" with scenarios {
-  with_one_line(() => {
+  with_plant(:one_line, () => {
     set_min_saving("10000")
     edit_file("layout.json", `"max_steps": 100`, `"max_steps": 100, "now_steps": 14`)
-    expect run_example("").stdout.ends_with("\n\n{leave("1.34")}")
+    expect run_once().stdout.ends_with("\n\n{leave("1.34")}")
     edit_file("layout.json", `"now_steps": 14`, `"now_steps": 16`)
-    expect run_example("").stdout
+    expect run_once().stdout
       .ends_with("\n\nAs set now, the dose is over the ceiling.\nMove morpholine from 16 to 5.\n")
   })
 }
 
 test "a move gives every reason, with the ranges first and the targets last" with scenarios {
-  with_returning_example(() => {
-    var layout = json.decode<Layout>(scenarios.read_file("layout.json") else panic("it's there"))
+  with_plant(:returning_example, () => {
+    var layout = json.decode<Layout>(contents("layout.json"))
     layout.amines[0].pump.max_steps = 40
     layout.amines[1].pump.min_steps = 2
     for at, steps in [50, 0, 0] { layout.amines[at].pump.now_steps = steps }
     layout.min_saving_per_day.cents = 25
     write_file("layout.json", json.encode(layout))
-    expect_example(0, """
+    expect_reading(0, """
       Pump             Steps  Range  Feed (g/h)  Returned (g/h)
       morpholine           0   0-40           0               0
       deae                25  2-100          50   41.269-57.631
@@ -897,34 +877,34 @@ test "a move gives every reason, with the ranges first and the targets last" wit
 }
 
 test "with a figure of 0, a setting that costs the same as the dose is moved" with scenarios {
-  with_one_line(() => {
-    var layout = json.decode<Layout>(one_line_layout)
+  with_plant(:one_line, () => {
+    var layout = json.decode<Layout>(contents("layout.json"))
     layout.amines.push(Amine { ..layout.amines[0], name: "twin" })
     layout.amines[0].pump.now_steps = 2
     layout.amines[1].pump.now_steps = 3
-    table_text = scenarios.read_file("ratios/morpholine.ratios") else panic("the table is there")
+    table_text = contents("ratios/morpholine.ratios")
     write_file("ratios/twin.ratios", table_text)
     write_file("layout.json", json.encode(layout))
-    expect run_example("").stdout.contains("\n\nMove morpholine from 2 to ")
+    expect run_once().stdout.contains("\n\nMove morpholine from 2 to ")
 
     layout.min_saving_per_day.cents = 1
     write_file("layout.json", json.encode(layout))
-    expect run_example("").stdout.ends_with("\n\n{leave("0.00")}")
+    expect run_once().stdout.ends_with("\n\n{leave("0.00")}")
   })
 }
 
 test "each reading takes now_steps and the figure from the layout as it then is" with scenarios {
-  with_example(() => {
+  with_plant(:example, () => {
     set_min_saving("0.25")
     set_pumps([17, 0, 44])
-    advisor = start_command("--layout layout.json --pressures pressures.csv --tables ratios")
+    advisor = start_advisor()
     _ = tasks.sleep(1m)
     edit_file("layout.json", "0.25", "0.1")
     _ = tasks.sleep(5m)
     edit_file("layout.json", `"now_steps": 17`, `"now_steps": 16`)
     _ = tasks.sleep(5m)
 
-    expect readings(advisor.stdout()) == [
+    expect readings(advisor) == [
       "{example_advice}\n{leave("0.15").trim()}",
       "{example_advice}\nMove morpholine from 17 to 16.",
       "{example_advice}\nThe pumps are already set this way.",
@@ -935,17 +915,17 @@ test "each reading takes now_steps and the figure from the layout as it then is"
 }
 
 test "a last line's rows may give any pressure, be doubled or be missing" with scenarios {
-  with_example(() => {
+  with_plant(:example, () => {
     edit_file("pressures.csv", "dryers,620\n", each("dryers,620\n", ""))
     edit_file("pressures.csv", "farm,170", each("farm,99", "farm,9000", "farm,99\ntank farm,BAD"))
-    expect_example(0, example_advice)
+    expect_reading(0, example_advice)
   })
 }
 
 test "a last line's row still has to be well formed" with scenarios {
-  with_example(() => {
+  with_plant(:example, () => {
     edit_file("pressures.csv", "farm,170", each("farm", "farm,170,5", `farm,"170`))
-    result = run_example("")
+    result = run_once()
     expect result.exit_code == 2 and result.stdout.starts_with("No advice: pressures.csv: ")
     expect result.stdout.contains("line 6")
   })
@@ -956,18 +936,18 @@ fn too_high(line: Str, kpa: Str, upstream_kpa: Str, upstream: Str) -> Text {
 }
 
 test "a line that's over 10% above what feeds it gets no advice" with scenarios {
-  with_example(() => {
+  with_plant(:example, () => {
     edit_file("pressures.csv", "310", "3100")
-    expect_example(2, too_high("heating", "3100", "1400", "header"))
+    expect_reading(2, too_high("heating", "3100", "1400", "header"))
     edit_file("pressures.csv", "1480", "148")
-    expect_example(2, too_high("header", "1400", "148", "boiler"))
+    expect_reading(2, too_high("header", "1400", "148", "boiler"))
   })
 }
 
 test "a line that's exactly 10% above what feeds it gets its dose" with scenarios {
-  with_example(() => {
+  with_plant(:example, () => {
     edit_file("pressures.csv", "310", "1540")
-    expect_example(0, """
+    expect_reading(0, """
       Pump             Steps  Range  Feed (g/h)
       morpholine           2  0-100           4
       deae                48  0-100          96
@@ -986,20 +966,20 @@ test "a line that's exactly 10% above what feeds it gets its dose" with scenario
 }
 
 test "of the lines that are too high, the first in the layout is named" with scenarios {
-  with_example(() => {
-    var layout = json.decode<Layout>(scenarios.read_file("layout.json") else panic("it's there"))
+  with_plant(:example, () => {
+    var layout = json.decode<Layout>(contents("layout.json"))
     layout.lines.reverse()
     write_file("layout.json", json.encode(layout))
     edit_file("pressures.csv", "1400", "1628.5")
     edit_file("pressures.csv", "310", "9000.5")
-    expect_example(2, too_high("heating", "9000.5", "1628.5", "header"))
+    expect_reading(2, too_high("heating", "9000.5", "1628.5", "header"))
   })
 }
 
 test "a line that's too high comes after the rows' other faults, and before the tables'"
     with scenarios {
-  with_example(() => {
-    advisor = start_command("--layout layout.json --pressures pressures.csv --tables ratios")
+  with_plant(:example, () => {
+    advisor = start_advisor()
     _ = tasks.sleep(1m)
     edit_file("ratios/deae.ratios", "450", "oops")
     edit_file("pressures.csv", "1400", "14000")
@@ -1007,7 +987,7 @@ test "a line that's too high comes after the rows' other faults, and before the 
     edit_file("pressures.csv", "310", "BAD")
     _ = tasks.sleep(5m)
 
-    expect readings(advisor.stdout()) == [
+    expect readings(advisor) == [
       copy example_advice.trim(),
       copy too_high("header", "14000", "1480", "boiler").trim(),
       "No advice: pressures.csv: the pressure for heating isn't a positive number",
@@ -1018,10 +998,10 @@ test "a line that's too high comes after the rows' other faults, and before the 
 }
 
 test "four pumps for one amine get the cheapest dose" with scenarios {
-  with_example(() => {
-    var layout = json.decode<Layout>(scenarios.read_file("layout.json") else panic("it's there"))
+  with_plant(:example, () => {
+    var layout = json.decode<Layout>(contents("layout.json"))
     deae = copy layout.amines[1]
-    table_text = scenarios.read_file("ratios/deae.ratios") else panic("the table is there")
+    table_text = contents("ratios/deae.ratios")
     layout.amines.clear()
     for (name, cents, mg) in [("a", 420, 33), ("b", 420, 15), ("c", 430, 70), ("d", 421, 62)] {
       pump = Pump { step_g_per_h: StepSize.units(mg), max_steps: 5000 }
@@ -1030,12 +1010,12 @@ test "four pumps for one amine get the cheapest dose" with scenarios {
     }
 
     write_file("layout.json", json.encode(layout))
-    expect run_example("").stdout.contains("Cost: 12.28 a day")
+    expect run_once().stdout.contains("Cost: 12.28 a day")
 
     // This leaves just one setting at that cost.
     layout.amines[0].pump.max_steps = 1420
     write_file("layout.json", json.encode(layout))
-    expect_example(0, """
+    expect_reading(0, """
       Pump  Steps   Range  Feed (g/h)
       a      1417  0-1420      46.761
       b      4995  0-5000      74.925
@@ -1054,53 +1034,9 @@ test "four pumps for one amine get the cheapest dose" with scenarios {
   })
 }
 
-const six_amines_layout: Text = """
-  \{"boiler": \{"name": "boiler", "blowdown_kg_per_h": 0}, "ceiling_mg_per_kg": 5, "amines": [
-   \{"name": "a", "g_per_mol": 89.14, "pka": 9.69, "price_per_kg": 4,
-    "pump": \{"step_g_per_h": 0.025, "max_steps": 1000}},
-   \{"name": "b", "g_per_mol": 89.14, "pka": 10.1, "price_per_kg": 4,
-    "pump": \{"step_g_per_h": 0.009, "max_steps": 10}},
-   \{"name": "c", "g_per_mol": 61.08, "pka": 9.5, "price_per_kg": 4,
-    "pump": \{"step_g_per_h": 0.002, "max_steps": 100000}},
-   \{"name": "d", "g_per_mol": 17.03, "pka": 9.25, "price_per_kg": 5,
-    "pump": \{"step_g_per_h": 0.531, "max_steps": 1000}},
-   \{"name": "e", "g_per_mol": 87.12, "pka": 8.49, "price_per_kg": 0.81,
-    "pump": \{"step_g_per_h": 0.001, "max_steps": 100000}},
-   \{"name": "f", "g_per_mol": 99.17, "pka": 10.63, "price_per_kg": 4,
-    "pump": \{"step_g_per_h": 83.233, "max_steps": 10}}
-  ], "lines": [
-   \{"name": "p", "upstream": "boiler", "condensate_kg_per_h": 2800,
-    "co2_mg_per_kg": 3, "target_ph": 8.8},
-   \{"name": "q", "upstream": "p", "condensate_kg_per_h": 3059.467,
-    "co2_mg_per_kg": 2.39, "target_ph": 8.8},
-   \{"name": "r", "upstream": "q", "condensate_kg_per_h": 2311.773,
-    "co2_mg_per_kg": 1, "target_ph": 8.8},
-   \{"name": "s", "upstream": "p", "condensate_kg_per_h": 6532.697,
-    "co2_mg_per_kg": 0, "target_ph": 8.8},
-   \{"name": "t", "upstream": "boiler", "condensate_kg_per_h": 14300,
-    "co2_mg_per_kg": 3, "target_ph": 8.8}
-  ]}
-  """
-
 test "six different amines on five lines get the cheapest dose" with scenarios {
-  with_example(() => {
-    write_file("layout.json", six_amines_layout)
-    write_file(
-      "pressures.csv",
-      "line,kpa_abs\nboiler,2300\np,2069\nq,1736\nr,1100\ns,2000\nt,1800\n",
-    )
-    for (name, low, middle, high) in [
-      ("a", 0.3, 0.5, 0.5),
-      ("b", 1.5, 2.0, 2.5),
-      ("c", 0.12, 0.2, 0.3),
-      ("d", 7.1, 5.0, 4.3),
-      ("e", 0.7, 1.2, 1.3),
-      ("f", 9.0, 16.0, 10.0),
-    ] {
-      write_file("ratios/{name}.ratios", "450 {low}\n1500 {middle}\n4200 {high}\n")
-    }
-
-    expect_example(0, """
+  with_plant(:six_amines, () => {
+    expect_reading(0, """
       Pump  Steps     Range  Feed (g/h)
       a         0    0-1000           0
       b         0      0-10           0

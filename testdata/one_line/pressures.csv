@@ -1,0 +1,3 @@
+line,kpa_abs
+boiler,1480
+main,620

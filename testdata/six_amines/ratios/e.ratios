@@ -1,0 +1,3 @@
+450 0.7
+1500 1.2
+4200 1.3

@@ -1,0 +1,3 @@
+450 9.0
+1500 16.0
+4200 10.0
