@@ -3,9 +3,10 @@ import json
 import sim
 import tasks
 import server/scenarios { CommandResult, HostProcess, run_command, start_command, write_file }
-import ./plant { Amine, Layout, Price, Pump, StepSize }
+import ./percent
+import ./plant { Amine, Concentration, Hundredths, Layout, Price, Pump, StepSize, Steps }
 import ./ratios { Bounds, Ratios }
-import ./samples { layout_json, pressures_csv }
+import ./samples { layout_json, pressures_csv, returning }
 
 const small_tables = embed "../testdata/ratios/"
 const example_files = embed "../example/"
@@ -40,11 +41,41 @@ fn with_plant(sample: Sample, scene: fn()) {
 
 fn write_example(layout_name: Str) {
   for (path, text) in example_files { write_file(path, text) }
-  write_file("layout.json", contents(layout_name).replace("4.20", "4.25"))
+  write_file("layout.json", contents(layout_name))
+  edit_layout((edit layout) => { layout.amines[1].price_per_kg = 4.25 })
 }
 
 fn contents(path: Str) -> Text { scenarios.read_file(path) else panic("the file is there") }
 
+fn edit_layout(change: fn(edit Layout)) {
+  var layout = json.decode<Layout>(contents("layout.json"))
+  change(edit layout)
+  write_file("layout.json", json.encode(layout))
+}
+
+fn set_ceiling(mg_per_kg: Concentration) {
+  edit_layout((edit layout) => { layout.ceiling_mg_per_kg = mg_per_kg })
+}
+
+fn set_upstream(line: Str, upstream: Text?) {
+  edit_layout((edit layout) => {
+    at = layout.lines.find_where(other => other.name == line) else panic("the line is there")
+    layout.lines[at].upstream = upstream
+  })
+}
+
+// Gives the first pumps a now_steps each.
+fn set_pumps(now: [Steps]) {
+  edit_layout((edit layout) => {
+    for at, steps in now { layout.amines[at].pump.now_steps = steps }
+  })
+}
+
+fn set_min_saving(a_day: Hundredths) {
+  edit_layout((edit layout) => { layout.min_saving_per_day.cents = a_day.units })
+}
+
+// For the pressures and the tables, which a test may have to damage.
 fn edit_file(path: Str, from: Str, to: Str) {
   text = contents(path)
   expect text.contains(from)
@@ -92,7 +123,7 @@ test "the advice gives each pump's steps and each line's pH" with scenarios {
 
 test "a line that's out of reach is named, and no pump is given a setting" with scenarios {
   with_plant(:small, () => {
-    edit_file("layout.json", `"ceiling_mg_per_kg": 20`, `"ceiling_mg_per_kg": 3`)
+    set_ceiling(3)
     expect_reading(1, """
       No dose is recommended.
       No setting within the pumps' ranges and the dosage ceiling of 3 mg/kg reaches the target of:
@@ -104,8 +135,8 @@ test "a line that's out of reach is named, and no pump is given a setting" with 
 
 test "lines that can't be reached together are all named" with scenarios {
   with_plant(:small, () => {
-    tight = layout_json.replace(`"ceiling_mg_per_kg": 20`, `"ceiling_mg_per_kg": 4.75`)
-    write_file("layout.json", tight.replace(`1, "target_ph": 8.5`, `1, "target_ph": 9.2`))
+    set_ceiling(4.75)
+    edit_layout((edit layout) => { layout.lines[1].target_ph = 9.2 })
     expect_reading(1, """
       No dose is recommended.
       No setting within the pumps' ranges and the dosage ceiling of 4.75 mg/kg reaches these targets together:
@@ -118,9 +149,9 @@ test "lines that can't be reached together are all named" with scenarios {
 
 test "a layout that isn't a tree is rejected by its line's name" with scenarios {
   with_plant(:small, () => {
-    edit_file("layout.json", `"upstream": "boiler"`, `"upstream": "far"`)
+    set_upstream("main", "far")
     expect_reading(2, "No advice: layout.json: line far is in a cycle: far <- main <- far\n")
-    edit_file("layout.json", `"upstream": "far"`, `"upstream": "yard"`)
+    set_upstream("main", "yard")
     expect_reading(
       2,
       "No advice: layout.json: line main is stranded: its upstream line yard isn't in the layout\n",
@@ -138,7 +169,7 @@ test "a ratio is never guessed" with scenarios {
     write_file("pressures.csv", pressures_csv.replace("main,700\n", ""))
     expect_reading(2, "No advice: pressures.csv: there's no pressure for main\n")
     write_file("pressures.csv", pressures_csv)
-    edit_file("layout.json", "volatile", "new")
+    edit_layout((edit layout) => { layout.amines[1].name = "new" })
     expect_reading(2, "No advice: there was no new.ratios when the tables were loaded\n")
   })
 }
@@ -158,10 +189,10 @@ test "each reading sees the files as they are then, and a bad one doesn't end th
   with_plant(:small, () => {
     advisor = start_advisor()
     _ = tasks.sleep(1m)
-    edit_file("layout.json", `"upstream": "boiler"`, `"upstream": "main"`)
+    set_upstream("main", "main")
     _ = tasks.sleep(5m)
-    write_file("layout.json", layout_json)
-    write_file("pressures.csv", pressures_csv.replace("700", "100"))
+    set_upstream("main", "boiler")
+    edit_file("pressures.csv", "700", "100")
     _ = tasks.sleep(5m)
 
     [first, second, third] = readings(advisor) else panic("there are three readings")
@@ -382,14 +413,10 @@ test "the age comes after the layout's faults, and before all others" with scena
       "pressures.csv",
       each("line,kpa_abs\nboiler,x\n", "boiler,11", "").bytes + each([], [0xff]),
     )
-    edit_file(
-      "layout.json",
-      `"ceiling_mg_per_kg": 20`,
-      each(`"ceiling_mg_per_kg": 20`, `"ceiling_mg_per_kg": 3`),
-    )
+    set_ceiling(each(20, 3))
     expect run_once("--max-age 1us") == CommandResult { exit_code: 2, stdout: "{too_old}\n" }
 
-    edit_file("layout.json", `"upstream": "boiler"`, `"upstream": "main"`)
+    set_upstream("main", "main")
     expect run_once("--max-age 1us").stdout
       == "No advice: layout.json: line main is in a cycle: main <- main\n"
   })
@@ -420,10 +447,10 @@ test "the example gets a dose only while its pressures are within --max-age" wit
 
     refused = CommandResult { exit_code: 2, stdout: "{too_old}\n" }
     expect run_once("--max-age 1us") == refused
-    edit_file("layout.json", `"ceiling_mg_per_kg": 15`, `"ceiling_mg_per_kg": 0`)
+    set_ceiling(0)
     expect run_once("--max-age 1us") == refused
 
-    edit_file("layout.json", `"dryers", "upstream": "header",`, `"dryers",`)
+    set_upstream("dryers", none)
     expect run_once("--max-age 1us") == CommandResult {
       exit_code: 2,
       stdout: "No advice: layout.json: line dryers is stranded: it has no upstream line\n",
@@ -519,7 +546,7 @@ test "with returns, a tighter ceiling changes the blend, and then leaves no dose
   with_plant(:returning_example, () => {
     expect_reading(0, returning_advice)
 
-    edit_file("layout.json", `"ceiling_mg_per_kg": 15`, `"ceiling_mg_per_kg": 6.2`)
+    set_ceiling(6.2)
     expect_reading(0, """
       Pump             Steps  Range  Feed (g/h)  Returned (g/h)
       morpholine           3  0-100           6    8.543-14.173
@@ -537,7 +564,7 @@ test "with returns, a tighter ceiling changes the blend, and then leaves no dose
 
       """)
 
-    edit_file("layout.json", `"ceiling_mg_per_kg": 6.2`, `"ceiling_mg_per_kg": 5.9`)
+    set_ceiling(5.9)
     expect_reading(1, """
       No dose is recommended.
       No setting within the pumps' ranges and the dosage ceiling of 5.9 mg/kg reaches these targets together:
@@ -549,19 +576,13 @@ test "with returns, a tighter ceiling changes the blend, and then leaves no dose
   })
 }
 
-// Gives every line of the example the same returns.
-fn return_everywhere(range: Str) {
-  for old_range in [`{"min": 90, "max": 100}`, `{"min": 75, "max": 85}`, `{"min": 60, "max": 80}`] {
-    edit_file("layout.json", old_range, range)
-  }
-
-  edit_file("layout.json", "8.5}", `8.5, "returned_percent": ` + range + "}")
-}
-
 test "returns of zero give the plain advice, which may use all of the ceiling" with scenarios {
   with_plant(:returning_example, () => {
-    return_everywhere(`{"min": 0, "max": 0}`)
-    edit_file("layout.json", `"ceiling_mg_per_kg": 15`, `"ceiling_mg_per_kg": 4.9`)
+    edit_layout((edit layout) => {
+      for edit line in layout.lines { line.returned_percent = returning(0, 0) }
+    })
+
+    set_ceiling(4.9)
     expect_reading(0, """
       Pump             Steps  Range  Feed (g/h)
       morpholine          16  0-100          32
@@ -582,10 +603,12 @@ test "returns of zero give the plain advice, which may use all of the ceiling" w
 
 test "a closed loop is rejected by the first amine that nothing removes" with scenarios {
   with_plant(:returning_example, () => {
-    return_everywhere(`{"min": 90, "max": 100}`)
-    edit_file("layout.json", `"blowdown_kg_per_h": 800`, `"blowdown_kg_per_h": 0`)
-    edit_file("layout.json", `, "deaerator_loss_percent": 10`, "")
-    edit_file("layout.json", `"deaerator_loss_percent": 20`, `"deaerator_loss_percent": 0`)
+    edit_layout((edit layout) => {
+      for edit line in layout.lines { line.returned_percent = returning(9000, 10_000) }
+      layout.boiler.blowdown_kg_per_h = 0
+      for edit amine in layout.amines[1..] { amine.deaerator_loss_percent = percent.zero }
+    })
+
     expect_reading(2, """
       No advice: layout.json: nothing removes deae from the loop, so it would build up without limit
 
@@ -607,9 +630,12 @@ test "a range runs from the least return to the most, unless its ends are alike"
 
       """)
 
-    edit_file("layout.json", `"blowdown_kg_per_h": 0`, `"blowdown_kg_per_h": 800`)
-    edit_file("layout.json", `, "deaerator_loss_percent": 20`, "")
-    edit_file("layout.json", `"min": 75`, `"min": 100`)
+    edit_layout((edit layout) => {
+      layout.boiler.blowdown_kg_per_h = 800
+      layout.amines[0].deaerator_loss_percent = percent.zero
+      layout.lines[0].returned_percent = returning(10_000, 10_000)
+    })
+
     expect_reading(0, """
       Pump        Steps  Range  Feed (g/h)  Returned (g/h)
       morpholine      1  0-100           2          29.762
@@ -632,20 +658,23 @@ test "a refusal mentions the returns only if they vary" with scenarios {
         main (pH 8.50)
 
       """
-    edit_file("layout.json", `"ceiling_mg_per_kg": 15`, `"ceiling_mg_per_kg": 2`)
+    set_ceiling(2)
     expect_reading(
       1,
       refusal + "Targets are judged at the least return, and the ceiling at the most.\n",
     )
-    edit_file("layout.json", `"min": 75`, `"min": 100`)
+    edit_layout((edit layout) => { layout.lines[0].returned_percent = returning(10_000, 10_000) })
     expect_reading(1, refusal)
   })
 }
 
 test "if the deaerator loses it all, the feed may use all of the ceiling" with scenarios {
   with_plant(:one_line, () => {
-    edit_file("layout.json", `"deaerator_loss_percent": 20`, `"deaerator_loss_percent": 100`)
-    edit_file("layout.json", `"ceiling_mg_per_kg": 15`, `"ceiling_mg_per_kg": 2.4`)
+    edit_layout((edit layout) => {
+      layout.amines[0].deaerator_loss_percent.basis_points = 10_000
+    })
+
+    set_ceiling(2.4)
     expect_reading(0, """
       Pump        Steps  Range  Feed (g/h)  Returned (g/h)
       morpholine     12  0-100          24               0
@@ -662,17 +691,20 @@ test "if the deaerator loses it all, the feed may use all of the ceiling" with s
 
 // 1.5 times an odd feed returns, and 2.5 times it enters the boiler, so both figures are ties.
 test "a tie in what returns is rounded to the even digit, as the dose is" with scenarios {
-  (feed, returned, level) = each(
-    ("2.001", "3.002", "5.002"),
-    ("2.003", "3.004", "5.008"),
-    ("2.005", "3.008", "5.012"),
-    ("2.007", "3.01", "5.018"),
+  (feed, returned, level): (StepSize, Str, Str) = each(
+    (2.001, "3.002", "5.002"),
+    (2.003, "3.004", "5.008"),
+    (2.005, "3.008", "5.012"),
+    (2.007, "3.01", "5.018"),
   )
 
   with_plant(:one_line, () => {
-    edit_file("layout.json", `"step_g_per_h": 2`, `"step_g_per_h": ` + feed)
-    edit_file("layout.json", "10000", "1000")
-    edit_file("layout.json", `"max": 100`, `"max": 75`)
+    edit_layout((edit layout) => {
+      layout.amines[0].pump.step_g_per_h = feed
+      layout.lines[0].condensate_kg_per_h = 1000
+      layout.lines[0].returned_percent = returning(7500, 7500)
+    })
+
     lines = run_once().stdout.lines().map(line => line.words().list().join(" "))
     expect lines[1] == "morpholine 1 0-100 {feed} {returned}"
     expect lines[3] == "With what returns: {level} mg per kg of steam, with a ceiling of 15"
@@ -685,13 +717,13 @@ const over_with_returns: Text =
 test "lowest settings that are over the ceiling reject the layout only by their feed"
     with scenarios {
   with_plant(:one_line, () => {
-    edit_file("layout.json", `"max_steps": 100`, `"max_steps": 100, "min_steps": 14`)
+    edit_layout((edit layout) => { layout.amines[0].pump.min_steps = 14 })
     expect run_once().stdout.contains("With what returns: 7-14 mg")
-    edit_file("layout.json", `"min_steps": 14`, `"min_steps": 16`)
+    edit_layout((edit layout) => { layout.amines[0].pump.min_steps = 16 })
     expect_reading(2, "{over_with_returns}\n")
-    edit_file("layout.json", `"min_steps": 16`, `"min_steps": 75`)
+    edit_layout((edit layout) => { layout.amines[0].pump.min_steps = 75 })
     expect_reading(2, "{over_with_returns}\n")
-    edit_file("layout.json", `"min_steps": 75`, `"min_steps": 76`)
+    edit_layout((edit layout) => { layout.amines[0].pump.min_steps = 76 })
     expect_reading(
       2,
       "No advice: layout.json: the pumps' lowest settings are already over the dosage ceiling\n",
@@ -702,8 +734,11 @@ test "lowest settings that are over the ceiling reject the layout only by their 
 test "whether the lowest settings are over with what returns follows each reading's pressures"
     with scenarios {
   with_plant(:one_line, () => {
-    edit_file("layout.json", `"blowdown_kg_per_h": 0`, `"blowdown_kg_per_h": 800`)
-    edit_file("layout.json", `"max_steps": 100`, `"max_steps": 100, "min_steps": 20`)
+    edit_layout((edit layout) => {
+      layout.boiler.blowdown_kg_per_h = 800
+      layout.amines[0].pump.min_steps = 20
+    })
+
     advisor = start_advisor()
     _ = tasks.sleep(1m)
 
@@ -717,24 +752,9 @@ test "whether the lowest settings are over with what returns follows each readin
   })
 }
 
-// Gives the example's first pumps a now_steps each.
-fn set_pumps(settings: [Int]) {
-  var layout = contents("layout.json")
-  for steps in settings {
-    (before, some(after)) = layout.cut_text(`"max_steps": 100}`) else panic("there's a pump left")
-    layout = before + `"max_steps": 100, "now_steps": ` + "{steps}}" + after
-  }
-
-  write_file("layout.json", layout)
-}
-
-fn set_min_saving(figure: Str) {
-  edit_file("layout.json", `"amines"`, `"min_saving_per_day": ` + figure + `, "amines"`)
-}
-
 test "now_steps for only some pumps rejects the layout" with scenarios {
   with_plant(:example, () => {
-    set_min_saving("0.25")
+    set_min_saving(0.25)
     set_pumps([16])
     expect_reading(2, "No advice: layout.json: the pump for deae has no now_steps\n")
   })
@@ -744,7 +764,7 @@ fn leave(saving: Str) -> Text {
   "Leave the pumps as they are: moving them would save only {saving} a day.\n"
 }
 
-fn expect_ending(figure: Str, now: [Int], ending: Str) {
+fn expect_ending(figure: Hundredths, now: [Steps], ending: Str) {
   set_min_saving(figure)
   set_pumps(now)
   expect_reading(0, "{example_advice}\n{ending}")
@@ -752,17 +772,17 @@ fn expect_ending(figure: Str, now: [Int], ending: Str) {
 
 test "pumps that are at the recommended setting are already set" with scenarios {
   with_plant(:example, () => {
-    expect_ending(each("0", "0.25"), [16, 0, 44], "The pumps are already set this way.\n")
+    expect_ending(each(0, 0.25), [16, 0, 44], "The pumps are already set this way.\n")
   })
 }
 
 // A step of morpholine costs 0.1488 a day, and five of deae cost just 1.02.
 test "the saving is compared exactly, and only then rounded" with scenarios {
-  with_plant(:example, () => match each(0..4) {
-    0 => expect_ending("0.15", [17, 0, 44], leave("0.15"))
-    1 => expect_ending("0.14", [17, 0, 44], "Move morpholine from 17 to 16.\n")
-    2 => expect_ending("1.02", [16, 5, 44], "Move deae from 5 to 0.\n")
-    else => expect_ending("1.03", [16, 5, 44], leave("1.02"))
+  with_plant(:example, () => {
+    expect_ending(0.15, [17, 0, 44], leave("0.15"))
+    expect_ending(0.14, [17, 0, 44], "Move morpholine from 17 to 16.\n")
+    expect_ending(1.02, [16, 5, 44], "Move deae from 5 to 0.\n")
+    expect_ending(1.03, [16, 5, 44], leave("1.02"))
   })
 }
 
@@ -784,7 +804,7 @@ test "each pump that differs is moved, in the layout's order" with scenarios {
 
 test "with returns, another blend that costs a little more is left" with scenarios {
   with_plant(:returning_example, () => {
-    set_min_saving("0.25")
+    set_min_saving(0.25)
     set_pumps([2, 21, 11])
     expect_reading(0, "{returning_advice}\n{leave("0.09")}")
   })
@@ -792,11 +812,11 @@ test "with returns, another blend that costs a little more is left" with scenari
 
 test "a figure alone adds no ending, and a refusal has none" with scenarios {
   with_plant(:example, () => {
-    set_min_saving("0.25")
+    set_min_saving(0.25)
     expect_reading(0, example_advice)
 
     set_pumps([16, 0, 43])
-    edit_file("layout.json", `"ceiling_mg_per_kg": 15`, `"ceiling_mg_per_kg": 4.899`)
+    set_ceiling(4.899)
     expect_reading(1, """
       No dose is recommended.
       No setting within the pumps' ranges and the dosage ceiling of 4.899 mg/kg reaches these targets together:
@@ -807,35 +827,40 @@ test "a figure alone adds no ending, and a refusal has none" with scenarios {
   })
 }
 
-test "a setting that leaves a line short or is out of range is moved, whatever the figure"
-    with scenarios {
-  with_plant(:example, () => match each(0..4) {
-    0 => expect_ending(each("0.25", "10000"), [16, 0, 43], """
+test "a setting that leaves a line short is moved, whatever the figure" with scenarios {
+  with_plant(:example, () => {
+    expect_ending(each(0.25, 10_000), [16, 0, 43], """
       As set now, tank farm is at pH 8.43, under its target.
       Move cyclohexylamine from 43 to 44.
 
       """)
-    1 => expect_ending("10000", [18, 0, 43], """
+    expect_ending(10_000, [18, 0, 43], """
       As set now, tank farm is at pH 8.47, under its target.
       Move morpholine from 18 to 16.
       Move cyclohexylamine from 43 to 44.
 
       """)
-    2 => expect_ending(each("0", "10000"), [101, 0, 44], """
+  })
+}
+
+test "a pump that's out of range is moved whatever the figure, but one at its end may be left"
+    with scenarios {
+  with_plant(:example, () => {
+    expect_ending(each(0, 10_000), [101, 0, 44], """
       As set now, morpholine is outside its pump's range.
       Move morpholine from 101 to 16.
 
       """)
-    else => expect_ending("10000", [100, 0, 44], leave("12.50"))
+    expect_ending(10_000, [100, 0, 44], leave("12.50"))
   })
 }
 
 test "a setting that's over the ceiling only with the most return is moved" with scenarios {
   with_plant(:one_line, () => {
-    set_min_saving("10000")
-    edit_file("layout.json", `"max_steps": 100`, `"max_steps": 100, "now_steps": 14`)
+    set_min_saving(10_000)
+    set_pumps([14])
     expect run_once().stdout.ends_with("\n\n{leave("1.34")}")
-    edit_file("layout.json", `"now_steps": 14`, `"now_steps": 16`)
+    set_pumps([16])
     expect run_once().stdout
       .ends_with("\n\nAs set now, the dose is over the ceiling.\nMove morpholine from 16 to 5.\n")
   })
@@ -843,12 +868,13 @@ test "a setting that's over the ceiling only with the most return is moved" with
 
 test "a move gives every reason, with the ranges first and the targets last" with scenarios {
   with_plant(:returning_example, () => {
-    var layout = json.decode<Layout>(contents("layout.json"))
-    layout.amines[0].pump.max_steps = 40
-    layout.amines[1].pump.min_steps = 2
-    for at, steps in [50, 0, 0] { layout.amines[at].pump.now_steps = steps }
-    layout.min_saving_per_day.cents = 25
-    write_file("layout.json", json.encode(layout))
+    edit_layout((edit layout) => {
+      layout.amines[0].pump.max_steps = 40
+      layout.amines[1].pump.min_steps = 2
+    })
+
+    set_pumps([50, 0, 0])
+    set_min_saving(0.25)
     expect_reading(0, """
       Pump             Steps  Range  Feed (g/h)  Returned (g/h)
       morpholine           0   0-40           0               0
@@ -878,30 +904,28 @@ test "a move gives every reason, with the ranges first and the targets last" wit
 
 test "with a figure of 0, a setting that costs the same as the dose is moved" with scenarios {
   with_plant(:one_line, () => {
-    var layout = json.decode<Layout>(contents("layout.json"))
-    layout.amines.push(Amine { ..layout.amines[0], name: "twin" })
-    layout.amines[0].pump.now_steps = 2
-    layout.amines[1].pump.now_steps = 3
-    table_text = contents("ratios/morpholine.ratios")
-    write_file("ratios/twin.ratios", table_text)
-    write_file("layout.json", json.encode(layout))
+    edit_layout((edit layout) => {
+      layout.amines.push(Amine { ..layout.amines[0], name: "twin" })
+    })
+
+    write_file("ratios/twin.ratios", contents("ratios/morpholine.ratios"))
+    set_pumps([2, 3])
     expect run_once().stdout.contains("\n\nMove morpholine from 2 to ")
 
-    layout.min_saving_per_day.cents = 1
-    write_file("layout.json", json.encode(layout))
+    set_min_saving(0.01)
     expect run_once().stdout.ends_with("\n\n{leave("0.00")}")
   })
 }
 
 test "each reading takes now_steps and the figure from the layout as it then is" with scenarios {
   with_plant(:example, () => {
-    set_min_saving("0.25")
+    set_min_saving(0.25)
     set_pumps([17, 0, 44])
     advisor = start_advisor()
     _ = tasks.sleep(1m)
-    edit_file("layout.json", "0.25", "0.1")
+    set_min_saving(0.1)
     _ = tasks.sleep(5m)
-    edit_file("layout.json", `"now_steps": 17`, `"now_steps": 16`)
+    set_pumps([16, 0, 44])
     _ = tasks.sleep(5m)
 
     expect readings(advisor) == [
@@ -967,9 +991,7 @@ test "a line that's exactly 10% above what feeds it gets its dose" with scenario
 
 test "of the lines that are too high, the first in the layout is named" with scenarios {
   with_plant(:example, () => {
-    var layout = json.decode<Layout>(contents("layout.json"))
-    layout.lines.reverse()
-    write_file("layout.json", json.encode(layout))
+    edit_layout((edit layout) => { layout.lines.reverse() })
     edit_file("pressures.csv", "1400", "1628.5")
     edit_file("pressures.csv", "310", "9000.5")
     expect_reading(2, too_high("heating", "9000.5", "1628.5", "header"))
@@ -999,22 +1021,20 @@ test "a line that's too high comes after the rows' other faults, and before the 
 
 test "four pumps for one amine get the cheapest dose" with scenarios {
   with_plant(:example, () => {
-    var layout = json.decode<Layout>(contents("layout.json"))
-    deae = copy layout.amines[1]
-    table_text = contents("ratios/deae.ratios")
-    layout.amines.clear()
-    for (name, cents, mg) in [("a", 420, 33), ("b", 420, 15), ("c", 430, 70), ("d", 421, 62)] {
-      pump = Pump { step_g_per_h: StepSize.units(mg), max_steps: 5000 }
-      layout.amines.push(Amine { ..deae, name, price_per_kg: Price.units(cents), pump })
-      write_file("ratios/{name}.ratios", table_text)
-    }
+    edit_layout((edit layout) => {
+      deae = copy layout.amines[1]
+      layout.amines.clear()
+      for (name, cents, mg) in [("a", 420, 33), ("b", 420, 15), ("c", 430, 70), ("d", 421, 62)] {
+        pump = Pump { step_g_per_h: StepSize.units(mg), max_steps: 5000 }
+        layout.amines.push(Amine { ..deae, name, price_per_kg: Price.units(cents), pump })
+        write_file("ratios/{name}.ratios", contents("ratios/deae.ratios"))
+      }
+    })
 
-    write_file("layout.json", json.encode(layout))
     expect run_once().stdout.contains("Cost: 12.28 a day")
 
     // This leaves just one setting at that cost.
-    layout.amines[0].pump.max_steps = 1420
-    write_file("layout.json", json.encode(layout))
+    edit_layout((edit layout) => { layout.amines[0].pump.max_steps = 1420 })
     expect_reading(0, """
       Pump  Steps   Range  Feed (g/h)
       a      1417  0-1420      46.761
