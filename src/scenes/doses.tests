@@ -22,6 +22,23 @@ test "a line that's out of reach is named, and no pump is given a setting" with 
   })
 }
 
+test "every line that the pumps are too small for is named" with scenarios {
+  with_plant(:example, () => {
+    edit_layout((edit layout) => {
+      for at, steps in [20, 5, 10] { layout.amines[at].pump.max_steps = steps }
+    })
+
+    expect_reading(1, """
+      No dose is recommended.
+      No setting within the pumps' ranges and the dosage ceiling of 15 mg/kg reaches the target of:
+        dryers (pH 8.50)
+        heating (pH 8.50)
+        tank farm (pH 8.50)
+
+      """)
+  })
+}
+
 test "lines that can't be reached together are all named" with scenarios {
   with_plant(:small, () => {
     set_ceiling(4.75)
@@ -44,6 +61,35 @@ test "a layout that isn't a tree is rejected by its line's name" with scenarios 
     expect_reading(
       2,
       "No advice: layout.json: line main is stranded: its upstream line yard isn't in the layout\n",
+    )
+  })
+}
+
+test "a cycle is named by its first line in the layout, and not by one that it feeds"
+    with scenarios {
+  with_plant(:example, () => {
+    set_upstream("header", "tank farm")
+    edit_layout((edit layout) => {
+      header = layout.lines.remove(0)
+      layout.lines.insert(2, header)
+    })
+
+    expect_reading(2, """
+      No advice: layout.json: line heating is in a cycle: heating <- header <- tank farm <- heating
+
+      """)
+  })
+}
+
+test "the pumps' lowest settings count together against the ceiling" with scenarios {
+  with_plant(:example, () => {
+    edit_layout((edit layout) => {
+      for at, steps in [100, 46, 6] { layout.amines[at].pump.min_steps = steps }
+    })
+
+    expect_reading(
+      2,
+      "No advice: layout.json: the pumps' lowest settings are already over the dosage ceiling\n",
     )
   })
 }

@@ -27,6 +27,17 @@ test "a last line's row still has to be well formed" with scenarios {
   })
 }
 
+test "pressures that don't end with a newline get no advice, even in a last line's row"
+    with scenarios {
+  with_plant(:example, () => {
+    edit_file("pressures.csv", "farm,170\n", "farm,170")
+    expect_reading(
+      2,
+      "No advice: pressures.csv: it doesn't end with a newline, so it may be half written\n",
+    )
+  })
+}
+
 test "a line that's over 10% above what feeds it gets no advice" with scenarios {
   with_plant(:example, () => {
     edit_file("pressures.csv", "310", "3100")

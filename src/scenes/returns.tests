@@ -46,6 +46,28 @@ test "with returns, a tighter ceiling changes the blend, and then leaves no dose
   })
 }
 
+test "a pump that's held above zero has its returns counted too" with scenarios {
+  with_plant(:returning_example, () => {
+    edit_layout((edit layout) => { layout.amines[0].pump.min_steps = 10 })
+    expect_reading(0, """
+      Pump             Steps   Range  Feed (g/h)  Returned (g/h)
+      morpholine          10  10-100          20   28.477-47.243
+      deae                 0   0-100           0               0
+      cyclohexylamine     28   0-100          42   21.859-27.871
+      Dose: 3.1 mg per kg of steam
+      With what returns: 5.617-6.856 mg per kg of steam, with a ceiling of 15
+      Cost: 7.13 a day
+
+      Return line  Target pH  Predicted pH
+      header            8.50     8.68-8.81
+      dryers            8.50     8.93-9.07
+      heating           8.50     8.73-8.88
+      tank farm         8.50     8.54-8.88
+
+      """)
+  })
+}
+
 test "returns of zero give the plain advice, which may use all of the ceiling" with scenarios {
   with_plant(:returning_example, () => {
     edit_layout((edit layout) => {

@@ -26,6 +26,14 @@ test "a ratio is never guessed" with scenarios {
   })
 }
 
+test "an amine whose table is missing gets no advice, even if the dose wouldn't use it"
+    with scenarios {
+  with_plant(:example, () => {
+    scenarios.remove_file("ratios/deae.ratios")
+    expect_reading(2, "No advice: there was no deae.ratios when the tables were loaded\n")
+  })
+}
+
 test "the example's advice follows a table that's corrected or cut off" with scenarios {
   with_plant(:example, () => {
     edit_file("ratios/cyclohexylamine.ratios", "450    9.0", "450    5.0")
@@ -61,6 +69,16 @@ test "the advisor doesn't start on a damaged table" with scenarios {
     expect run_advisor() == CommandResult {
       exit_code: 2,
       stderr: "amine-advisor: ratios: a.ratios: a table needs at least two rows\n",
+    }
+  })
+}
+
+test "with --once, a damaged table that the layout doesn't use stops the start" with scenarios {
+  with_plant(:example, () => {
+    write_file("ratios/spare.ratios", "100 1.5\n450 2.0\n450 2.5\n")
+    expect run_once() == CommandResult {
+      exit_code: 2,
+      stderr: "amine-advisor: ratios: spare.ratios: line 3: the pressure must be higher than the row before\n",
     }
   })
 }

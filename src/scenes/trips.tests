@@ -98,6 +98,17 @@ test "a setting that leaves a line short is moved, whatever the figure" with sce
   })
 }
 
+test "a line that's short by too little to print is still a reason to move" with scenarios {
+  with_plant(:example, () => {
+    expect_ending(5, [15, 0, 47], """
+      As set now, header is at pH 8.50, under its target.
+      Move morpholine from 15 to 16.
+      Move cyclohexylamine from 47 to 44.
+
+      """)
+  })
+}
+
 test "a pump that's out of range is moved whatever the figure, but one at its end may be left"
     with scenarios {
   with_plant(:example, () => {
