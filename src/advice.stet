@@ -1,15 +1,12 @@
-// Puts the plant's chemistry to the search as exact rules, and predicts what its answer will do.
+// Puts the plant's chemistry to the search as exact rules.
 
-import ./blend { Blend }
 import ./ceiling { Ceiling }
-import ./plant { Amine, Extreme, Layout, Line, Plant, max_amines }
+import ./forecast
+import ./plant { Amine, Layout, Plant, max_amines }
 import ./rules { Region, Rule, Setting, Weights, meets, meets_all, total, weigh }
 import ./steam { Distribution }
+import ./targets { target_rules }
 import ./verdict { Harms, Problem, Verdict }
-import ./water
-
-// What a line needs is counted in this many parts.
-const whole_need = 1_000_000_000_000
 
 // Costs are in hundred-millionths of the currency.
 const cost_units_per_cent = 1_000_000
@@ -199,42 +196,6 @@ spec fn cost(plant: Plant, setting: Setting) -> Int {
   })
 }
 
-// Each line's pH, in the layout's order.
-pub fn predict_ph(
-  plant: Plant,
-  ratios: Distribution,
-  setting: Setting,
-  extreme: Extreme,
-) -> List<F64> {
-  condensate =
-    steam.in_condensate(plant, ratios, entering_mg_per_h(plant, ratios, setting, extreme))
-  List.filled_by(plant.lines.size, at => water.ph_of(plant.lines[at], plant.amines, condensate[at]))
-}
-
-// What's fed and what returns, once the plant has settled.
-pub fn entering_mg_per_h(
-  plant: Plant,
-  ratios: Distribution,
-  setting: Setting,
-  extreme: Extreme,
-) -> Blend {
-  feed_mg_per_h(plant, setting) + returned_mg_per_h(plant, ratios, setting, extreme)
-}
-
-pub fn returned_mg_per_h(
-  plant: Plant,
-  ratios: Distribution,
-  setting: Setting,
-  extreme: Extreme,
-) -> Blend {
-  feed_mg_per_h(plant, setting) * steam.returned_per_fed(plant, ratios, extreme)
-}
-
-fn feed_mg_per_h(plant: Plant, setting: Setting) -> Blend {
-  step = Blend.of(plant.amines.map(amine => F64(amine.pump.step_mg_per_h())))
-  step * Blend.of(setting.map(steps => F64(steps)))
-}
-
 // In hundred-millionths of the currency, for each hour.
 pub fn step_cost(amine: Amine) -> Int { amine.price_per_kg.units * amine.pump.step_mg_per_h() }
 
@@ -278,7 +239,7 @@ fn ceiling_rule(plant: Plant, ratios: Distribution) -> Ceiling {
   claim every weight in result.weights { weight >= 0 }
 
   if not plant.has_returns() { return Ceiling.on_feed(plant) }
-  Ceiling.with_returns(plant, returned_mg_per_h(plant, ratios, [1; max_amines], :most))
+  Ceiling.with_returns(plant, forecast.returned_mg_per_h(plant, ratios, [1; max_amines], :most))
 }
 
 proof fn costs_add_up(plant: Plant, costs: Weights, setting: Setting, count: Int) {
@@ -299,46 +260,4 @@ proof fn costs_add_up(plant: Plant, costs: Weights, setting: Setting, count: Int
     )
 
   if count > 0 { costs_add_up(plant, costs, setting, count - 1) }
-}
-
-// One rule for each line, in the layout's order. The least return is the worst for all of them.
-fn target_rules(plant: Plant, ratios: Distribution) -> List<Rule> {
-  claim result.size == plant.lines.size
-
-  // A line that would be too acidic with no amine is never passed as needing none.
-  claim every at, line in plant.lines {
-    if water.charge_needed(line, F64(line.target_ph.units) / 100.0) > 0.0 {
-      not meets([0; max_amines], result[at])
-    }
-  }
-
-  entering = entering_mg_per_h(plant, ratios, [1; max_amines], :least)
-  per_step = steam.in_condensate(plant, ratios, entering)
-  List.filled_by(plant.lines.size, at => target_rule(plant.lines[at], plant.amines, per_step[at]))
-}
-
-// pH isn't linear in the dose, but at the target pH the charge that the amines carry is, and the
-// line is at or above its target just when that's as much as it needs.
-fn target_rule(line: Line, amines: [Amine], mg_per_kg_per_step: Blend) -> Rule {
-  target_ph = F64(line.target_ph.units) / 100.0
-  need = water.charge_needed(line, target_ph)
-  if need <= 0.0 { return Rule { weights: [0; max_amines], least: 0 } }
-
-  shares = mg_per_kg_per_step * water.charge_per_mg(amines, target_ph) / need
-  var weights: Weights = [0; max_amines]
-  for at, share in shares.parts { weights[at] = whole_parts(share) }
-  Rule { weights, least: whole_need }
-}
-
-// Counts a step's share of a line's need in whole parts. A step that's more than enough counts as
-// just enough, which changes no whole-step answer.
-fn whole_parts(share: F64) -> Int {
-  require share >= 0.0
-  claim if share >= 1.0 { result == whole_need }
-
-  // Rounding errs toward protecting the line, and by less than one part.
-  claim if share < 1.0 { F64(result) <= share * F64(whole_need) < F64(result) + 1.0 }
-
-  if share >= 1.0 { return whole_need }
-  (share * F64(whole_need)).floor().to_int() else panic("a share is from 0 to 1")
 }

@@ -1,8 +1,9 @@
 import json
 import random
+import ./blend { Blend }
 import ./draw
 import ./model
-import ./plant { Concentration, Layout, MinSaving, Pump }
+import ./plant { Concentration, Layout, Line, MinSaving, Pump }
 import ./samples { layout_json }
 
 fn checked_advice(plant: Plant, ratios: Distribution) -> Verdict {
@@ -16,11 +17,11 @@ fn checked_advice(plant: Plant, ratios: Distribution) -> Verdict {
     :dose(setting) => {
       expect good.has(setting)
       expect good.all(other => model.cost(plant, setting) <= model.cost(plant, other))
-      for at, ph in predict_ph(plant, ratios, setting, :least) {
+      for at, ph in forecast.ph(plant, ratios, setting, :least) {
         expect (ph - model.ph(plant, ratios, least, plant.lines[at], setting)).abs() < 1.0e-6
       }
 
-      for at, ph in predict_ph(plant, ratios, setting, :most) {
+      for at, ph in forecast.ph(plant, ratios, setting, :most) {
         expect (ph - model.ph(plant, ratios, most, plant.lines[at], setting)).abs() < 1.0e-6
       }
     }
@@ -142,7 +143,7 @@ test "at the ends of every range, a dose still protects each line" {
     :dose(setting) = advise(plant, ratios) else continue
     if setting != [0; 8] { doses += 1 }
     gains = model.least_gains(plant, ratios)
-    for at, ph in predict_ph(plant, ratios, setting, :least) {
+    for at, ph in forecast.ph(plant, ratios, setting, :least) {
       expect model.reaches(plant, ratios, gains, plant.lines[at], setting)
       expect (ph - model.ph(plant, ratios, gains, plant.lines[at], setting)).abs() < 1.0e-6
     }

@@ -2,6 +2,7 @@
 
 import unicode
 import ./advice
+import ./forecast
 import ./plant { Extreme, Plant, Thousandths }
 import ./rules { Setting }
 import ./steam { Distribution }
@@ -43,8 +44,8 @@ fn pump_table(plant: Plant, ratios: Distribution, setting: Setting) -> Text {
   }
 
   if plant.has_returns() {
-    least = advice.returned_mg_per_h(plant, ratios, setting, :least)
-    most = advice.returned_mg_per_h(plant, ratios, setting, :most)
+    least = forecast.returned_mg_per_h(plant, ratios, setting, :least)
+    most = forecast.returned_mg_per_h(plant, ratios, setting, :most)
     rows[0].push("Returned (g/h)")
     for at in 0..plant.amines.size {
       rows[at + 1].push(span(rounded(least.parts[at]), rounded(most.parts[at])))
@@ -77,15 +78,15 @@ fn a_day(cost: Int) -> Text { "{(F64(cost) * 24.0 / 1.0e8).to_fixed(2)} a day" }
 
 // All that enters the boiler, in mg for each kilogram of steam.
 fn level(plant: Plant, ratios: Distribution, setting: Setting, extreme: Extreme) -> Text {
-  mg_per_h = advice.entering_mg_per_h(plant, ratios, setting, extreme).total()
+  mg_per_h = forecast.entering_mg_per_h(plant, ratios, setting, extreme).total()
   rounded(mg_per_h * 1.0e6 / F64(plant.steam_g_per_h()))
 }
 
 fn ph_table(plant: Plant, ratios: Distribution, setting: Setting) -> Text {
   var rows: List<List<Text>> = [["Return line", "Target pH", "Predicted pH"]]
-  least = advice.predict_ph(plant, ratios, setting, :least)
+  least = forecast.ph(plant, ratios, setting, :least)
   most = if plant.has_varying_returns() {
-    advice.predict_ph(plant, ratios, setting, :most)
+    forecast.ph(plant, ratios, setting, :most)
   } else {
     copy least
   }
@@ -126,7 +127,7 @@ fn warnings(plant: Plant, ratios: Distribution, now: Setting, harms: Harms) -> T
   if harms.is_over_ceiling { text.add("As set now, the dose is over the ceiling.\n") }
   if harms.under_target.is_empty() { return text }
 
-  ph = advice.predict_ph(plant, ratios, now, :least)
+  ph = forecast.ph(plant, ratios, now, :least)
   for line in harms.under_target {
     name = plant.lines[line].name
     text.add("As set now, {name} is at pH {ph[line].to_fixed(2)}, under its target.\n")
