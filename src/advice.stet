@@ -1,7 +1,6 @@
 // Puts the plant's chemistry to the search as exact rules.
 
-import ./ceiling { Ceiling }
-import ./forecast
+import ./ceiling { Ceiling, is_under }
 import ./plant { Amine, Layout, Plant, max_amines }
 import ./rules { Region, Rule, Setting, Weights, meets, meets_all, total, weigh }
 import ./steam { Distribution }
@@ -15,14 +14,16 @@ const cost_units_per_cent = 1_000_000
 // and for the ceiling on what returns.
 pub fn advise(plant: Plant, ratios: Distribution) -> Verdict {
   spec targets = target_rules(plant, ratios)
-  spec limit = ceiling_rule(plant, ratios)
+  spec ceiling = Ceiling.of(plant, ratios)
 
   // No pump is set outside its range, the steam is never overdosed, and no line is left short.
-  claim if result is :dose(dose) { is_allowed(plant, limit, dose) and meets_all(dose, targets) }
+  claim if result is :dose(dose) {
+    is_allowed(plant, ceiling, dose) and meets_all(dose, targets)
+  }
 
   // If any setting would do, there's a dose, and it costs no more.
   claim every other: Setting {
-    if is_allowed(plant, limit, other) and meets_all(other, targets) {
+    if is_allowed(plant, ceiling, other) and meets_all(other, targets) {
       result is :dose(dose) and cost(plant, dose) <= cost(plant, other)
     }
   }
@@ -30,23 +31,24 @@ pub fn advise(plant: Plant, ratios: Distribution) -> Verdict {
   // If some lines can't be reached even alone, the refusal names just those.
   claim if result is :out_of_reach(lines) {
     lines.size > 0 and every line in lines {
-      line < plant.lines.size and not can_reach(plant, limit, targets, [line])
+      line < plant.lines.size and not can_reach(plant, ceiling, targets, [line])
     }
   }
 
   claim every line in 0..plant.lines.size {
-    can_reach(plant, limit, targets, [line]) or (result is :out_of_reach(lines) and lines.has(line))
+    can_reach(plant, ceiling, targets, [line])
+      or (result is :out_of_reach(lines) and lines.has(line))
   }
 
   // Otherwise it names lines that can't be reached together, and that could be without any one.
   claim if result is :in_conflict(lines) {
-    lines.size > 0 and not can_reach(plant, limit, targets, lines)
+    lines.size > 0 and not can_reach(plant, ceiling, targets, lines)
   }
 
   claim if result is :in_conflict(lines) {
     every line in lines {
       line < plant.lines.size
-        and can_reach(plant, limit, targets, lines.filter(other => other != line))
+        and can_reach(plant, ceiling, targets, lines.filter(other => other != line))
     }
   }
 
@@ -55,17 +57,17 @@ pub fn advise(plant: Plant, ratios: Distribution) -> Verdict {
 
   // These steps put `decide`'s reasons for a refusal in the layout's terms.
   prove every line in 0..plant.lines.size {
-    can_reach(plant, limit, targets, [line]) != problem.is_impossible([line])
+    can_reach(plant, ceiling, targets, [line]) != problem.is_impossible([line])
   } by {
-    same_reach(plant, limit, problem, [line])
+    same_reach(plant, ceiling, problem, [line])
   }
 
   if verdict is :in_conflict(lines) {
-    proof same_reach(plant, limit, problem, lines)
+    proof same_reach(plant, ceiling, problem, lines)
     prove every line in lines {
-      can_reach(plant, limit, targets, lines.filter(other => other != line))
+      can_reach(plant, ceiling, targets, lines.filter(other => other != line))
     } by {
-      reach_without(plant, limit, problem, line, lines)
+      reach_without(plant, ceiling, problem, line, lines)
     }
   }
 
@@ -91,7 +93,7 @@ pub type Trip =
   | needed(Harms)              // There are none if the trip is only to save money.
 
 pub fn judge_trip(plant: Plant, ratios: Distribution, now: Setting, dose: Setting) -> Trip {
-  spec is_safe = is_allowed(plant, ceiling_rule(plant, ratios), now)
+  spec is_safe = is_allowed(plant, Ceiling.of(plant, ratios), now)
     and meets_all(now, target_rules(plant, ratios))
   spec saved = cost(plant, now) - cost(plant, dose)
   spec is_too_little = saved * 24 < plant.min_saving_per_day.cents * 1_000_000
@@ -112,7 +114,7 @@ pub fn judge_trip(plant: Plant, ratios: Distribution, now: Setting, dose: Settin
   }
 
   claim if result is :needed(harms) {
-    harms.is_over_ceiling != is_under(plant, ceiling_rule(plant, ratios), now)
+    harms.is_over_ceiling != is_under(plant, Ceiling.of(plant, ratios), now)
   }
 
   claim if result is :needed(harms) {
@@ -136,56 +138,61 @@ pub fn judge_trip(plant: Plant, ratios: Distribution, now: Setting, dose: Settin
 // on the pressures.
 pub fn is_lowest_over_ceiling(plant: Plant, ratios: Distribution) -> Bool {
   claim result
-    == every setting: Setting { not is_allowed(plant, ceiling_rule(plant, ratios), setting) }
+    == every setting: Setting { not is_allowed(plant, Ceiling.of(plant, ratios), setting) }
 
   var lowest: Setting = [0; max_amines]
   for at, amine in plant.amines { lowest[at] = amine.pump.min_steps }
-  limit = ceiling_rule(plant, ratios)
+  ceiling = Ceiling.of(plant, ratios)
 
   // Only the ceiling can rule out the lowest setting, and no other setting weighs less.
-  prove is_allowed(plant, limit, lowest) == limit.holds(lowest)
+  prove is_allowed(plant, ceiling, lowest) == ceiling.holds(lowest)
   prove every setting: Setting {
-    if is_allowed(plant, limit, setting) {
-      total(limit.weights, lowest) <= total(limit.weights, setting)
+    if is_allowed(plant, ceiling, setting) {
+      total(ceiling.weights, lowest) <= total(ceiling.weights, setting)
     }
   } by {
     sum_le(
       range_list(0, max_amines),
-      at => limit.weights[at] * lowest[at],
-      at => limit.weights[at] * setting[at],
+      at => ceiling.weights[at] * lowest[at],
+      at => ceiling.weights[at] * setting[at],
     )
   }
 
-  weigh(limit.weights, lowest) > limit.most
+  ceiling.is_exceeded_by(lowest)
 }
 
-proof fn same_reach(plant: Plant, limit: Ceiling, problem: Problem, lines: [Size]) {
-  require every setting: Setting { problem.allows(setting) == is_allowed(plant, limit, setting) }
-  claim can_reach(plant, limit, problem.targets, lines) != problem.is_impossible(lines)
+proof fn same_reach(plant: Plant, ceiling: Ceiling, problem: Problem, lines: [Size]) {
+  require every setting: Setting {
+    problem.allows(setting) == is_allowed(plant, ceiling, setting)
+  }
+
+  claim can_reach(plant, ceiling, problem.targets, lines) != problem.is_impossible(lines)
 }
 
-proof fn reach_without(plant: Plant, limit: Ceiling, problem: Problem, line: Size, lines: [Size]) {
-  require every setting: Setting { problem.allows(setting) == is_allowed(plant, limit, setting) }
+proof fn reach_without(
+  plant: Plant,
+  ceiling: Ceiling,
+  problem: Problem,
+  line: Size,
+  lines: [Size],
+) {
+  require every setting: Setting {
+    problem.allows(setting) == is_allowed(plant, ceiling, setting)
+  }
+
   require problem.is_to_blame(line, lines)
-  claim can_reach(plant, limit, problem.targets, lines.filter(other => other != line))
+  claim can_reach(plant, ceiling, problem.targets, lines.filter(other => other != line))
 }
 
-spec fn is_allowed(plant: Plant, limit: Ceiling, setting: Setting) -> Bool {
+spec fn is_allowed(plant: Plant, ceiling: Ceiling, setting: Setting) -> Bool {
   every at, amine in plant.amines { amine.pump.min_steps <= setting[at] <= amine.pump.max_steps }
     and every unused in plant.amines.size..max_amines { setting[unused] == 0 }
-    and is_under(plant, limit, setting)
+    and is_under(plant, ceiling, setting)
 }
 
-// The feed alone is always within the ceiling. Only where something returns is more asked.
-spec fn is_under(plant: Plant, limit: Ceiling, setting: Setting) -> Bool {
-  ceiling.is_feed_within(plant, setting)
-    and (limit.holds(setting)
-      or every line in plant.lines { line.returned_percent.max.basis_points == 0 })
-}
-
-spec fn can_reach(plant: Plant, limit: Ceiling, targets: [Rule], lines: [Size]) -> Bool {
+spec fn can_reach(plant: Plant, ceiling: Ceiling, targets: [Rule], lines: [Size]) -> Bool {
   any setting: Setting {
-    is_allowed(plant, limit, setting)
+    is_allowed(plant, ceiling, setting)
       and every line in lines { line >= targets.size or meets(setting, targets[line]) }
   }
 }
@@ -201,7 +208,7 @@ pub fn step_cost(amine: Amine) -> Int { amine.price_per_kg.units * amine.pump.st
 
 fn problem_for(plant: Plant, ratios: Distribution) -> Problem {
   claim every setting: Setting {
-    result.allows(setting) == is_allowed(plant, ceiling_rule(plant, ratios), setting)
+    result.allows(setting) == is_allowed(plant, Ceiling.of(plant, ratios), setting)
   }
 
   claim every setting: Setting { total(result.costs, setting) == cost(plant, setting) }
@@ -222,24 +229,7 @@ fn problem_for(plant: Plant, ratios: Distribution) -> Problem {
     costs_add_up(plant, costs, setting, max_amines)
   }
 
-  limit = ceiling_rule(plant, ratios)
-  Problem {
-    costs,
-    feeds: limit.weights,
-    ceiling: limit.most,
-    range,
-    targets: target_rules(plant, ratios),
-  }
-}
-
-// More of any line's condensate brings back more of every amine, so the most return is the worst
-// for the ceiling.
-fn ceiling_rule(plant: Plant, ratios: Distribution) -> Ceiling {
-  claim every setting: Setting { result.holds(setting) == is_under(plant, result, setting) }
-  claim every weight in result.weights { weight >= 0 }
-
-  if not plant.has_returns() { return Ceiling.on_feed(plant) }
-  Ceiling.with_returns(plant, forecast.returned_mg_per_h(plant, ratios, [1; max_amines], :most))
+  Problem { costs, ceiling: Ceiling.of(plant, ratios), range, targets: target_rules(plant, ratios) }
 }
 
 proof fn costs_add_up(plant: Plant, costs: Weights, setting: Setting, count: Int) {

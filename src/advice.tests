@@ -5,6 +5,7 @@ import ./draw
 import ./model
 import ./plant { Concentration, Layout, Line, MinSaving, Pump }
 import ./samples { layout_json }
+import ./forecast
 
 fn checked_advice(plant: Plant, ratios: Distribution) -> Verdict {
   least = model.least_gains(plant, ratios)

@@ -1,10 +1,13 @@
 // The dosage ceiling, as an exact rule about the pumps' steps.
 
 import ./blend { Blend }
+import ./forecast
 import ./plant { Plant, max_amines }
-import ./rules { Setting, Weights, total }
+import ./rules { Rule, Setting, Weights, total, weigh }
+import ./steam { Distribution }
 
-// A setting is within the ceiling if its weighted steps add up to no more than `most`.
+// A setting is within the ceiling if its weighted steps add up to no more than `most`. A step's
+// weight is all that it brings into the boiler, fed or returned.
 pub data Ceiling { weights: Weights, most: Int }
 
 // With returns, the ceiling is counted in this many parts, or at least half as many. Rounding adds
@@ -23,7 +26,14 @@ const margin = 1.0 + 1.0e-7
 
 pub spec fn Ceiling.holds(self, setting: Setting) -> Bool { total(@weights, setting) <= @most }
 
-pub spec fn is_feed_within(plant: Plant, setting: Setting) -> Bool {
+// The feed alone is always within the ceiling. Only where something returns is more asked.
+pub spec fn is_under(plant: Plant, ceiling: Ceiling, setting: Setting) -> Bool {
+  is_feed_within(plant, setting)
+    and (ceiling.holds(setting)
+      or every line in plant.lines { line.returned_percent.max.basis_points == 0 })
+}
+
+spec fn is_feed_within(plant: Plant, setting: Setting) -> Bool {
   mg_per_h(plant, setting) * 1_000_000
     <= plant.ceiling_mg_per_kg.units * plant.lines.sum(line => line.condensate_kg_per_h.units)
 }
@@ -32,8 +42,22 @@ spec fn mg_per_h(plant: Plant, setting: Setting) -> Int {
   range_list(0, plant.amines.size).sum(at => plant.amines[at].pump.step_g_per_h.units * setting[at])
 }
 
+// More of any line's condensate brings back more of every amine, so the most return is the worst
+// for the ceiling.
+pub fn Ceiling.of(plant: Plant, ratios: Distribution) -> Ceiling {
+  claim every setting: Setting { result.holds(setting) == is_under(plant, result, setting) }
+  claim every weight in result.weights { weight >= 0 }
+
+  if not plant.has_returns() { return Ceiling.on_feed(plant) }
+  Ceiling.with_returns(plant, forecast.returned_mg_per_h(plant, ratios, [1; max_amines], :most))
+}
+
+pub fn Ceiling.is_exceeded_by(self, setting: Setting) -> Bool { weigh(@weights, setting) > @most }
+
+pub fn Ceiling.rule(self) -> Rule { Rule.at_most(@weights, @most) }
+
 // For a plant where nothing returns. The weights are in mg/h.
-pub fn Ceiling.on_feed(plant: Plant) -> Ceiling {
+fn Ceiling.on_feed(plant: Plant) -> Ceiling {
   claim every setting: Setting { result.holds(setting) == is_feed_within(plant, setting) }
   claim every weight in result.weights { weight >= 0 }
 
@@ -61,7 +85,7 @@ proof fn feeds_add_up(plant: Plant, feeds: Weights, setting: Setting, count: Int
 
 // `returned` is what comes back for one step of each pump, in mg/h. Rounding errs toward protecting
 // the ceiling, and by less than a millionth of it.
-pub fn Ceiling.with_returns(plant: Plant, returned: Blend) -> Ceiling {
+fn Ceiling.with_returns(plant: Plant, returned: Blend) -> Ceiling {
   // Whatever the floats say, the feed can't be over the ceiling.
   claim every setting: Setting {
     if result.holds(setting) { is_feed_within(plant, setting) }

@@ -1,6 +1,5 @@
 import random
 import ./plant { Amine, Concentration, Flow, Layout, Line, Pump, StepSize }
-import ./rules { weigh }
 import ./samples { small_plant }
 
 // Eight pumps with the same step, and lines that are all alike.

@@ -1,13 +1,13 @@
 // Decides on a dose, or else on the lines that stand in the way of one.
 
+import ./ceiling { Ceiling }
 import ./plant { max_amines }
 import ./rules { Region, Rule, Setting, Weights, is_in, meets, meets_all, total, weigh }
 import ./search
 
 pub data Problem {
   costs: Weights,
-  feeds: Weights,  // what a step adds to the boiler, with any of it that returns
-  ceiling: Int,    // the most that the feeds may add up to
+  ceiling: Ceiling,
   range: Region,
   targets: List<Rule>,  // one for each line, in the layout's order
 }
@@ -25,7 +25,7 @@ pub fn Harms.is_empty(self) -> Bool {
 }
 
 pub spec fn Problem.allows(self, setting: Setting) -> Bool {
-  is_in(setting, @range) and total(@feeds, setting) <= @ceiling
+  is_in(setting, @range) and @ceiling.holds(setting)
 }
 
 pub spec fn Problem.is_impossible(self, lines: [Size]) -> Bool {
@@ -74,8 +74,7 @@ pub fn Problem.decide(self) -> Verdict {
   claim if result is :in_conflict(lines) { @has_none_to_spare(lines) }
   claim if result is :in_conflict(lines) and @targets.size > 0 { lines.size > 0 }
 
-  if search.find(:cheapest, @costs, [Rule.at_most(@feeds, @ceiling)] + @targets, @range)
-      is some(setting) {
+  if search.find(:cheapest, @costs, [@ceiling.rule()] + @targets, @range) is some(setting) {
     return :dose(setting)
   }
 
@@ -98,7 +97,7 @@ pub fn Problem.harms_of(self, setting: Setting) -> Harms {
       == (pump < max_amines and not (@range.low[pump] <= setting[pump] <= @range.high[pump]))
   }
 
-  claim result.is_over_ceiling == (total(@feeds, setting) > @ceiling)
+  claim result.is_over_ceiling != @ceiling.holds(setting)
   claim every line: Size {
     result.under_target.has(line) == (line < @targets.size and not meets(setting, @targets[line]))
   }
@@ -114,7 +113,7 @@ pub fn Problem.harms_of(self, setting: Setting) -> Harms {
     if not target.is_met_by(setting) { under_target.push(line) }
   }
 
-  Harms { out_of_range, is_over_ceiling: weigh(@feeds, setting) > @ceiling, under_target }
+  Harms { out_of_range, is_over_ceiling: @ceiling.is_exceeded_by(setting), under_target }
 }
 
 // Returns any setting within the ceiling that reaches these lines' targets. Steering toward the
@@ -126,12 +125,8 @@ fn Problem.setting_for(self, lines: [Size]) -> Setting? {
     @allows(setting) and every line in lines { meets(setting, @targets[line]) }
   }
 
-  search.find(
-    :any_setting,
-    @feeds,
-    [Rule.at_most(@feeds, @ceiling)] + lines.map(line => @targets[line]),
-    @range,
-  )
+  wanted = [@ceiling.rule()] + lines.map(line => @targets[line])
+  search.find(:any_setting, @ceiling.weights, wanted, @range)
 }
 
 // Finds lines that can't all be reached at once, and that could be if any one were left out.

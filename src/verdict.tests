@@ -6,8 +6,7 @@ fn decide(most_steps: Int, targets: [(Int, Int)]) -> Verdict {
   Problem {
     costs: weights_of(1, 2),
     range: Region { low: setting_of(0, 0), high: setting_of(20, 20) },
-    feeds: weights_of(1, 1),
-    ceiling: most_steps,
+    ceiling: Ceiling { weights: weights_of(1, 1), most: most_steps },
     targets: targets.map(((a, b)) => Rule { weights: weights_of(a, b), least: 100 }),
   }.decide()
 }
@@ -46,8 +45,7 @@ test "the lines that are named agree with trying every setting" {
     problem = Problem {
       costs: weights_of(1, 2, 3),
       range: range.widened(),
-      feeds: weights_of(1, 1, 1),
-      ceiling: -Int(ceiling.least),
+      ceiling: Ceiling { weights: weights_of(1, 1, 1), most: -Int(ceiling.least) },
       targets: targets.map(target => target.widened()),
     }
 
