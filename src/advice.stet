@@ -1,14 +1,12 @@
 // Puts the plant's chemistry to the search as exact rules.
 
 import ./ceiling { Ceiling, is_under }
-import ./plant { Amine, Layout, Plant, max_amines }
-import ./rules { Region, Rule, Setting, Weights, meets, meets_all, total, weigh }
+import ./cost
+import ./plant { Layout, Plant, max_amines }
+import ./rules { Region, Rule, Setting, meets, meets_all, total }
 import ./steam { Distribution }
 import ./targets { target_rules }
 import ./verdict { Harms, Problem, Verdict }
-
-// Costs are in hundred-millionths of the currency.
-const cost_units_per_cent = 1_000_000
 
 // These claims are in the layout's own terms, apart from the rules that stand for the pH targets
 // and for the ceiling on what returns.
@@ -24,7 +22,7 @@ pub fn advise(plant: Plant, ratios: Distribution) -> Verdict {
   // If any setting would do, there's a dose, and it costs no more.
   claim every other: Setting {
     if is_allowed(plant, ceiling, other) and meets_all(other, targets) {
-      result is :dose(dose) and cost(plant, dose) <= cost(plant, other)
+      result is :dose(dose) and cost.at_prices(plant, dose) <= cost.at_prices(plant, other)
     }
   }
 
@@ -89,13 +87,13 @@ pub proof fn now_steps_are_ignored(a: Layout, b: Layout, ratios: Distribution) {
 // Whether to send the operator to the pumps.
 pub type Trip =
   | already_set
-  | not_worth_it(saving: Int)  // in the units of `step_cost`
+  | not_worth_it(saving: Int)  // in the units of cost.stet
   | needed(Harms)              // There are none if the trip is only to save money.
 
 pub fn judge_trip(plant: Plant, ratios: Distribution, now: Setting, dose: Setting) -> Trip {
   spec is_safe = is_allowed(plant, Ceiling.of(plant, ratios), now)
     and meets_all(now, target_rules(plant, ratios))
-  spec saved = cost(plant, now) - cost(plant, dose)
+  spec saved = cost.at_prices(plant, now) - cost.at_prices(plant, dose)
   spec is_too_little = saved * 24 < plant.min_saving_per_day.cents * 1_000_000
 
   claim (result is :already_set) == (now == dose)
@@ -129,8 +127,8 @@ pub fn judge_trip(plant: Plant, ratios: Distribution, now: Setting, dose: Settin
   harms = problem.harms_of(now)
   if not harms.is_empty() { return :needed(harms) }
 
-  saving = weigh(problem.costs, now) - weigh(problem.costs, dose)
-  is_worth_it = i128(saving) * 24 >= plant.min_saving_per_day.cents * cost_units_per_cent
+  saving = cost.of(plant, now) - cost.of(plant, dose)
+  is_worth_it = cost.is_at_least(saving, plant.min_saving_per_day)
   if is_worth_it { :needed(harms) } else { :not_worth_it(saving) }
 }
 
@@ -197,57 +195,30 @@ spec fn can_reach(plant: Plant, ceiling: Ceiling, targets: [Rule], lines: [Size]
   }
 }
 
-spec fn cost(plant: Plant, setting: Setting) -> Int {
-  range_list(0, plant.amines.size).sum(at => {
-    plant.amines[at].price_per_kg.units * plant.amines[at].pump.step_g_per_h.units * setting[at]
-  })
-}
-
-// In hundred-millionths of the currency, for each hour.
-pub fn step_cost(amine: Amine) -> Int { amine.price_per_kg.units * amine.pump.step_mg_per_h() }
-
 fn problem_for(plant: Plant, ratios: Distribution) -> Problem {
   claim every setting: Setting {
     result.allows(setting) == is_allowed(plant, Ceiling.of(plant, ratios), setting)
   }
 
-  claim every setting: Setting { total(result.costs, setting) == cost(plant, setting) }
+  claim every setting: Setting {
+    total(result.costs, setting) == cost.at_prices(plant, setting)
+  }
+
   claim result.targets == target_rules(plant, ratios)
   claim every at, amine in plant.amines {
     result.range.low[at] == amine.pump.min_steps and result.range.high[at] == amine.pump.max_steps
   }
 
-  var costs: Weights = [0; max_amines]
   var range = Region { low: [0; max_amines], high: [0; max_amines] }
   for at, amine in plant.amines {
-    costs[at] = step_cost(amine)
     range.low[at] = amine.pump.min_steps
     range.high[at] = amine.pump.max_steps
   }
 
-  prove every setting: Setting { total(costs, setting) == cost(plant, setting) } by {
-    costs_add_up(plant, costs, setting, max_amines)
+  Problem {
+    costs: cost.per_step(plant),
+    ceiling: Ceiling.of(plant, ratios),
+    range,
+    targets: target_rules(plant, ratios),
   }
-
-  Problem { costs, ceiling: Ceiling.of(plant, ratios), range, targets: target_rules(plant, ratios) }
-}
-
-proof fn costs_add_up(plant: Plant, costs: Weights, setting: Setting, count: Int) {
-  require 0 <= count <= max_amines
-  require every at in 0..max_amines {
-    costs[at]
-      == if at < plant.amines.size {
-        plant.amines[at].price_per_kg.units * plant.amines[at].pump.step_g_per_h.units
-      } else {
-        0
-      }
-  }
-
-  claim range_list(0, count).sum(at => costs[at] * setting[at])
-    == range_list(0, min(count, plant.amines.size)).sum(
-      at => plant.amines[at].price_per_kg.units * plant.amines[at].pump.step_g_per_h.units
-        * setting[at]
-    )
-
-  if count > 0 { costs_add_up(plant, costs, setting, count - 1) }
 }

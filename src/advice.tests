@@ -3,7 +3,7 @@ import random
 import ./blend { Blend }
 import ./draw
 import ./model
-import ./plant { Concentration, Layout, Line, MinSaving, Pump }
+import ./plant { Amine, Concentration, Layout, Line, MinSaving, Pump }
 import ./samples { layout_json }
 import ./forecast
 

@@ -2,6 +2,7 @@
 
 import unicode
 import ./advice
+import ./cost
 import ./forecast
 import ./plant { Extreme, Plant, Thousandths }
 import ./rules { Setting }
@@ -56,12 +57,8 @@ fn pump_table(plant: Plant, ratios: Distribution, setting: Setting) -> Text {
 }
 
 fn totals(plant: Plant, ratios: Distribution, setting: Setting) -> Text {
-  var cost = 0, feed_mg_per_h = 0
-  for at, amine in plant.amines {
-    cost += setting[at] * advice.step_cost(amine)
-    feed_mg_per_h += setting[at] * amine.pump.step_mg_per_h()
-  }
-
+  var feed_mg_per_h = 0
+  for at, amine in plant.amines { feed_mg_per_h += setting[at] * amine.pump.step_mg_per_h() }
   dose = Thousandths.from_ratio(feed_mg_per_h * 1000, plant.steam_g_per_h(), :half_even)
     else panic("the dose is within the ceiling")
   var text = "Dose: {plain(dose)} mg per kg of steam"
@@ -70,11 +67,11 @@ fn totals(plant: Plant, ratios: Distribution, setting: Setting) -> Text {
     text.add("\nWith what returns: {levels} mg per kg of steam")
   }
 
-  "{text}, with a ceiling of {plain(plant.ceiling_mg_per_kg)}\n" + "Cost: {a_day(cost)}\n\n"
+  text.add(", with a ceiling of {plain(plant.ceiling_mg_per_kg)}\n")
+  text + "Cost: {a_day(cost.of(plant, setting))}\n\n"
 }
 
-// `cost` is in the units of `advice.step_cost`.
-fn a_day(cost: Int) -> Text { "{(F64(cost) * 24.0 / 1.0e8).to_fixed(2)} a day" }
+fn a_day(hourly_cost: Int) -> Text { "{cost.per_day(hourly_cost).to_fixed(2)} a day" }
 
 // All that enters the boiler, in mg for each kilogram of steam.
 fn level(plant: Plant, ratios: Distribution, setting: Setting, extreme: Extreme) -> Text {
