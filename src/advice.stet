@@ -1,4 +1,4 @@
-// Puts the plant's chemistry to the search as exact rules.
+// Puts a plant to the search as a Problem, and says what the verdict means in the layout's terms.
 
 import ./ceiling { Ceiling, is_under }
 import ./cost
@@ -6,7 +6,7 @@ import ./plant { Layout, Plant, max_amines }
 import ./rules { Region, Rule, Setting, meets, meets_all, total }
 import ./steam { Distribution }
 import ./targets { target_rules }
-import ./verdict { Harms, Problem, Verdict }
+import ./verdict { Problem, Verdict }
 
 // These claims are in the layout's own terms, apart from the rules that stand for the pH targets
 // and for the ceiling on what returns.
@@ -84,54 +84,6 @@ pub proof fn now_steps_are_ignored(a: Layout, b: Layout, ratios: Distribution) {
   claim advise(Plant.of(a), ratios) == advise(Plant.of(b), ratios)
 }
 
-// Whether to send the operator to the pumps.
-pub type Trip =
-  | already_set
-  | not_worth_it(saving: Int)  // in the units of cost.stet
-  | needed(Harms)              // There are none if the trip is only to save money.
-
-pub fn judge_trip(plant: Plant, ratios: Distribution, now: Setting, dose: Setting) -> Trip {
-  spec is_safe = is_allowed(plant, Ceiling.of(plant, ratios), now)
-    and meets_all(now, target_rules(plant, ratios))
-  spec saved = cost.at_prices(plant, now) - cost.at_prices(plant, dose)
-  spec is_too_little = saved * 24 < plant.min_saving_per_day.cents * 1_000_000
-
-  claim (result is :already_set) == (now == dose)
-
-  // Nobody is sent just to save too little, and everybody is sent to save enough.
-  claim (result is :needed(_)) == (now != dose and not (is_safe and is_too_little))
-
-  // The pumps are never left out of range, over the ceiling, or with a line short.
-  claim if result is :not_worth_it(saving) { is_safe and saving == saved }
-
-  // A trip comes with every reason why the pumps can't be left, and with no other.
-  claim if result is :needed(harms) {
-    every at, amine in plant.amines {
-      harms.out_of_range.has(at) != (amine.pump.min_steps <= now[at] <= amine.pump.max_steps)
-    }
-  }
-
-  claim if result is :needed(harms) {
-    harms.is_over_ceiling != is_under(plant, Ceiling.of(plant, ratios), now)
-  }
-
-  claim if result is :needed(harms) {
-    every line, target in target_rules(plant, ratios) {
-      harms.under_target.has(line) != meets(now, target)
-    }
-  }
-
-  if now == dose { return :already_set }
-
-  problem = problem_for(plant, ratios)
-  harms = problem.harms_of(now)
-  if not harms.is_empty() { return :needed(harms) }
-
-  saving = cost.of(plant, now) - cost.of(plant, dose)
-  is_worth_it = cost.is_at_least(saving, plant.min_saving_per_day)
-  if is_worth_it { :needed(harms) } else { :not_worth_it(saving) }
-}
-
 // A layout's lowest settings are within the ceiling by their feed, but what returns of them depends
 // on the pressures.
 pub fn is_lowest_over_ceiling(plant: Plant, ratios: Distribution) -> Bool {
@@ -182,7 +134,7 @@ proof fn reach_without(
   claim can_reach(plant, ceiling, problem.targets, lines.filter(other => other != line))
 }
 
-spec fn is_allowed(plant: Plant, ceiling: Ceiling, setting: Setting) -> Bool {
+pub spec fn is_allowed(plant: Plant, ceiling: Ceiling, setting: Setting) -> Bool {
   every at, amine in plant.amines { amine.pump.min_steps <= setting[at] <= amine.pump.max_steps }
     and every unused in plant.amines.size..max_amines { setting[unused] == 0 }
     and is_under(plant, ceiling, setting)
@@ -195,7 +147,7 @@ spec fn can_reach(plant: Plant, ceiling: Ceiling, targets: [Rule], lines: [Size]
   }
 }
 
-fn problem_for(plant: Plant, ratios: Distribution) -> Problem {
+pub fn problem_for(plant: Plant, ratios: Distribution) -> Problem {
   claim every setting: Setting {
     result.allows(setting) == is_allowed(plant, Ceiling.of(plant, ratios), setting)
   }
@@ -204,6 +156,7 @@ fn problem_for(plant: Plant, ratios: Distribution) -> Problem {
     total(result.costs, setting) == cost.at_prices(plant, setting)
   }
 
+  claim result.ceiling == Ceiling.of(plant, ratios)
   claim result.targets == target_rules(plant, ratios)
   claim every at, amine in plant.amines {
     result.range.low[at] == amine.pump.min_steps and result.range.high[at] == amine.pump.max_steps

@@ -3,7 +3,7 @@
 import ./plant { Line, Plant }
 import ./rules { Setting }
 import ./steam { Distribution }
-import ./verdict { Harms }
+import ./trip { Reasons }
 
 fn steam_into(plant: Plant, name: Str) -> F64 {
   var total = 0.0
@@ -131,7 +131,7 @@ pub fn allowed(plant: Plant, gains: [F64]) -> List<Setting> {
 }
 
 // What the model finds wrong with leaving the pumps at this setting.
-pub fn harms(plant: Plant, ratios: Distribution, now: Setting) -> Harms {
+pub fn reasons(plant: Plant, ratios: Distribution, now: Setting) -> Reasons {
   var out_of_range = List<Size>(), under_target = List<Size>()
   for at, amine in plant.amines {
     if now[at] < amine.pump.min_steps or now[at] > amine.pump.max_steps { out_of_range.push(at) }
@@ -143,5 +143,5 @@ pub fn harms(plant: Plant, ratios: Distribution, now: Setting) -> Harms {
   }
 
   is_over_ceiling = not is_within_ceiling(plant, most_gains(plant, ratios), now)
-  Harms { out_of_range, is_over_ceiling, under_target }
+  Reasons { out_of_range, is_over_ceiling, under_target }
 }

@@ -1,13 +1,13 @@
 // Words the advice for the operator.
 
 import unicode
-import ./advice
 import ./cost
 import ./forecast
 import ./plant { Extreme, Plant, Thousandths }
 import ./rules { Setting }
 import ./steam { Distribution }
-import ./verdict { Harms, Verdict }
+import ./trip { Reasons, Trip }
+import ./verdict { Verdict }
 
 pub fn describe(plant: Plant, ratios: Distribution, verdict: Verdict) -> Text {
   limits =
@@ -98,12 +98,12 @@ fn ph_table(plant: Plant, ratios: Distribution, setting: Setting) -> Text {
 // Says whether to move the pumps, if the layout says where they are.
 fn ending(plant: Plant, ratios: Distribution, dose: Setting) -> Text {
   now = plant.now else return ""
-  match advice.judge_trip(plant, ratios, now, dose) {
+  match Trip.judge(plant, ratios, now, dose) {
     :already_set => "\nThe pumps are already set this way.\n"
     :not_worth_it(saving) =>
       "\nLeave the pumps as they are: moving them would save only {a_day(saving)}.\n"
-    :needed(harms) => {
-      var text = "\n" + warnings(plant, ratios, now, harms)
+    :needed(reasons) => {
+      var text = "\n" + reason_lines(plant, ratios, now, reasons)
       for at, amine in plant.amines {
         if now[at] != dose[at] {
           text.add("Move {amine.name} from {now[at]} to {dose[at]}.\n")
@@ -115,17 +115,17 @@ fn ending(plant: Plant, ratios: Distribution, dose: Setting) -> Text {
   }
 }
 
-fn warnings(plant: Plant, ratios: Distribution, now: Setting, harms: Harms) -> Text {
+fn reason_lines(plant: Plant, ratios: Distribution, now: Setting, reasons: Reasons) -> Text {
   var text = ""
-  for pump in harms.out_of_range {
+  for pump in reasons.out_of_range {
     text.add("As set now, {plant.amines[pump].name} is outside its pump's range.\n")
   }
 
-  if harms.is_over_ceiling { text.add("As set now, the dose is over the ceiling.\n") }
-  if harms.under_target.is_empty() { return text }
+  if reasons.is_over_ceiling { text.add("As set now, the dose is over the ceiling.\n") }
+  if reasons.under_target.is_empty() { return text }
 
   ph = forecast.ph(plant, ratios, now, :least)
-  for line in harms.under_target {
+  for line in reasons.under_target {
     name = plant.lines[line].name
     text.add("As set now, {name} is at pH {ph[line].to_fixed(2)}, under its target.\n")
   }

@@ -1,7 +1,6 @@
 // Decides on a dose, or else on the lines that stand in the way of one.
 
 import ./ceiling { Ceiling }
-import ./plant { max_amines }
 import ./rules { Region, Rule, Setting, Weights, is_in, meets, meets_all, total, weigh }
 import ./search
 
@@ -16,13 +15,6 @@ pub type Verdict =
   | dose(Setting)
   | out_of_reach(lines: List<Size>)  // No setting reaches any one of these lines' targets.
   | in_conflict(lines: List<Size>)   // Each of these can be reached, but not all of them at once.
-
-// Why the pumps can't be left at a setting. The pumps and the lines are in the layout's order.
-pub data Harms { out_of_range: List<Size>, is_over_ceiling: Bool, under_target: List<Size> }
-
-pub fn Harms.is_empty(self) -> Bool {
-  @out_of_range.is_empty() and not @is_over_ceiling and @under_target.is_empty()
-}
 
 pub spec fn Problem.allows(self, setting: Setting) -> Bool {
   is_in(setting, @range) and @ceiling.holds(setting)
@@ -88,32 +80,6 @@ pub fn Problem.decide(self) -> Verdict {
   }
 
   if out_of_reach.is_empty() { :in_conflict(@conflict()) } else { :out_of_reach(out_of_reach) }
-}
-
-// All that keeps this setting from doing as a dose, whatever it costs.
-pub fn Problem.harms_of(self, setting: Setting) -> Harms {
-  claim every pump: Size {
-    result.out_of_range.has(pump)
-      == (pump < max_amines and not (@range.low[pump] <= setting[pump] <= @range.high[pump]))
-  }
-
-  claim result.is_over_ceiling != @ceiling.holds(setting)
-  claim every line: Size {
-    result.under_target.has(line) == (line < @targets.size and not meets(setting, @targets[line]))
-  }
-
-  claim result.is_empty() == (@allows(setting) and meets_all(setting, @targets))
-
-  var out_of_range = List<Size>(), under_target = List<Size>()
-  for pump, steps in setting {
-    if not (@range.low[pump] <= steps <= @range.high[pump]) { out_of_range.push(pump) }
-  }
-
-  for line, target in @targets {
-    if not target.is_met_by(setting) { under_target.push(line) }
-  }
-
-  Harms { out_of_range, is_over_ceiling: @ceiling.is_exceeded_by(setting), under_target }
 }
 
 // Returns any setting within the ceiling that reaches these lines' targets. Steering toward the
