@@ -2,8 +2,9 @@
 
 import ./ceiling { Ceiling, is_under }
 import ./cost
-import ./plant { Layout, Plant, max_amines }
-import ./rules { Region, Rule, Setting, meets, meets_all, total }
+import ./plant { Layout, Plant }
+import ./pumps { Setting, max_amines }
+import ./rules { Region, Rule, meets, meets_all, total }
 import ./steam { Distribution }
 import ./targets { target_rules }
 import ./verdict { Problem, Verdict }

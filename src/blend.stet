@@ -1,4 +1,4 @@
-import ./plant { max_amines }
+import ./pumps { max_amines }
 
 // One number for each amine, in the layout's order, such as its feed rate or its concentration.
 pub data Blend { parts: [F64; max_amines] }

@@ -2,8 +2,9 @@
 
 import ./blend { Blend }
 import ./forecast
-import ./plant { Plant, max_amines }
-import ./rules { Rule, Setting, Weights, total, weigh }
+import ./plant { Plant }
+import ./pumps { Setting, max_amines }
+import ./rules { Rule, Weights, total, weigh }
 import ./steam { Distribution }
 
 // A setting is within the ceiling if its weighted steps add up to no more than `most`. A step's

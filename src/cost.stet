@@ -1,8 +1,9 @@
 // What the amines cost. A cost is a whole number of hundred-millionths of the currency for each
 // hour, which is what a price in hundredths a kilogram times a feed in mg/h comes to.
 
-import ./plant { MinSaving, Plant, max_amines }
-import ./rules { Setting, Weights, total, weigh }
+import ./plant { MinSaving, Plant }
+import ./pumps { Setting, max_amines }
+import ./rules { Weights, total, weigh }
 
 const cents_per_whole = 100
 const units_per_cent = 1_000_000

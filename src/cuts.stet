@@ -4,9 +4,9 @@
 
 import ./blend { Blend, dot }
 import ./lattice
-import ./plant { max_amines }
+import ./pumps { Setting, max_amines }
 import ./relaxation { Corner }
-import ./rules { Region, Rule, Setting, Weights, meets }
+import ./rules { Region, Rule, Weights, meets }
 
 // With larger weights, a cut's total might not fit in an Int.
 const max_weight = 1_000_000_000_000

@@ -3,8 +3,9 @@ import random
 import ./blend { Blend }
 import ./percent { Percent }
 import ./plant {
-  Amine, Boiler, Concentration, Flow, Layout, Line, Ph, Plant, Price, Pump, StepSize, max_amines,
+  Amine, Boiler, Concentration, Flow, Layout, Line, Ph, Plant, Price, Pump, StepSize,
 }
+import ./pumps { max_amines }
 import ./samples { returning }
 import ./steam { Distribution }
 

@@ -2,7 +2,7 @@
 
 import ./blend { Blend }
 import ./plant { Extreme, Plant }
-import ./rules { Setting }
+import ./pumps { Setting }
 import ./steam { Distribution }
 import ./water
 

@@ -3,7 +3,7 @@
 // cut along, so a rounding error here can only make the search slower.
 
 import ./blend { Blend, dot }
-import ./plant { max_amines }
+import ./pumps { max_amines }
 
 // Rounding can make the method go round in circles.
 const max_rounds = 1000

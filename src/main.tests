@@ -2,7 +2,8 @@
 // module.
 import json
 import server/scenarios { CommandResult, HostProcess, run_command, start_command, write_file }
-import ./plant { Concentration, Hundredths, Layout, Steps }
+import ./plant { Concentration, Hundredths, Layout }
+import ./pumps { Steps }
 import ./samples { layout_json, pressures_csv }
 
 const small_tables = embed "../testdata/ratios/"

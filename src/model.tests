@@ -1,7 +1,7 @@
 // A slow model of the advice, which shares no code with the advisor. It tries every setting of the
 // pumps, follows each amine's mass down the lines, and solves for the hydrogen ions.
 import ./plant { Line, Plant }
-import ./rules { Setting }
+import ./pumps { Setting }
 import ./steam { Distribution }
 import ./trip { Reasons }
 

@@ -2,18 +2,14 @@
 
 import json { Json }
 import ./percent { Percent }
-import ./rules { Setting }
+import ./pumps { Setting, Steps, max_amines }
 import ./tree { Link, Tree }
 import ./two_places
-
-// A blend is a vector of a fixed size, and the search for the cheapest one is exponential in it.
-pub const max_amines = 8
 
 pub type Thousandths = Decimal(3)
 pub type Hundredths = Decimal(2)
 
 // The upper limits are far beyond any real plant, and keep costs and doses exact in an Int.
-pub type Steps = Int where 0 <= it <= 100_000
 pub type StepSize = Thousandths where 0 < it <= 10_000
 pub type Price = Hundredths where 0 < it <= 10_000
 pub type Flow = Thousandths where 0 <= it <= 10_000_000

@@ -5,7 +5,7 @@
 
 import big { Integer }
 import ./blend { Blend, dot }
-import ./plant { max_amines }
+import ./pumps { max_amines }
 import ./rules { Multiple, Region, Rule, Weights }
 import ./wide { Wide }
 

@@ -4,7 +4,7 @@ import unicode
 import ./cost
 import ./forecast
 import ./plant { Extreme, Plant, Thousandths }
-import ./rules { Setting }
+import ./pumps { Setting }
 import ./steam { Distribution }
 import ./trip { Reasons, Trip }
 import ./verdict { Verdict }

@@ -1,10 +1,7 @@
 // Exact linear rules about the pumps' settings. Nothing here is a float.
 
 import big { Integer }
-import ./plant { Steps, max_amines }
-
-// Each pump's steps, in the layout's order. The places past the last pump stay at zero.
-pub type Setting = [Steps; max_amines]
+import ./pumps { Setting, Steps, max_amines }
 
 // What one step of each pump counts for.
 pub type Weights = [Int; max_amines]

@@ -2,11 +2,9 @@
 
 import ./blend { Blend }
 import ./cuts
-import ./plant { Steps, max_amines }
+import ./pumps { Setting, Steps, max_amines }
 import ./relaxation { Corner, Relaxation }
-import ./rules {
-  Region, Rule, Setting, Weights, is_in, is_part, meets, meets_all, rules_out, total, weigh,
-}
+import ./rules { Region, Rule, Weights, is_in, is_part, meets, meets_all, rules_out, total, weigh }
 
 // Cuts can go on without getting anywhere. Splitting a region always gets somewhere.
 const max_cuts = 200

@@ -1,5 +1,6 @@
 // Problems with three pumps, which are small enough to solve by trying every setting.
-import ./rules { Region, Rule, Setting, Weights }
+import ./pumps { Setting }
+import ./rules { Region, Rule, Weights }
 
 pub type Few = Int where 0 <= it <= 6
 pub type Weight = Int where -20 <= it <= 20

@@ -2,7 +2,8 @@
 
 import ./blend { Blend }
 import ./forecast
-import ./plant { Amine, Line, Plant, max_amines }
+import ./plant { Amine, Line, Plant }
+import ./pumps { max_amines }
 import ./rules { Rule, Weights, meets }
 import ./steam { Distribution }
 import ./water

@@ -3,8 +3,9 @@
 import ./advice { is_allowed, problem_for }
 import ./ceiling { Ceiling, is_under }
 import ./cost
-import ./plant { Plant, max_amines }
-import ./rules { Setting, meets, meets_all }
+import ./plant { Plant }
+import ./pumps { Setting, max_amines }
+import ./rules { meets, meets_all }
 import ./steam { Distribution }
 import ./targets { target_rules }
 import ./verdict { Problem }

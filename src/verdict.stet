@@ -1,7 +1,8 @@
 // Decides on a dose, or else on the lines that stand in the way of one.
 
 import ./ceiling { Ceiling }
-import ./rules { Region, Rule, Setting, Weights, is_in, meets, meets_all, total, weigh }
+import ./pumps { Setting }
+import ./rules { Region, Rule, Weights, is_in, meets, meets_all, total, weigh }
 import ./search
 
 pub data Problem {

@@ -1,6 +1,6 @@
 import big { Integer }
 import ./blend { Blend }
-import ./plant { max_amines }
+import ./pumps { max_amines }
 import ./rules { Weights }
 
 // A whole number of any size for each pump.

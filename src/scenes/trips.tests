@@ -5,7 +5,8 @@ import ../main {
   contents, edit_layout, example_advice, expect_reading, readings, returning_advice, run_once,
   set_ceiling, set_min_saving, set_pumps, start_advisor, with_plant,
 }
-import ../plant { Amine, Hundredths, Steps }
+import ../plant { Amine, Hundredths }
+import ../pumps { Steps }
 
 fn leave(saving: Str) -> Text {
   "Leave the pumps as they are: moving them would save only {saving} a day.\n"
