@@ -17,13 +17,6 @@ pub fn Blend.of(parts: [F64]) -> Blend {
 
 pub fn Blend.of_ints(parts: [Int]) -> Blend { Blend.of(parts.map(part => F64(part))) }
 
-// One of this amine, and none of the others.
-pub fn Blend.axis(amine: Int) -> Blend {
-  var unit = Blend.uniform(0.0)
-  unit.parts[amine] = 1.0
-  unit
-}
-
 pub fn Blend.times(self, other: Blend) -> Blend {
   var product = self
   for amine in 0..max_amines { product.parts[amine] *= other.parts[amine] }
@@ -37,11 +30,3 @@ pub fn Blend.over(self, other: Blend) -> Blend {
 }
 
 pub fn Blend.total(self) -> F64 { @parts.sum() }
-
-pub fn dot(a: Blend, b: Blend) -> F64 { (a * b).total() }
-
-pub fn Blend.largest_part(self) -> F64 {
-  var largest = 0.0
-  for part in @parts { largest = max(largest, part.abs()) }
-  largest
-}

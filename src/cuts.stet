@@ -2,11 +2,11 @@
 // amine, splitting one's range gets nowhere, since the other makes up the difference. A cut on
 // their total feed settles both at once.
 
-import ./blend { Blend, dot }
 import ./lattice
 import ./pumps { Setting, max_amines }
 import ./relaxation { Corner }
 import ./rules { Region, Rule, Weights, meets }
+import ./vector { Vector, dot }
 
 // With larger weights, a cut's total might not fit in an Int.
 const max_weight = 1_000_000_000_000
@@ -44,12 +44,12 @@ fn spans(
   costs: Weights,
   budget: Int,
   rules: [Rule],
-) -> List<Blend> {
+) -> List<Vector> {
   // Each edge is followed until it's over the budget or wider than the region.
   steps = corner.rough_steps()
-  prices = Blend.of_ints(costs)
+  prices = Vector.of_ints(costs)
   spare = max(F64(budget) - dot(prices, steps), 1.0)
-  widths = Blend.of(List.filled_by(max_amines, pump => {
+  widths = Vector.of(List.filled_by(max_amines, pump => {
     F64(region.high[pump] - region.low[pump]) + least_width
   }))
 
@@ -60,7 +60,7 @@ fn spans(
   // A rule that the corner doesn't touch can still leave only a sliver, as a tight ceiling does. So
   // a span also ends where it would break a rule, even with the help of all the other spans.
   for rule in rules {
-    weights = Blend.of_ints(rule.weights)
+    weights = Vector.of_ints(rule.weights)
     excess = max(dot(weights, steps) - F64(rule.least), least_width)
     room = excess + spans.sum(span => max(dot(weights, span), 0.0))
     for edit span in spans {
@@ -72,7 +72,7 @@ fn spans(
   spans
 }
 
-fn whole_weights(direction: Blend) -> Weights? {
+fn whole_weights(direction: Vector) -> Weights? {
   var weights: Weights = [0; max_amines]
   for pump, part in direction.parts { weights[pump] = try part.to_int(-max_weight, max_weight) }
   weights

@@ -2,26 +2,26 @@
 // It uses the basis reduction of Lenstra, Lenstra and Lovász, in floats. Any direction is safe to
 // cut along, so a rounding error here can only make the search slower.
 
-import ./blend { Blend, dot }
 import ./pumps { max_amines }
+import ./vector { Vector, dot }
 
 // Rounding can make the method go round in circles.
 const max_rounds = 1000
 
 // `weights` has a whole number for each pump. `extent` is how far each of the shape's spans reaches
 // along them.
-type Direction { weights: Blend, extent: Blend }
+type Direction { weights: Vector, extent: Vector }
 
 // The shape reaches from a corner along each of `spans`. Returns weights for the pumps, with those
 // whose total varies least over the shape first.
-pub fn thin_directions(spans: [Blend]) -> List<Blend> {
+pub fn thin_directions(spans: [Vector]) -> List<Vector> {
   var directions = List.filled_by(max_amines, pump => Direction {
-    weights: Blend.axis(pump),
-    extent: Blend.of(spans.map(span => span.parts[pump])),
+    weights: Vector.axis(pump),
+    extent: Vector.of(spans.map(span => span.parts[pump])),
   })
 
   // The part of each settled direction's extent that's at right angles to all those before it.
-  var settled = List<Blend>()
+  var settled = List<Vector>()
   for _ in 0..max_rounds {
     at = settled.size
     if at == max_amines { break }
@@ -45,12 +45,12 @@ pub fn thin_directions(spans: [Blend]) -> List<Blend> {
   directions.map(direction => direction.weights)
 }
 
-fn apart(blend: Blend, others: [Blend]) -> Blend {
-  var rest = blend
+fn apart(extent: Vector, others: [Vector]) -> Vector {
+  var rest = extent
   for other in others { rest -= other * share(rest, other) }
   rest
 }
 
-fn share(blend: Blend, along: Blend) -> F64 { dot(blend, along) / square(along) }
+fn share(extent: Vector, along: Vector) -> F64 { dot(extent, along) / square(along) }
 
-fn square(blend: Blend) -> F64 { dot(blend, blend) }
+fn square(extent: Vector) -> F64 { dot(extent, extent) }

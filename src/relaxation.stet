@@ -4,9 +4,9 @@
 // leaves the search to try every setting.
 
 import big { Integer }
-import ./blend { Blend, dot }
 import ./pumps { max_amines }
 import ./rules { Multiple, Region, Rule, Weights }
+import ./vector { Vector, dot }
 import ./wide { Wide }
 
 // In floats, a row's shortfall is wrong by far less than this share of the largest pump's steps.
@@ -23,7 +23,7 @@ pub data Hint {
 
 // A rule, or one side of a region, which has no `position`. `weights` and `least` are the same
 // rule in floats, scaled so that no weight is above 1.
-type Row { rule: Rule, position: Size?, weights: Blend, least: F64 }
+type Row { rule: Rule, position: Size?, weights: Vector, least: F64 }
 
 // A point where as many rows as there are pumps are just met. Moving along `edges[i]` leaves
 // `rows[i]` behind at a rate of 1, keeps to the others, and never saves money. The steps and the
@@ -41,7 +41,7 @@ pub fn Relaxation.new(costs: Weights, rules: [Rule]) -> Relaxation {
 }
 
 fn Row.new(rule: Rule, position: Size?) -> Row {
-  weights = Blend.of_ints(rule.weights)
+  weights = Vector.of_ints(rule.weights)
   scale = max(weights.largest_part(), 1.0)
   Row { rule, position, weights: weights / scale, least: F64(rule.least) / scale }
 }
@@ -57,7 +57,7 @@ fn side(pump: Int, sign: Int, steps: Int) -> Row {
   Row {
     rule: Rule { weights, least: sign * steps },
     position: none,
-    weights: Blend.axis(pump) * F64(sign),
+    weights: Vector.axis(pump) * F64(sign),
     least: F64(sign * steps),
   }
 }
@@ -107,9 +107,9 @@ pub fn Relaxation.hint(edit self, region: Region, cuts: [Rule], take start: Corn
 
 pub fn Relaxation.obstacle_rules(self) -> List<Rule> { @obstacles.map(row => row.rule) }
 
-pub fn Corner.rough_steps(self) -> Blend { @steps.over(@divisor) }
+pub fn Corner.rough_steps(self) -> Vector { @steps.over(@divisor) }
 
-pub fn Corner.rough_edges(self) -> List<Blend> { @edges.map(edge => edge.over(@divisor)) }
+pub fn Corner.rough_edges(self) -> List<Vector> { @edges.map(edge => edge.over(@divisor)) }
 
 // Returns the weighted total of the steps, rounded down, or none if it's whole.
 pub fn Corner.whole_below(self, weights: Weights) -> Int? {
@@ -131,7 +131,7 @@ fn Corner.missed(self, rows: [Row]) -> Row? {
   })
 }
 
-fn Row.shortfall(self, steps: Blend) -> F64 { @least - dot(@weights, steps) }
+fn Row.shortfall(self, steps: Vector) -> F64 { @least - dot(@weights, steps) }
 
 // How far the steps go beyond what the rule asks, times the divisor.
 fn Corner.excess(self, rule: Rule) -> Integer {

@@ -21,7 +21,7 @@ fn hint_for(rules: [Rule], part: Region) -> Hint {
 
 test "the hint is the cheapest fractional setting, and shows that nothing costs less" {
   hint = hint_for(needs, region)
-  expect hint.corner?.rough_steps() == Blend.of([3.5, 1.5])
+  expect hint.corner?.rough_steps() == Vector.of([3.5, 1.5])
   expect rules_out(needs + [budget(134)], hint.mixture, region)
   expect not rules_out(needs + [budget(135)], hint.mixture, region)
 }
@@ -30,7 +30,7 @@ test "the hint keeps to the region, wherever it starts" {
   start = each(Corner.lowest(region), hint_for(needs, region).corner else panic("there's one"))
   var relaxation = Relaxation.new(costs, needs)
   hint = relaxation.hint(region.split(0, 3).0, [], start)
-  expect hint.corner?.rough_steps() == Blend.of([3.0, 3.0])
+  expect hint.corner?.rough_steps() == Vector.of([3.0, 3.0])
 }
 
 test "the hint shows when rules can't be met together" {

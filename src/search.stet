@@ -1,10 +1,10 @@
 // Finds the cheapest setting that meets some rules, by branch and bound.
 
-import ./blend { Blend }
 import ./cuts
 import ./pumps { Setting, Steps, max_amines }
 import ./relaxation { Corner, Relaxation }
 import ./rules { Region, Rule, Weights, is_in, is_part, meets, meets_all, rules_out, total, weigh }
+import ./vector { Vector }
 
 // Cuts can go on without getting anywhere. Splitting a region always gets somewhere.
 const max_cuts = 200
@@ -98,7 +98,7 @@ spec fn holds(branch: Branch, setting: Setting) -> Bool {
   is_in(setting, branch.region) and meets_all(setting, branch.cuts)
 }
 
-fn rounded_up(steps: Blend, region: Region) -> Setting {
+fn rounded_up(steps: Vector, region: Region) -> Setting {
   claim is_in(result, region)
 
   var setting = region.low
@@ -112,7 +112,7 @@ fn rounded_up(steps: Blend, region: Region) -> Setting {
 
 // Splits at the hint's fraction of a step that costs most to round. If it has none, halves the
 // widest side.
-fn where_to_split(region: Region, hint: Blend, costs: Weights) -> (Size, Steps) {
+fn where_to_split(region: Region, hint: Vector, costs: Weights) -> (Size, Steps) {
   pumps = List.filled_by(max_amines, pump => Size(pump))
   between_steps = pumps.filter(pump => {
     steps = hint.parts[pump]

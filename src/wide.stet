@@ -1,7 +1,7 @@
 import big { Integer }
-import ./blend { Blend }
 import ./pumps { max_amines }
 import ./rules { Weights }
+import ./vector { Vector }
 
 // A whole number of any size for each pump.
 pub data Wide { parts: List<Integer> } where parts.size == max_amines
@@ -34,10 +34,10 @@ pub fn Wide.combine(
 }
 
 // Each part over the divisor, as nearly as floats can give it.
-pub fn Wide.over(self, divisor: Integer) -> Blend {
-  var blend = Blend.uniform(0.0)
-  for pump, part in @parts { blend.parts[pump] = nearest_float(part) }
-  blend / nearest_float(divisor)
+pub fn Wide.over(self, divisor: Integer) -> Vector {
+  var floats = vector.zero
+  for pump, part in @parts { floats.parts[pump] = nearest_float(part) }
+  floats / nearest_float(divisor)
 }
 
 fn nearest_float(number: Integer) -> F64 {
