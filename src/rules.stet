@@ -1,6 +1,5 @@
 // Exact linear rules about the pumps' settings. Nothing here is a float.
 
-import big { Integer }
 import ./pumps { Setting, Steps, max_amines }
 
 // What one step of each pump counts for.
@@ -12,9 +11,6 @@ pub data Rule { weights: Weights, least: Int }
 
 // All the settings that have each pump from its `low` to its `high`.
 pub data Region { low: Setting, high: Setting }
-
-// One part of a mixture of rules. `rule` is a position in their list.
-pub data Multiple { rule: Size, times: Integer } where not times.negative
 
 pub spec fn total(weights: Weights, setting: Setting) -> Int {
   range_list(0, max_amines).sum(pump => weights[pump] * setting[pump])
@@ -131,108 +127,4 @@ pub fn Region.split(self, pump: Size, steps: Steps) -> (Region, Region) {
   lower.high[pump] = steps
   upper.low[pump] = steps + 1
   (lower, upper)
-}
-
-// A setting that meets all the rules also meets any sum of their multiples. So if the region's most
-// favorable corner misses such a sum, no setting in the region meets all the rules.
-pub fn rules_out(rules: [Rule], mixture: [Multiple], region: Region) -> Bool {
-  claim if result {
-    every setting: Setting { not (is_in(setting, region) and meets_all(setting, rules)) }
-  }
-
-  var mixed = Mixed {
-    weights: List.filled(max_amines, Integer.from_int(0)),
-    least: Integer.from_int(0),
-  }
-
-  for multiple in mixture {
-    invariant every setting: Setting {
-      if meets_all(setting, rules) { mixed.total(setting) >= mixed.least.value() }
-    }
-
-    mixed = mixed.plus(rules[multiple.rule], multiple.times)
-  }
-
-  mixed.most_in(region).compare(mixed.least) < 0
-}
-
-// A sum of multiples of rules, which needs wider numbers than they do.
-type Mixed { weights: List<Integer>, least: Integer } where weights.size == max_amines
-
-spec fn Mixed.total(self, setting: Setting) -> Int {
-  range_list(0, max_amines).sum(pump => @weights[pump].value() * setting[pump])
-}
-
-fn Mixed.plus(self, rule: Rule, times: Integer) -> Mixed {
-  require not times.negative
-  claim every setting: Setting {
-    if meets(setting, rule) and @total(setting) >= @least.value() {
-      result.total(setting) >= result.least.value()
-    }
-  }
-
-  sum = Mixed {
-    weights: List.filled_by(
-      max_amines,
-      pump => @weights[pump].add(times.mul_int(rule.weights[pump])),
-    ),
-    least: @least.add(times.mul_int(rule.least)),
-  }
-
-  prove every setting: Setting {
-    sum.total(setting) == @total(setting) + times.value() * total(rule.weights, setting)
-  } by {
-    totals_add(self, rule, times.value(), sum, setting, max_amines)
-  }
-
-  sum
-}
-
-proof fn totals_add(
-  mixed: Mixed,
-  rule: Rule,
-  times: Int,
-  sum: Mixed,
-  setting: Setting,
-  count: Int,
-) {
-  require 0 <= count <= max_amines
-  require every pump in 0..max_amines {
-    sum.weights[pump].value() == mixed.weights[pump].value() + times * rule.weights[pump]
-  }
-
-  claim range_list(0, count).sum(pump => sum.weights[pump].value() * setting[pump])
-    == range_list(0, count).sum(pump => mixed.weights[pump].value() * setting[pump])
-      + times * range_list(0, count).sum(pump => rule.weights[pump] * setting[pump])
-
-  if count > 0 {
-    last = count - 1
-    totals_add(mixed, rule, times, sum, setting, last)
-    multiply_both_sides(
-      sum.weights[last].value(),
-      mixed.weights[last].value() + times * rule.weights[last],
-      setting[last],
-    )
-  }
-}
-
-fn Mixed.most_in(self, region: Region) -> Integer {
-  claim every setting: Setting {
-    if is_in(setting, region) { @total(setting) <= result.value() }
-  }
-
-  var most = Integer.from_int(0)
-  for pump in 0..max_amines {
-    invariant every setting: Setting {
-      if is_in(setting, region) {
-        range_list(0, pump).sum(done => @weights[done].value() * setting[done]) <= most.value()
-      }
-    }
-
-    weight = @weights[pump]
-    most =
-      most.add(weight.mul_int(if weight.negative { region.low[pump] } else { region.high[pump] }))
-  }
-
-  most
 }

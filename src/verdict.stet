@@ -3,7 +3,7 @@
 import ./ceiling { Ceiling }
 import ./pumps { Setting }
 import ./rules { Region, Rule, Weights, is_in, meets, meets_all, total, weigh }
-import ./search
+import ./search/search
 
 pub data Problem {
   costs: Weights,

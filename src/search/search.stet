@@ -1,9 +1,25 @@
 // Finds the cheapest setting that meets some rules, by branch and bound.
+//
+// The search keeps a list of branches, which between them hold every setting that could still beat
+// the best one so far. For each branch, it does this:
+// 1. `relaxation` gives a hint: the cheapest point if steps could be fractions, and a mixture of
+//    the rules that stand in the way. It works in exact fractions, with the big numbers in `wide`.
+// 2. `mixture` checks whether that mixture rules out the whole branch. If so, the branch is
+//    dropped.
+// 3. The point is rounded up to whole steps. If that meets the rules, it's the best so far.
+// 4. Otherwise the branch is divided in two. `cuts` divides it along a direction from `lattice`,
+//    and those two work in the floats of `vector`. Failing that, one pump's range is split.
+//
+// The proof of `find` rests on ../rules, on `mixture`, and on the claim in `cuts` that no setting
+// falls between a cut's two sides. It doesn't trust `relaxation`, `wide`, `lattice` or `vector`, or
+// where `cuts` chooses to cut. A mistake there can make the search slow, make it panic, or change
+// which of two equally cheap settings it finds. It can't make the answer wrong.
 
+import ../pumps { Setting, Steps, max_amines }
+import ../rules { Region, Rule, Weights, is_in, is_part, meets, meets_all, total, weigh }
 import ./cuts
-import ./pumps { Setting, Steps, max_amines }
+import ./mixture { rules_out }
 import ./relaxation { Corner, Relaxation }
-import ./rules { Region, Rule, Weights, is_in, is_part, meets, meets_all, rules_out, total, weigh }
 import ./vector { Vector }
 
 // Cuts can go on without getting anywhere. Splitting a region always gets somewhere.

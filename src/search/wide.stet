@@ -1,6 +1,6 @@
 import big { Integer }
-import ./pumps { max_amines }
-import ./rules { Weights }
+import ../pumps { max_amines }
+import ../rules { Weights }
 import ./vector { Vector }
 
 // A whole number of any size for each pump.

@@ -4,8 +4,9 @@
 // leaves the search to try every setting.
 
 import big { Integer }
-import ./pumps { max_amines }
-import ./rules { Multiple, Region, Rule, Weights }
+import ../pumps { max_amines }
+import ../rules { Region, Rule, Weights }
+import ./mixture { Multiple }
 import ./vector { Vector, dot }
 import ./wide { Wide }
 

@@ -2,7 +2,7 @@
 // It uses the basis reduction of Lenstra, Lenstra and Lovász, in floats. Any direction is safe to
 // cut along, so a rounding error here can only make the search slower.
 
-import ./pumps { max_amines }
+import ../pumps { max_amines }
 import ./vector { Vector, dot }
 
 // Rounding can make the method go round in circles.

@@ -2,10 +2,10 @@
 // amine, splitting one's range gets nowhere, since the other makes up the difference. A cut on
 // their total feed settles both at once.
 
+import ../pumps { Setting, max_amines }
+import ../rules { Region, Rule, Weights, meets }
 import ./lattice
-import ./pumps { Setting, max_amines }
 import ./relaxation { Corner }
-import ./rules { Region, Rule, Weights, meets }
 import ./vector { Vector, dot }
 
 // With larger weights, a cut's total might not fit in an Int.

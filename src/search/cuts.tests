@@ -1,5 +1,5 @@
+import ../small_problems { setting_of, weights_of }
 import ./relaxation { Relaxation }
-import ./small_problems { setting_of, weights_of }
 
 const costs = weights_of(40, 40)
 const region = Region { low: setting_of(0, 0), high: setting_of(1000, 1000) }

@@ -1,4 +1,4 @@
-import ./pumps { max_amines }
+import ../pumps { max_amines }
 
 // A float for each pump. It's a point that may lie between whole steps, a direction from such a
 // point, or the weights that measure along one.

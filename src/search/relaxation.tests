@@ -1,6 +1,7 @@
 import random
-import ./rules { rules_out, weigh }
-import ./small_problems { setting_of, weights_of }
+import ../rules { weigh }
+import ../small_problems { setting_of, weights_of }
+import ./mixture { rules_out }
 
 const costs = weights_of(30, 20)
 const region = Region { low: setting_of(0, 0), high: setting_of(10, 10) }

@@ -1,5 +1,5 @@
 import random
-import ./small_problems { Few, SmallRegion, SmallRule, setting_of, weights_of }
+import ../small_problems { Few, SmallRegion, SmallRule, setting_of, weights_of }
 
 fn expect_cheapest(costs: [Few; 3], rules: [SmallRule], range: SmallRegion) {
   cost = weights_of(costs[0], costs[1], costs[2])
