@@ -42,10 +42,13 @@ pub fn weigh(weights: Weights, setting: Setting) -> Int {
   sum
 }
 
-// Rounds the limit down to a multiple of the weights' common divisor. That excludes no whole steps,
-// and saves the search from trying every way to share a dose among amines that are alike.
-pub fn Rule.at_most(weights: Weights, most: Int) -> Rule {
-  claim every setting: Setting { meets(setting, result) == (total(weights, setting) <= most) }
+// Rounds a limit on the weighted steps down to a multiple of the weights' common divisor. That
+// excludes no whole steps, and saves the search from trying every way to share a dose among amines
+// that are alike.
+pub fn tighten(weights: Weights, most: Int) -> Int {
+  claim every setting: Setting {
+    (total(weights, setting) <= result) == (total(weights, setting) <= most)
+  }
 
   divisor = common_divisor(weights)
   rounded = most - most.floor_mod(divisor)
@@ -56,7 +59,13 @@ pub fn Rule.at_most(weights: Weights, most: Int) -> Rule {
     multiple_below(total(weights, setting), most, divisor)
   }
 
-  Rule { weights: negated(weights), least: -rounded }
+  rounded
+}
+
+pub fn Rule.at_most(weights: Weights, most: Int) -> Rule {
+  claim every setting: Setting { meets(setting, result) == (total(weights, setting) <= most) }
+
+  Rule { weights: negated(weights), least: -tighten(weights, most) }
 }
 
 pub fn Rule.more_than(weights: Weights, most: Int) -> Rule {
@@ -111,6 +120,9 @@ proof fn multiple_below(multiple: Int, most: Int, divisor: Int) {
 }
 
 pub fn Rule.is_met_by(self, setting: Setting) -> Bool { weigh(@weights, setting) >= @least }
+
+// Whether turning some pump up can break this rule.
+pub fn Rule.is_upper_limit(self) -> Bool { @weights.any(weight => weight < 0) }
 
 // Splits the region into the settings with this pump at `steps` or less, and the rest.
 pub fn Region.split(self, pump: Size, steps: Steps) -> (Region, Region) {

@@ -4,14 +4,34 @@ import big { Integer }
 import ../pumps { Setting, max_amines }
 import ../rules { Region, Rule, is_in, meets, meets_all, total }
 
-// One part of a mixture of rules. `rule` is a position in their list.
-pub data Multiple { rule: Size, times: Integer } where not times.negative
+// All that a setting has to meet in one branch of the search.
+pub data Wanted { rules: [Rule], cuts: [Rule], budget: Rule }
+
+// Names one of those rules. A hint gives only names, so it can't make up a rule.
+pub type Source = rule(at: Size) | cut(at: Size) | budget
+
+// One part of a mixture of rules.
+pub data Multiple { source: Source, times: Integer } where not times.negative
+
+pub spec fn is_wanted(setting: Setting, wanted: Wanted) -> Bool {
+  meets_all(setting, wanted.rules)
+    and meets_all(setting, wanted.cuts)
+    and meets(setting, wanted.budget)
+}
+
+fn Wanted.rule_from(self, source: Source) -> Rule {
+  match source {
+    :rule(at) => @rules[at]
+    :cut(at) => @cuts[at]
+    :budget => @budget
+  }
+}
 
 // A setting that meets all the rules also meets any sum of their multiples. So if the region's most
 // favorable corner misses such a sum, no setting in the region meets all the rules.
-pub fn rules_out(rules: [Rule], mixture: [Multiple], region: Region) -> Bool {
+pub fn rules_out(wanted: Wanted, mixture: [Multiple], region: Region) -> Bool {
   claim if result {
-    every setting: Setting { not (is_in(setting, region) and meets_all(setting, rules)) }
+    every setting: Setting { not (is_in(setting, region) and is_wanted(setting, wanted)) }
   }
 
   var mixed = Mixed {
@@ -21,10 +41,10 @@ pub fn rules_out(rules: [Rule], mixture: [Multiple], region: Region) -> Bool {
 
   for multiple in mixture {
     invariant every setting: Setting {
-      if meets_all(setting, rules) { mixed.total(setting) >= mixed.least.value() }
+      if is_wanted(setting, wanted) { mixed.total(setting) >= mixed.least.value() }
     }
 
-    mixed = mixed.plus(rules[multiple.rule], multiple.times)
+    mixed = mixed.plus(wanted.rule_from(multiple.source), multiple.times)
   }
 
   mixed.most_in(region).compare(mixed.least) < 0

@@ -6,7 +6,7 @@
 import big { Integer }
 import ../pumps { max_amines }
 import ../rules { Region, Rule, Weights }
-import ./mixture { Multiple }
+import ./mixture { Multiple, Source }
 import ./vector { Vector, dot }
 import ./wide { Wide }
 
@@ -17,38 +17,36 @@ pub data Hint {
   // The cheapest setting if steps could be fractions, or none if no steps meet all the rules.
   corner: Corner?,
 
-  // The rules that stand in the way of a cheaper setting, or of any. The position after the last
-  // rule stands for a limit on cost, and the cuts come after that.
+  // The rules that stand in the way of a cheaper setting, or of any.
   mixture: List<Multiple>,
 }
 
-// A rule, or one side of a region, which has no `position`. `weights` and `least` are the same
+// A rule, or one side of a region, which has no `source`. `weights` and `least` are the same
 // rule in floats, scaled so that no weight is above 1.
-type Row { rule: Rule, position: Size?, weights: Vector, least: F64 }
+type Row { rule: Rule, source: Source?, weights: Vector, least: F64 }
 
 // A point where as many rows as there are pumps are just met. Moving along `edges[i]` leaves
 // `rows[i]` behind at a rate of 1, keeps to the others, and never saves money. The steps and the
 // edges are fractions over `divisor`, which is above 0.
 pub type Corner { steps: Wide, rows: List<Row>, edges: List<Wide>, divisor: Integer }
 
-// Of thousands of lines, only a few ever stand in the way. `obstacles` has the upper limits, and
-// then each other row that some hint has had to take in.
+// Of thousands of lines, only a few ever stand in the way, so hints and cuts look at `obstacles`
+// first. A row joins them once some hint has had to take it in.
 pub type Relaxation { costs: Weights, rows: List<Row>, obstacles: List<Row> }
 
 // No cost may be negative.
 pub fn Relaxation.new(costs: Weights, rules: [Rule]) -> Relaxation {
-  rows = rows_of(rules, 0)
-  Relaxation { costs, obstacles: rows.filter(row => row.rule.least < 0), rows }
+  rows = List.filled_by(rules.size, at => Row(rules[at], :rule(at)))
+
+  // An upper limit is an obstacle from the start. A cheap corner may never touch the ceiling, but
+  // the ceiling can still leave only a sliver to search, and the cuts have to see that.
+  Relaxation { costs, obstacles: rows.filter(row => row.rule.is_upper_limit()), rows }
 }
 
-fn Row.new(rule: Rule, position: Size?) -> Row {
+fn Row.new(rule: Rule, source: Source?) -> Row {
   weights = Vector.of_ints(rule.weights)
   scale = max(weights.largest_part(), 1.0)
-  Row { rule, position, weights: weights / scale, least: F64(rule.least) / scale }
-}
-
-fn rows_of(rules: [Rule], first: Size) -> List<Row> {
-  List.filled_by(rules.size, at => Row(rules[at], first + at))
+  Row { rule, source, weights: weights / scale, least: F64(rule.least) / scale }
 }
 
 // A `sign` of 1 keeps the pump at these steps or more, and -1 at these or fewer.
@@ -57,7 +55,7 @@ fn side(pump: Int, sign: Int, steps: Int) -> Row {
   weights[pump] = sign
   Row {
     rule: Rule { weights, least: sign * steps },
-    position: none,
+    source: none,
     weights: Vector.axis(pump) * F64(sign),
     least: F64(sign * steps),
   }
@@ -77,7 +75,7 @@ pub fn Corner.lowest(region: Region) -> Corner {
 // `cuts` are further rules, for this hint alone. `start` is the region's lowest corner or, to save
 // time, an earlier hint's, for a region that holds this one and for cuts that these begin with.
 pub fn Relaxation.hint(edit self, region: Region, cuts: [Rule], take start: Corner) -> Hint {
-  var limits = rows_of(cuts, @rows.size + 1) + @obstacles
+  var limits = List.filled_by(cuts.size, at => Row(cuts[at], :cut(at))) + @obstacles
   for pump in 0..max_amines {
     limits.push(side(pump, 1, region.low[pump]))
     limits.push(side(pump, -1, region.high[pump]))
@@ -96,13 +94,13 @@ pub fn Relaxation.hint(edit self, region: Region, cuts: [Rule], take start: Corn
     gains = corner.edges.map(edge => edge.weighed(missed.rule.weights))
     edge = corner.cheapest_edge(gains, @costs) else return Hint {
       corner: none,
-      mixture: corner.mixture(gains.map(gain => gain.neg()), missed.position),
+      mixture: corner.mixture(gains.map(gain => gain.neg()), missed.source),
     }
 
     corner.pivot(edge, missed, gains)
   }
 
-  mixture = corner.mixture(corner.edges.map(edge => edge.weighed(@costs)), @rows.size)
+  mixture = corner.mixture(corner.edges.map(edge => edge.weighed(@costs)), :budget)
   Hint { corner, mixture }
 }
 
@@ -182,13 +180,13 @@ fn Corner.pivot(edit self, at: Size, row: Row, gains: [Integer]) {
   @rows[at] = row
 }
 
-// Mixes the corner's rows in these shares, which the rule at `opposite` then cancels. The region's
+// Mixes the corner's rows in these shares, which the `opposite` rule then cancels. The region's
 // sides are left out, since `rules_out` allows for those itself.
-fn Corner.mixture(self, shares: [Integer], opposite: Size?) -> List<Multiple> {
+fn Corner.mixture(self, shares: [Integer], opposite: Source?) -> List<Multiple> {
   var mixture = List<Multiple>()
-  if opposite is some(rule) { mixture.push(Multiple { rule, times: @divisor }) }
+  if opposite is some(source) { mixture.push(Multiple { source, times: @divisor }) }
   for at, row in @rows {
-    if row.position is some(rule) { mixture.push(Multiple { rule, times: shares[at] }) }
+    if row.source is some(source) { mixture.push(Multiple { source, times: shares[at] }) }
   }
 
   mixture

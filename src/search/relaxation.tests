@@ -1,7 +1,7 @@
 import random
 import ../rules { weigh }
 import ../small_problems { setting_of, weights_of }
-import ./mixture { rules_out }
+import ./mixture { Wanted, only, rules_out }
 
 const costs = weights_of(30, 20)
 const region = Region { low: setting_of(0, 0), high: setting_of(10, 10) }
@@ -12,8 +12,10 @@ const needs: List<Rule> = [
   Rule { weights: weights_of(1, 3), least: 8 },
 ]
 
-// `Rule.at_most` would round this down to a cost that whole steps can have.
-fn budget(most: Int) -> Rule { Rule { weights: weights_of(-30, -20), least: -most } }
+// `Rule.at_most` would round the budget down to a cost that whole steps can have.
+fn needs_within(budget: Int) -> Wanted {
+  Wanted { rules: needs, cuts: [], budget: Rule { weights: weights_of(-30, -20), least: -budget } }
+}
 
 fn hint_for(rules: [Rule], part: Region) -> Hint {
   var relaxation = Relaxation.new(costs, rules)
@@ -23,8 +25,8 @@ fn hint_for(rules: [Rule], part: Region) -> Hint {
 test "the hint is the cheapest fractional setting, and shows that nothing costs less" {
   hint = hint_for(needs, region)
   expect hint.corner?.rough_steps() == Vector.of([3.5, 1.5])
-  expect rules_out(needs + [budget(134)], hint.mixture, region)
-  expect not rules_out(needs + [budget(135)], hint.mixture, region)
+  expect rules_out(needs_within(134), hint.mixture, region)
+  expect not rules_out(needs_within(135), hint.mixture, region)
 }
 
 test "the hint keeps to the region, wherever it starts" {
@@ -37,7 +39,14 @@ test "the hint keeps to the region, wherever it starts" {
 test "the hint shows when rules can't be met together" {
   all_rules = needs + [Rule.at_most(weights_of(1, 1), 4)]
   hint = hint_for(all_rules, region)
-  expect hint.corner is none and rules_out(all_rules, hint.mixture, region)
+  expect hint.corner is none and rules_out(only(all_rules), hint.mixture, region)
+}
+
+test "the hint tells a cut from a rule" {
+  cuts = [Rule.at_most(weights_of(1, 1), 4)]
+  var relaxation = Relaxation.new(costs, needs)
+  hint = relaxation.hint(region, cuts, Corner.lowest(region))
+  expect hint.corner is none and rules_out(Wanted { ..only(needs), cuts }, hint.mixture, region)
 }
 
 test "the obstacles are the upper limits, and the rules that have stood in the way" {
@@ -72,7 +81,7 @@ test "however alike the rules are, a hint meets them at the least cost, or shows
     var relaxation = Relaxation.new(prices, drawn)
     hint = relaxation.hint(range, [], Corner.lowest(range))
     corner = hint.corner else {
-      expect rules_out(drawn, hint.mixture, range)
+      expect rules_out(only(drawn), hint.mixture, range)
       continue
     }
 
@@ -82,7 +91,8 @@ test "however alike the rules are, a hint meets them at the least cost, or shows
     cost = corner.steps.weighed(prices)
     just_under =
       cost.sub_int(1).div_rem_floor(corner.divisor)?.quotient.to_int() else panic("it fits")
-    expect rules_out(drawn + [Rule.at_most(prices, just_under)], hint.mixture, range)
+    cheaper = Wanted { rules: drawn, cuts: [], budget: Rule.at_most(prices, just_under) }
+    expect rules_out(cheaper, hint.mixture, range)
   }
 
   expect 50 < corners < 250

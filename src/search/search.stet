@@ -16,9 +16,9 @@
 // which of two equally cheap settings it finds. It can't make the answer wrong.
 
 import ../pumps { Setting, Steps, max_amines }
-import ../rules { Region, Rule, Weights, is_in, is_part, meets, meets_all, total, weigh }
+import ../rules { Region, Rule, Weights, is_in, is_part, meets_all, tighten, total, weigh }
 import ./cuts
-import ./mixture { rules_out }
+import ./mixture { Wanted, rules_out }
 import ./relaxation { Corner, Relaxation }
 import ./vector { Vector }
 
@@ -47,15 +47,14 @@ pub fn find(goal: Goal, costs: Weights, rules: [Rule], range: Region) -> Setting
 
   var relaxation = Relaxation.new(costs, rules)
 
-  // The last of these is the budget, which drops to just below each setting that's found.
-  var wanted = rules + [Rule.at_most(costs, weigh(costs, range.high))]
+  // The most that a setting may cost. It drops to just below each one that's found.
+  var budget = weigh(costs, range.high)
   var best: Setting? = none
   var pending: List<Branch> = [Branch { region: range, start: Corner.lowest(range) }]
   while pending.pop() is some(branch) {
-    invariant wanted.size == rules.size + 1 and wanted[..rules.size] == rules
     invariant if best is some(found) { is_in(found, range) and meets_all(found, rules) }
     invariant every other: Setting {
-      if meets(other, wanted[rules.size]) { beats(other, best, costs) }
+      if total(costs, other) <= budget { beats(other, best, costs) }
     }
 
     invariant every branch in pending { is_part(branch.region, range) }
@@ -64,22 +63,22 @@ pub fn find(goal: Goal, costs: Weights, rules: [Rule], range: Region) -> Setting
     // searched.
     invariant every other: Setting {
       if is_in(other, range) and meets_all(other, rules) and beats(other, best, costs) {
-        meets(other, wanted[rules.size]) and any branch in pending { holds(branch, other) }
+        total(costs, other) <= budget and any branch in pending { holds(branch, other) }
       }
     }
 
     region = branch.region
+    wanted = Wanted { rules, cuts: branch.cuts, budget: Rule.at_most(costs, budget) }
     hint = relaxation.hint(region, branch.cuts, branch.start)
-    if rules_out(copy wanted + branch.cuts, hint.mixture, region) { continue }
+    if rules_out(wanted, hint.mixture, region) { continue }
 
     start = hint.corner else panic("a branch with no corner is ruled out")
     candidate = rounded_up(start.rough_steps(), region)
-    budget = -wanted[rules.size].least
     obstacles = relaxation.obstacle_rules() + branch.cuts
-    if wanted.all(rule => rule.is_met_by(candidate)) {
+    if rules.all(rule => rule.is_met_by(candidate)) and weigh(costs, candidate) <= budget {
       if goal is :any_setting { return candidate }
       best = candidate
-      wanted[rules.size] = Rule.at_most(costs, weigh(costs, candidate) - 1)
+      budget = tighten(costs, weigh(costs, candidate) - 1)
       pending.push(Branch { region, cuts: branch.cuts, start })
     } else if branch.cuts.size < max_cuts
         and cuts.around(start, region, costs, budget, obstacles) is some((below, above)) {
@@ -96,9 +95,10 @@ pub fn find(goal: Goal, costs: Weights, rules: [Rule], range: Region) -> Setting
         if is_in(other, region) { other == candidate }
       }
 
-      prove not meets_all(candidate, wanted)
       prove every other: Setting {
-        if is_in(other, region) { not meets_all(other, wanted) }
+        if is_in(other, region) {
+          not (meets_all(other, rules) and total(costs, other) <= budget)
+        }
       }
     }
   }
