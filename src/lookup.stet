@@ -96,7 +96,8 @@ fn ask(
 
   // A last line passes on no steam, so its ratio changes nothing. It's given the boiler's, which
   // every table has to cover anyway.
-  all_kpa = [pressures.boiler] + pressures.lines.map(kpa => kpa else pressures.boiler)
+  all_kpa =
+    [pressures.boiler.kpa] + pressures.lines.map(gauge => gauge?.kpa else pressures.boiler.kpa)
 
   // The places past the last amine keep a ratio of 1, so that a blend can always be divided by it.
   var blends = List.filled(all_kpa.size, Blend.uniform(1.0))
@@ -129,9 +130,13 @@ spec fn is_within(
   ratios: Distribution,
 ) -> Bool {
   ratios.lines.size == pressures.lines.size and every place, amine in plant.amines {
-    fits(on_file.get(amine.name), pressures.boiler, ratios.boiler.parts[place])
-      and every line, kpa in pressures.lines {
-        fits(on_file.get(amine.name), kpa else pressures.boiler, ratios.lines[line].parts[place])
+    fits(on_file.get(amine.name), pressures.boiler.kpa, ratios.boiler.parts[place])
+      and every line, gauge in pressures.lines {
+        fits(
+          on_file.get(amine.name),
+          gauge?.kpa else pressures.boiler.kpa,
+          ratios.lines[line].parts[place],
+        )
       }
   }
 }

@@ -4,16 +4,19 @@ import csv
 import decimal { Unbounded }
 import ./plant { Plant }
 
-// Absolute pressures in kPa. `lines` is in the layout's order. A last line has none, since all the
-// steam that reaches it condenses there, whatever its pressure.
-pub data Pressures { boiler: F64, lines: List<F64?> }
+// The absolute pressure in the boiler or in a line.
+pub data Gauge { name: Text, kpa: F64 }
+
+// `lines` is in the layout's order. A last line has no gauge, since all the steam that reaches it
+// condenses there, whatever its pressure.
+pub data Pressures { boiler: Gauge, lines: List<Gauge?> }
 
 pub type Fault =
   | unfinished
   | missing(line: Text)
   | given_twice(line: Text)
   | invalid(line: Text)
-  | too_high(line: Text, kpa: F64, upstream: Text, upstream_kpa: F64)
+  | too_high(line: Gauge, upstream: Gauge)
 
 pub Fault is Shown {
   fn text(self) -> Text {
@@ -22,7 +25,7 @@ pub Fault is Shown {
       :missing(line) => "there's no pressure for {line}"
       :given_twice(line) => "there's more than one pressure for {line}"
       :invalid(line) => "the pressure for {line} isn't a positive number"
-      :too_high(line, kpa, upstream, upstream_kpa) => "{line} is at {kpa} kPa, over 10% above the {upstream_kpa} kPa of {upstream}, which feeds it"
+      :too_high(line, upstream) => "{line.name} is at {line.kpa} kPa, over 10% above the {upstream.kpa} kPa of {upstream.name}, which feeds it"
     }
   }
 }
@@ -30,67 +33,90 @@ pub Fault is Shown {
 // The pressure stays text until it's needed, so that a broken gauge elsewhere does no harm.
 data Row is csv.Csv { line: Text, kpa_abs: Text }
 
-pub fn Pressures.parse(text: Str, plant: Plant) -> Pressures {
-  claim if succeeds {
-    result.lines.size == plant.lines.size
-      and every line, kpa in result.lines { (kpa is none) == plant.tree.is_last(line) }
-  }
+// Every pressure that the file gives for each name.
+type Readings = Map<Text, List<Text>>
 
-  // No pressure is over 10% above that of the line or boiler that feeds it.
-  claim if succeeds {
-    every line, reading in result.lines {
-      if reading is some(kpa) {
-        match plant.tree.upstream[line] {
-          some(feeder) => result.lines[feeder] is some(upstream) and not is_too_high(kpa, upstream)
-          none => not is_too_high(kpa, result.boiler)
-        }
-      }
+// Whether every line has a gauge, except the last lines, which have none.
+spec fn Pressures.suits(self, plant: Plant) -> Bool {
+  @lines.size == plant.lines.size
+    and every line, gauge in @lines { (gauge is none) == plant.tree.is_last(line) }
+}
+
+// Whether any gauge that this line has is at most 10% above that of the line or boiler that feeds
+// it.
+spec fn Pressures.is_plausible(self, line: Int, plant: Plant) -> Bool {
+  if @lines[line] is some(gauge) {
+    match plant.tree.upstream[line] {
+      some(feeder) => @lines[feeder] is some(upstream) and not is_too_high(gauge.kpa, upstream.kpa)
+      none => not is_too_high(gauge.kpa, @boiler.kpa)
     }
+  } else {
+    true
+  }
+}
+
+pub fn Pressures.parse(text: Str, plant: Plant) -> Pressures {
+  claim if succeeds { result.suits(plant) }
+  claim if succeeds {
+    every line in 0..result.lines.size { result.is_plausible(line, plant) }
   }
 
+  pressures = Pressures.pick(read_rows(text), plant)
+  pressures.check_rises(plant)
+  pressures
+}
+
+fn read_rows(text: Str) -> Readings {
   // Otherwise 450 kPa could be read as 45 while another program writes the file.
   if not text.ends_with("\n") { fail Fault.unfinished }
 
-  var readings = Map<Text, List<Text>>()
+  var readings: Readings = Map()
   for row in csv.decode<Row>(text, ',', csv.RecordOptions { trim_cells: true }) {
     readings.get_or_insert(row.line, []).push(row.kpa_abs)
   }
 
-  boiler = pressure_of(plant.boiler.name, readings)
-  var lines = List<F64?>()
+  readings
+}
+
+// Takes the readings that the plant needs, and doesn't look at the others.
+fn Pressures.pick(readings: Readings, plant: Plant) -> Pressures {
+  claim if succeeds { result.suits(plant) }
+
+  boiler = Gauge.read(plant.boiler.name, readings)
+  var lines = List<Gauge?>()
   for line, is_last in plant.tree.last_lines() {
-    lines.push(if is_last { none } else { pressure_of(plant.lines[line].name, readings) })
+    lines.push(if is_last { none } else { Gauge.read(plant.lines[line].name, readings) })
   }
 
-  pressures = Pressures { boiler, lines }
-  for line, reading in pressures.lines {
-    invariant every done in 0..line {
-      if pressures.lines[done] is some(kpa) {
-        pressures.upstream_of(done, plant) is some(upstream) and not is_too_high(kpa, upstream)
-      }
-    }
+  Pressures { boiler, lines }
+}
 
-    kpa = reading else continue
-    upstream_kpa = pressures.upstream_of(line, plant) else panic("what feeds a line isn't last")
-    if is_too_high(kpa, upstream_kpa) {
-      upstream = plant.lines[line].upstream else panic("the layout is a tree")
-      fail Fault.too_high(plant.lines[line].name, kpa, upstream, upstream_kpa)
-    }
+fn Gauge.read(name: Str, readings: Readings) -> Gauge {
+  given = readings.get(name) else fail Fault.missing(name)
+  [reading] = given else fail Fault.given_twice(name)
+  kpa = reading.to_float() else fail Fault.invalid(name)
+  if not (0.0 < kpa < F64.infinity()) { fail Fault.invalid(name) }
+  Gauge { name, kpa }
+}
+
+// Fails at the first line that's over 10% above what feeds it.
+fn Pressures.check_rises(self, plant: Plant) {
+  claim if succeeds {
+    every line in 0..@lines.size { @is_plausible(line, plant) }
   }
 
-  pressures
+  for line, reading in @lines {
+    invariant every done in 0..line { @is_plausible(done, plant) }
+
+    gauge = reading else continue
+    upstream = @upstream_of(line, plant)
+    if is_too_high(gauge.kpa, upstream.kpa) { fail Fault.too_high(gauge, upstream) }
+  }
 }
 
-fn Pressures.upstream_of(self, line: Int, plant: Plant) -> F64? {
-  if plant.tree.upstream[line] is some(feeder) { @lines[feeder] } else { @boiler }
-}
-
-fn pressure_of(line: Str, readings: Map<Text, List<Text>>) -> F64 {
-  given = readings.get(line) else fail Fault.missing(line)
-  [reading] = given else fail Fault.given_twice(line)
-  kpa = reading.to_float() else fail Fault.invalid(line)
-  if not (0.0 < kpa < F64.infinity()) { fail Fault.invalid(line) }
-  kpa
+fn Pressures.upstream_of(self, line: Int, plant: Plant) -> read Gauge {
+  feeder = plant.tree.upstream[line] else return @boiler
+  @lines[feeder] else panic("a line that feeds another has a gauge")
 }
 
 // Whether a pressure is over 10% above another. This compares the decimals that they print as,

@@ -4,7 +4,11 @@ import ./samples { layout_json, pressures_csv, small_plant }
 fn parse(text: Str) -> Pressures { Pressures.parse(text, small_plant()) }
 
 test "pressures are put in the layout's order, and other gauges are ignored" {
-  expected = Pressures { boiler: 1100.0, lines: [none, 700.0] }
+  expected = Pressures {
+    boiler: Gauge { name: "boiler", kpa: 1100.0 },
+    lines: [none, Gauge { name: "main", kpa: 700.0 }],
+  }
+
   expect parse(pressures_csv) == expected
   expect parse(pressures_csv + "yard,broken\nyard,\n") == expected
   expect parse("kpa_abs,line\r\n200, far\r\n\r\n1100,boiler\r\n700,main\r\n") == expected
@@ -46,7 +50,7 @@ test "any name that the layout accepts can be given a pressure" (middle: Text) {
     file.write_row([line, kpa])
   }
 
-  expect Pressures.parse(file.take_text(), plant).lines == [none, 700.0]
+  expect Pressures.parse(file.take_text(), plant).lines == [none, Gauge { name, kpa: 700.0 }]
 }
 
 test "a half-written file is accepted only if it lacks just a last line's row" {
