@@ -114,7 +114,7 @@ test "as the ceiling rises, lines that need different amines are reached alone a
   idle = Amine { ..layout.amines[0], name: "idle", pump: Pump { step_g_per_h: 1, max_steps: 0 } }
   lines = layout.lines.map(line => Line { ..line, co2_mg_per_kg: 3 })
   unlike = Blend { parts: [0.1, 30.0, 1.0, 1.0, 1.0, 1.0, 1.0, 1.0] }
-  ratios = Distribution { boiler: Blend.uniform(1.0), lines: [unlike, unlike] }
+  ratios = Distribution { boiler: Blend.uniform(1.0), lines: [none, unlike] }
   var seen = List<Text>()
   for ceiling in 1..10 {
     ceiling_mg_per_kg = Concentration.units(ceiling * 1000)
@@ -133,7 +133,7 @@ test "water that's already at its target needs only the pumps' lowest settings" 
   text = layout_json.replace(`3, "target_ph": 8.8`, `0, "target_ph": 7`).replace("8.5", "5")
   plant = Plant.parse(text.replace(`"min_steps": 1`, `"min_steps": 0`))
   even = Blend.uniform(1.0)
-  expect advise(plant, Distribution { boiler: even, lines: [even, even] }) == :dose([0; 8])
+  expect advise(plant, Distribution { boiler: even, lines: [none, even] }) == :dose([0; 8])
 }
 
 test "at the ends of every range, a dose still protects each line" {

@@ -6,7 +6,7 @@ import ./plant {
   Amine, Boiler, Concentration, Flow, Layout, Line, Ph, Plant, Price, Pump, StepSize,
 }
 import ./pumps { max_amines }
-import ./samples { returning }
+import ./samples { distribution, returning }
 import ./steam { Distribution }
 
 pub fn one_of<T: Copy>(edit rng: random.Rng, choices: [T]) -> T { choices[rng.below(choices.size)] }
@@ -105,5 +105,5 @@ fn ratios_by(plant: Plant, ratio: fn(Int) -> F64) -> Distribution {
     _ => Blend.of(List.filled_by(max_amines, amine => ratio(amine))),
   )
 
-  Distribution { boiler: blends[0], lines: blends[1..] }
+  distribution(plant, blends[0], blends[1..])
 }

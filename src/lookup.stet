@@ -3,7 +3,7 @@
 import tasks
 import ./blend { Blend }
 import ./plant { Plant }
-import ./pressures { Pressures }
+import ./pressures { Gauge, Pressures }
 import ./ratios { Bounds, Ratios, TableFile, Tables }
 import ./steam { Distribution }
 import ./table_files { Damage }
@@ -12,14 +12,14 @@ const max_tries = 3
 
 pub type Fault =
   | no_table(amine: Text)
-  | off_table(line: Text, kpa: F64, amine: Text, bounds: Bounds)
+  | off_table(gauge: Gauge, amine: Text, bounds: Bounds)
   | no_answer
 
 pub Fault is Shown {
   fn text(self) -> Text {
     match self {
       :no_table(amine) => "there was no {amine}.ratios when the tables were loaded"
-      :off_table(line, kpa, amine, bounds) => "{line} is at {kpa} kPa, but the table for {amine} covers only {bounds.low_kpa} to {bounds.high_kpa} kPa"
+      :off_table(gauge, amine, bounds) => "{gauge.name} is at {gauge.kpa} kPa, but the table for {amine} covers only {bounds.low_kpa} to {bounds.high_kpa} kPa"
       :no_answer => "the ratio module keeps failing, and standard error may say why"
     }
   }
@@ -92,17 +92,32 @@ fn ask(
 ) -> Distribution? {
   claim if succeeds and result is some(ratios) { is_within(on_file, plant, pressures, ratios) }
 
-  names = [plant.boiler.name] + plant.lines.map(line => line.name)
+  (gauges, positions) = pressures.listed()
+  blends = try ratios_at(tables, on_file, plant, gauges)
+  lines = positions.map(position => position.map(at => blends[at]))
+  Distribution { boiler: blends[0], lines }
+}
 
-  // A last line passes on no steam, so its ratio changes nothing. It's given the boiler's, which
-  // every table has to cover anyway.
-  all_kpa =
-    [pressures.boiler.kpa] + pressures.lines.map(gauge => gauge?.kpa else pressures.boiler.kpa)
+// Gives a blend of ratios for each gauge, or none as `ask` does.
+fn ratios_at(
+  tables: Tables,
+  on_file: Map<Text, Bounds>,
+  plant: Plant,
+  gauges: [Gauge],
+) -> List<Blend>? {
+  claim if succeeds and result is some(blends) {
+    blends.size == gauges.size and every place, amine in plant.amines {
+      every at, gauge in gauges {
+        fits(on_file.get(amine.name), gauge.kpa, blends[at].parts[place])
+      }
+    }
+  }
 
   // The places past the last amine keep a ratio of 1, so that a blend can always be divided by it.
-  var blends = List.filled(all_kpa.size, Blend.uniform(1.0))
+  var blends = List.filled(gauges.size, Blend.uniform(1.0))
+  all_kpa = gauges.map(gauge => gauge.kpa)
   for place, amine in plant.amines {
-    invariant blends.size == all_kpa.size
+    invariant blends.size == gauges.size
 
     :ok(found) = tables.bounds(amine.name) else return none
     if found != on_file.get(amine.name) {
@@ -111,18 +126,19 @@ fn ask(
     }
 
     bounds = found else fail Fault.no_table(amine.name)
-    if all_kpa.find_where(kpa => not bounds.covers(kpa)) is some(at) {
-      fail Fault.off_table(names[at], all_kpa[at], amine.name, bounds)
+    if gauges.first_where(gauge => not bounds.covers(gauge.kpa)) is some(gauge) {
+      fail Fault.off_table(gauge, amine.name, bounds)
     }
 
     :ok(ratios) = tables.ratios(amine.name, all_kpa, bounds) else return none
     for at, ratio in ratios { blends[at].parts[place] = ratio }
   }
 
-  Distribution { boiler: blends[0], lines: blends[1..] }
+  blends
 }
 
-// Whether every amine has a ratio that fits its table, in the boiler and in each line.
+// Whether every amine has a ratio that fits its table, in the boiler and in just the lines that
+// have a gauge.
 spec fn is_within(
   on_file: Map<Text, Bounds>,
   plant: Plant,
@@ -131,12 +147,12 @@ spec fn is_within(
 ) -> Bool {
   ratios.lines.size == pressures.lines.size and every place, amine in plant.amines {
     fits(on_file.get(amine.name), pressures.boiler.kpa, ratios.boiler.parts[place])
-      and every line, gauge in pressures.lines {
-        fits(
-          on_file.get(amine.name),
-          gauge?.kpa else pressures.boiler.kpa,
-          ratios.lines[line].parts[place],
-        )
+      and every line, reading in pressures.lines {
+        match ratios.lines[line] {
+          some(blend) =>
+            reading is some(gauge) and fits(on_file.get(amine.name), gauge.kpa, blend.parts[place])
+          none => reading is none
+        }
       }
   }
 }

@@ -24,9 +24,13 @@ fn share(plant: Plant, ratios: Distribution, amine: Int, name: Str, in_steam: Bo
   if plant.lines.find_where(line => line.name == name) is some(at) {
     feeder = plant.lines[at].upstream else panic("the layout is a tree")
     liquid = water(plant.lines[at])
-    ratio = ratios.lines[at].parts[amine]
     arriving =
       share(plant, ratios, amine, feeder, true) * (vapor + liquid) / steam_into(plant, feeder)
+    if vapor == 0.0 {
+      return if in_steam { 0.0 } else { arriving }
+    }
+
+    ratio = ratios.lines[at]?.parts[amine] else panic("a line that passes on steam has a ratio")
   }
 
   arriving * (if in_steam { ratio * vapor } else { liquid }) / (ratio * vapor + liquid)

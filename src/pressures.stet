@@ -66,6 +66,30 @@ pub fn Pressures.parse(text: Str, plant: Plant) -> Pressures {
   pressures
 }
 
+// Lists the gauges, with the boiler's first, and gives each line's position in that list.
+pub fn Pressures.listed(self) -> (List<Gauge>, List<Size?>) {
+  claim result.0.size > 0 and identical(result.0[0], @boiler)
+  claim result.1.size == @lines.size and every line, position in result.1 {
+    match position {
+      some(at) =>
+        at < result.0.size and @lines[line] is some(gauge) and identical(gauge, result.0[at])
+      none => @lines[line] is none
+    }
+  }
+
+  var gauges: List<Gauge> = [@boiler], positions = List<Size?>()
+  for reading in @lines {
+    if reading is some(gauge) {
+      positions.push(gauges.size)
+      gauges.push(gauge)
+    } else {
+      positions.push(none)
+    }
+  }
+
+  (gauges, positions)
+}
+
 fn read_rows(text: Str) -> Readings {
   // Otherwise 450 kPa could be read as 45 while another program writes the file.
   if not text.ends_with("\n") { fail Fault.unfinished }

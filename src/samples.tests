@@ -1,6 +1,8 @@
 // A small plant that several modules' tests share. Its amines have tables in testdata/ratios.
+import ./blend { Blend }
 import ./percent { Percent }
 import ./plant { Plant, Returns }
+import ./steam { Distribution }
 
 pub const layout_json: Text = """
   \{
@@ -30,4 +32,13 @@ pub fn small_plant() -> Plant {
 // Both ends are in hundredths of a percent.
 pub fn returning(least: Int, most: Int) -> Returns {
   Returns { min: Percent { basis_points: least }, max: Percent { basis_points: most } }
+}
+
+// `lines` has a blend for every line. As in a real reading, a last line then gets none.
+pub fn distribution(plant: Plant, boiler: Blend, lines: [Blend]) -> Distribution {
+  is_last = plant.tree.last_lines()
+  Distribution {
+    boiler,
+    lines: List.filled_by(lines.size, at => if is_last[at] { none } else { lines[at] }),
+  }
 }

@@ -9,8 +9,9 @@ import ./plant { Extreme, Plant }
 // what returns finite, and still far over any ceiling.
 const least_share_lost = 1.0e-100
 
-// Each amine's distribution ratio in the boiler and in each line, at their present pressures.
-pub data Distribution { boiler: Blend, lines: List<Blend> }
+// Each amine's distribution ratio in the boiler and in each line, at their present pressures. A
+// last line has none, since it passes on no steam.
+pub data Distribution { boiler: Blend, lines: List<Blend?> }
 
 // How much of each amine comes back to the boiler for each milligram that's fed, once the plant has
 // settled. By then, as much is lost as is fed.
@@ -52,13 +53,20 @@ pub fn in_condensate(plant: Plant, ratios: Distribution, entering: Blend) -> Lis
   var condensate = List.filled(plant.lines.size, Blend.uniform(0.0))
   for line in order {
     in_steam = match plant.tree.upstream[line] {
-      some(feeder) => ratios.lines[feeder] * condensate[feeder]
+      some(feeder) => {
+        ratio = ratios.lines[feeder] else panic("a line that feeds another has a ratio")
+        ratio * condensate[feeder]
+      }
       none => from_boiler
     }
 
     steam = kilograms(onward[line])
     water = kilograms(plant.lines[line].condensate_kg_per_h.units)
-    condensate[line] = in_water(in_steam * (steam + water), ratios.lines[line], steam, water)
+    arriving = in_steam * (steam + water)
+    condensate[line] = match ratios.lines[line] {
+      some(ratio) => in_water(arriving, ratio, steam, water)
+      none => arriving / water
+    }
   }
 
   condensate

@@ -1,12 +1,12 @@
 import ./percent { BasisPoints, Percent }
 import ./plant { Amine, Boiler, Flow, Layout, Line }
-import ./samples { returning, small_plant }
+import ./samples { distribution, returning, small_plant }
 
 fn is_close(a: F64, b: F64) -> Bool { (a - b).abs() <= 1.0e-9 * b.abs() }
 
 test "a volatile amine passes the near line by, and a heavy one never gets to the far line" {
   both = Blend { parts: [0.25, 4.0, 1.0, 1.0, 1.0, 1.0, 1.0, 1.0] }
-  ratios = Distribution { boiler: both, lines: [both, both] }
+  ratios = Distribution { boiler: both, lines: [none, both] }
 
   // These feeds put 7 mg/kg of the one and 2.2 of the other in 10,000 kg/h of steam.
   [far, main] = in_condensate(small_plant(), ratios, Blend.of([84_000.0, 22_275.0]))
@@ -36,10 +36,11 @@ test "all the amine that leaves the boiler ends in some line's condensate" (
     lines,
   })
 
-  ratios = Distribution {
-    boiler: Blend.uniform(2.0),
-    lines: branches.map(branch => Blend.uniform(0.05 + F64(branch.ratio) / 10.0)),
-  }
+  ratios = distribution(
+    plant,
+    Blend.uniform(2.0),
+    branches.map(branch => Blend.uniform(0.05 + F64(branch.ratio) / 10.0)),
+  )
 
   var returned = Blend.uniform(0.0)
   for at, mg_per_kg in in_condensate(plant, ratios, Blend.of([500.0])) {
@@ -71,7 +72,7 @@ fn chain(blowdown: Flow, loss: BasisPoints, returns: [(Int, Int)]) -> Plant {
 
 fn returned_at(plant: Plant, ratio: F64, extreme: Extreme) -> F64 {
   same = Blend.uniform(ratio)
-  ratios = Distribution { boiler: same, lines: plant.lines.map(_ => same) }
+  ratios = distribution(plant, same, plant.lines.map(_ => same))
   returned_per_fed(plant, ratios, extreme).parts[0]
 }
 

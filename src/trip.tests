@@ -5,7 +5,7 @@ import ./blend { Blend }
 import ./draw
 import ./model
 import ./plant { Amine, Layout, Line, MinSaving, Pump }
-import ./samples { layout_json }
+import ./samples { distribution, layout_json }
 
 // The same plant, with its pumps set this way, and a least saving in hundredths a day.
 fn with_pumps_at(plant: Plant, now: Setting, cents: Int) -> Plant {
@@ -94,7 +94,7 @@ test "the dearest setting that a layout can give is weighed without overflow" {
   })
 
   even = Blend.uniform(1.0)
-  ratios = Distribution { boiler: even, lines: plant.lines.map(_ => even) }
+  ratios = distribution(plant, even, plant.lines.map(_ => even))
   expect advise(plant, ratios) == :dose([0; 8])
   expect Trip.judge(plant, ratios, [100_000; 8], [0; 8]) == :needed(Reasons {
     out_of_range: [],

@@ -107,7 +107,7 @@ test "a damaged table is named at each reading until it's mended" with scenarios
 // A test can't outlive the C module's process, so that isn't really ended here. test/crash.sh does.
 test "a wrong or late answer is dropped, and the module is ended and asked again" with scenarios {
   sim.allow_panics(1)
-  Ratios.ratios.answer_next(each(:ok([1.0, 1.0, -1.0]), :ok([1.0, 1.6, 1.0]), :ok([]), :timed_out))
+  Ratios.ratios.answer_next(each(:ok([1.0, -1.0]), :ok([1.0, 1.6]), :ok([]), :timed_out))
   Ratios.end_process.answer_next(:timed_out)
   with_plant(:small, () => {
     outcome = run_once()
@@ -117,10 +117,15 @@ test "a wrong or late answer is dropped, and the module is ended and asked again
   expect Ratios.end_process.calls.size == 1
 }
 
+test "the module is asked about each gauge, and not about a last line" with scenarios {
+  with_plant(:small, () => expect_reading(0, small_advice))
+  expect Ratios.ratios.calls.map(call => call.args.pressures) == [[1100.0, 700.0], [1100.0, 700.0]]
+}
+
 test "a module that keeps failing costs one reading, and the next one recovers" with scenarios {
   sim.allow_panics(3)
   for _ in 0..3 {
-    Ratios.ratios.answer_next(:ok([0.0, 0.0, 0.0]))
+    Ratios.ratios.answer_next(:ok([0.0, 0.0]))
     Ratios.end_process.answer_next(:timed_out)
   }
 
