@@ -1,13 +1,12 @@
 #!/usr/bin/env python3
 """Draws loops that are nearly closed, finds each one's level in exact fractions, and runs the built program
 with the ceiling just under that level and a millionth over it. Pass a seed to draw other loops."""
-import json
 import math
-import os
 import random
-import subprocess
 import sys
 from fractions import Fraction
+
+from advisor import Plant, advise
 
 CASE_COUNT = 150
 OVER = "No advice: with what returns, the pumps' lowest settings are already over the dosage ceiling\n"
@@ -50,26 +49,20 @@ def level_per_mg(blowdown, lines, ratio):
     return 1 / (1 - back) / steam
 
 
-def advise(blowdown, lines, ratio, feed_mg, ceiling_thousandths):
+def advise_loop(blowdown, lines, ratio, feed_mg, ceiling_thousandths):
     pump = {"step_g_per_h": feed_mg / 1000, "min_steps": 1, "max_steps": 100_000}
-    with open("layout.json", "w") as file:
-        json.dump({
-            "boiler": {"name": "boiler", "blowdown_kg_per_h": blowdown},
-            "ceiling_mg_per_kg": ceiling_thousandths / 1000,
-            "amines": [{"name": "amine", "g_per_mol": 90, "pka": 9, "price_per_kg": 1, "pump": pump}],
-            "lines": lines,
-        }, file)
-    with open("ratios/amine.ratios", "w") as file:
-        file.write(f"100 {ratio}\n2000 {ratio}\n")
-    with open("pressures.csv", "w") as file:
-        file.writelines(["line,kpa_abs\nboiler,900\n", *(f"{line['name']},500\n" for line in lines)])
-    arguments = "--layout layout.json --pressures pressures.csv --tables ratios --once".split()
-    result = subprocess.run([os.environ["PROGRAM"], *arguments], capture_output=True, text=True, timeout=60)
+    result = advise(Plant(
+        amines=[{"name": "amine", "g_per_mol": 90, "pka": 9, "price_per_kg": 1, "pump": pump}],
+        lines=lines,
+        kpa={"boiler": 900, **{line["name"]: 500 for line in lines}},
+        tables={"amine": [(100, ratio), (2000, ratio)]},
+        blowdown=blowdown,
+        ceiling=ceiling_thousandths / 1000,
+    ))
     assert result.stderr == "", result.stderr
     return result.returncode, result.stdout
 
 
-os.mkdir("ratios")
 tried = 0
 while tried < CASE_COUNT:
     blowdown, lines = draw_chain(rng.choice([1, 2, 5, 40]))
@@ -81,8 +74,8 @@ while tried < CASE_COUNT:
         continue
 
     tried += 1
-    assert advise(blowdown, lines, ratio, feed_mg, math.ceil(thousandths) - 1) == (2, OVER)
-    code, text = advise(blowdown, lines, ratio, feed_mg, math.ceil(thousandths / exact(0.999999)))
+    assert advise_loop(blowdown, lines, ratio, feed_mg, math.ceil(thousandths) - 1) == (2, OVER)
+    code, text = advise_loop(blowdown, lines, ratio, feed_mg, math.ceil(thousandths / exact(0.999999)))
     assert code == 0, text
     level = text.split("With what returns: ")[1].split()[0].split("-")[-1]
     assert exact(level) * 1000 == round(thousandths), text
@@ -90,4 +83,4 @@ while tried < CASE_COUNT:
 # Here the share that reaches the only way out is too small for a float.
 _, lines = draw_chain(100)
 lines[-1]["returned_percent"] = {"min": 0, "max": 0}
-assert advise(0, lines, "0.000001", 1, 1_000_000) == (2, OVER)
+assert advise_loop(0, lines, "0.000001", 1, 1_000_000) == (2, OVER)

@@ -12,12 +12,12 @@ import subprocess
 import sys
 import time
 
+from advisor import EXAMPLE, run_once, start
+
 STEP_COUNT = 200
 rng = random.Random(int(sys.argv[1]) if len(sys.argv) > 1 else 1)
-example = pathlib.Path(__file__).parent.parent / "example"
-whole = {path.name: path.read_text() for path in sorted((example / "ratios").iterdir())}
+whole = {path.name: path.read_text() for path in sorted((EXAMPLE / "ratios").iterdir())}
 tables = pathlib.Path("ratios")
-command = [os.environ["PROGRAM"], *"--layout layout.json --pressures pressures.csv --tables ratios".split()]
 
 
 def drawn_table(name):
@@ -92,9 +92,9 @@ def crash():
 
 def next_reading():
     """Returns the text of the first reading that begins from now on."""
-    start, deadline = os.path.getsize("out"), time.monotonic() + 60
+    printed, deadline = os.path.getsize("out"), time.monotonic() + 60
     while time.monotonic() < deadline:
-        if found := re.search(r" ==\n(.*?)\n== ", pathlib.Path("out").read_text()[start:], re.S):
+        if found := re.search(r" ==\n(.*?)\n== ", pathlib.Path("out").read_text()[printed:], re.S):
             return found[1]
         time.sleep(0.01)
     raise AssertionError("the readings have stopped")
@@ -102,14 +102,14 @@ def next_reading():
 
 def fresh_start():
     """Where damage stops a start, a running advisor gives the same reason for having no advice."""
-    result = subprocess.run([*command, "--once"], capture_output=True, text=True, timeout=60)
+    result = run_once()
     return result.stdout or result.stderr.replace("amine-advisor:", "No advice:")
 
 
-shutil.copy(example / "layout.json", ".")
-shutil.copy(example / "pressures.csv", ".")
+shutil.copy(EXAMPLE / "layout.json", ".")
+shutil.copy(EXAMPLE / "pressures.csv", ".")
 repoint(None)
-advisor = subprocess.Popen([*command, "--every", "20ms"], stdout=open("out", "w"), stderr=open("err", "w"))
+advisor = start("--every", "20ms")
 try:
     next_reading()
     seen = collections.Counter()

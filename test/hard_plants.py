@@ -1,12 +1,11 @@
 #!/usr/bin/env python3
 """Draws plants of the kinds that are hardest to search, and narrows each one's ceiling to where its dose is
 lost. Every reading has to end within seconds. Pass a seed to draw other plants."""
-import json
-import os
 import random
 import re
-import subprocess
 import sys
+
+from advisor import Plant, advise
 
 PLANT_COUNT = 200
 MAX_SECONDS = 5
@@ -39,7 +38,7 @@ def different_amines():
 
 
 def draw_lines():
-    """Returns the lines, and writes their pressures."""
+    """Returns the lines and their pressures."""
     lines, kpa, target_ph = [], {"boiler": 1480}, rng.choice([8.5, 8.8, 9])
     returned = rng.choice([{"min": 0, "max": 0}, {"min": 0, "max": 0}, {"min": 50, "max": 60}])
     for number in range(rng.choice([1, 3, 5, 12])):
@@ -53,14 +52,12 @@ def draw_lines():
             "target_ph": target_ph,
             "returned_percent": returned,
         })
-    with open("pressures.csv", "w") as file:
-        file.writelines(["line,kpa_abs\n", *(f"{name},{value}\n" for name, value in kpa.items())])
-    return lines
+    return lines, kpa
 
 
-def draw_layout(offers):
-    """Returns all of a layout but its ceiling, and writes the other files."""
-    lines, amines = draw_lines(), []
+def draw_plant(offers):
+    lines, kpa = draw_lines()
+    amines, tables = [], {}
     steam = sum(line["condensate_kg_per_h"] for line in lines)
     for number, ((g_per_mol, pka, low_ratio, high_ratio), price) in enumerate(offers):
         steps = rng.choice([10, 1000, 5000, 10_000, 100_000, 100_000])
@@ -72,34 +69,30 @@ def draw_layout(offers):
             "price_per_kg": round(price, 2),
             "pump": {"step_g_per_h": step, "max_steps": steps},
         })
-        with open(f"ratios/amine {number}.ratios", "w") as file:
-            file.write(f"100 {low_ratio}\n1500 {high_ratio}\n")
-    return {"boiler": {"name": "boiler", "blowdown_kg_per_h": rng.choice([0, 800])}, "amines": amines, "lines": lines}
+        tables[f"amine {number}"] = [(100, low_ratio), (1500, high_ratio)]
+    return Plant(amines, lines, kpa, tables, blowdown=rng.choice([0, 800]))
 
 
-def daily_cost(layout, ceiling_thousandths):
+def daily_cost(plant, ceiling_thousandths):
     """Returns None for a refusal."""
-    with open("layout.json", "w") as file:
-        json.dump({**layout, "ceiling_mg_per_kg": ceiling_thousandths / 1000}, file)
-    command = [os.environ["PROGRAM"], *"--layout layout.json --pressures pressures.csv --tables ratios --once".split()]
-    result = subprocess.run(command, capture_output=True, text=True, timeout=MAX_SECONDS)
+    plant.ceiling = ceiling_thousandths / 1000
+    result = advise(plant, max_seconds=MAX_SECONDS)
     assert result.returncode in (0, 1) and result.stderr == "", result
     return float(re.search(r"Cost: (\S+)", result.stdout)[1]) if result.returncode == 0 else None
 
 
-os.mkdir("ratios")
 dosed = 0
 for number in range(PLANT_COUNT):
-    layout = draw_layout([alike_amines, nearly_alike_amines, different_amines][number % 3]())
+    plant = draw_plant([alike_amines, nearly_alike_amines, different_amines][number % 3]())
     too_low, enough = 0, 40_000
-    cost = daily_cost(layout, enough)
+    cost = daily_cost(plant, enough)
     dosed += cost is not None
     while cost is not None and enough - too_low > 1:
         middle = (too_low + enough) // 2
-        tighter_cost = daily_cost(layout, middle)
+        tighter_cost = daily_cost(plant, middle)
         if tighter_cost is None:
             too_low = middle
         else:
-            assert tighter_cost >= cost, layout
+            assert tighter_cost >= cost, plant
             enough, cost = middle, tighter_cost
 assert dosed > PLANT_COUNT / 2, dosed
