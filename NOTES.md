@@ -42,7 +42,7 @@ Rounding errs on the safe side by up to a millionth, and that qualifies rules 3,
 - A ratio module that takes over 30 seconds to load, or 10 to answer, is rebuilt. On Linux, so is one whose process is frozen for five seconds.
 
 ### Reading the files
-- Each reading uses the files as they then are. It follows a link that has been repointed, or a folder that has been replaced, except that a table's link can't lead out of the tables' folder, and relative paths stay with the folder that the advisor was started in.
+- Each reading uses the files as they then are. It follows a link that has been repointed, or a folder that has been replaced, within the two limits that README.md gives for links and relative paths.
 - A reading's wait for the tables is three tries of 30 seconds, each for all of them together. Tables that hang at the start don't stop it. After 30 seconds they're left to the readings.
 - Any of the files may be a named pipe, which has to deliver once for each reading. A table that's a pipe isn't checked at the start.
 
