@@ -57,12 +57,9 @@ pub fn advise(plant: Plant, ratios: Distribution) -> Verdict {
   // These steps put `decide`'s reasons for a refusal in the layout's terms.
   prove every line in 0..plant.lines.size {
     can_reach(plant, ceiling, targets, [line]) != problem.is_impossible([line])
-  } by {
-    same_reach(plant, ceiling, problem, [line])
   }
 
   if verdict is :in_conflict(lines) {
-    proof same_reach(plant, ceiling, problem, lines)
     prove every line in lines {
       can_reach(plant, ceiling, targets, lines.filter(other => other != line))
     } by {
@@ -110,14 +107,6 @@ pub fn is_lowest_over_ceiling(plant: Plant, ratios: Distribution) -> Bool {
   }
 
   ceiling.is_exceeded_by(lowest)
-}
-
-proof fn same_reach(plant: Plant, ceiling: Ceiling, problem: Problem, lines: [Size]) {
-  require every setting: Setting {
-    problem.allows(setting) == is_allowed(plant, ceiling, setting)
-  }
-
-  claim can_reach(plant, ceiling, problem.targets, lines) != problem.is_impossible(lines)
 }
 
 proof fn reach_without(

@@ -117,8 +117,6 @@ fn ratios_at(
   var blends = List.filled(gauges.size, Blend.uniform(1.0))
   all_kpa = gauges.map(gauge => gauge.kpa)
   for place, amine in plant.amines {
-    invariant blends.size == gauges.size
-
     :ok(found) = tables.bounds(amine.name) else return none
     if found != on_file.get(amine.name) {
       Log.line("the ratio module and the files disagree about the table for {amine.name}")

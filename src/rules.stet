@@ -56,7 +56,6 @@ pub fn tighten(weights: Weights, most: Int) -> Int {
     (total(weights, setting) <= rounded) == (total(weights, setting) <= most)
   } by {
     total_is_multiple(weights, setting, divisor)
-    multiple_below(total(weights, setting), most, divisor)
   }
 
   rounded
@@ -112,11 +111,6 @@ proof fn total_is_multiple(weights: Weights, setting: Setting, divisor: Int) {
     pump => weights[pump] / divisor * setting[pump],
     pump => weights[pump] * setting[pump],
   )
-}
-
-proof fn multiple_below(multiple: Int, most: Int, divisor: Int) {
-  require divisor > 0, multiple % divisor == 0
-  claim (multiple <= most - most.floor_mod(divisor)) == (multiple <= most)
 }
 
 pub fn Rule.is_met_by(self, setting: Setting) -> Bool { weigh(@weights, setting) >= @least }

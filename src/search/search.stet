@@ -6,7 +6,8 @@
 //    the rules that stand in the way. It works in exact fractions, with the big numbers in `wide`.
 // 2. `mixture` checks whether that mixture rules out the whole branch. If so, the branch is
 //    dropped.
-// 3. The point is rounded up to whole steps. If that meets the rules, it's the best so far.
+// 3. The point is rounded up to whole steps. If that meets the rules and the budget, it's the
+//    best so far.
 // 4. Otherwise the branch is divided in two. `cuts` divides it along a direction from `lattice`,
 //    and those two work in the floats of `vector`. Failing that, one pump's range is split.
 //
@@ -52,6 +53,7 @@ pub fn find(goal: Goal, costs: Weights, rules: [Rule], range: Region) -> Setting
   var best: Setting? = none
   var pending: List<Branch> = [Branch { region: range, start: Corner.lowest(range) }]
   while pending.pop() is some(branch) {
+    // The best so far would do as an answer, and whatever is within the budget is cheaper.
     invariant if best is some(found) { is_in(found, range) and meets_all(found, rules) }
     invariant every other: Setting {
       if total(costs, other) <= budget { beats(other, best, costs) }
